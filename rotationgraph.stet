@@ -3,6 +3,8 @@
 
 pub module
 
+part solution
+
 import idmap { Groups, Id, IdMap }
 import extra/space { Quat }
 

@@ -1,0 +1,75 @@
+// Solves a graph, and reports the answer by the graph's ids.
+
+part of rotationgraph
+
+import ./solver/averaging
+import ./solver/forest { Forest }
+import ./solver/network { Link, Network }
+
+// Cameras that are connected to each other. `cameras` begins with `fixed`, the earliest added.
+pub data Part { fixed: CameraId, cameras: List<CameraId> }
+
+// Cameras and edges are listed in the order that they were added, and angles are in radians.
+pub data Solution {
+  // Each rotates vectors from its camera's frame into the frame of its part's fixed camera.
+  orientations: Map<CameraId, Rotation>,
+  // The angle between each edge's rotation and the one that the orientations give it.
+  residuals: Map<EdgeId, F64>,
+  parts: List<Part>,
+}
+
+// Returns the cameras that are in parts of their own, whose orientations therefore say nothing.
+pub fn Solution.isolated_cameras(self) -> List<CameraId> {
+  @parts.filter(part => part.cameras.size == 1).map(part => part.fixed)
+}
+
+pub fn Graph.solve(self) -> Solution {
+  cameras = @cameras()
+  edges = @edges()
+  measured = @numbered(cameras, edges)
+  trees = forest.heaviest(measured)
+  orientations = averaging.chain(measured, trees)
+
+  var residuals = Map<EdgeId, F64>()
+  for number, link in measured.links { residuals[edges[number]] = link.residual(orientations) }
+
+  Solution {
+    orientations: by_id(cameras, orientations),
+    residuals,
+    parts: parts_of(trees, cameras),
+  }
+}
+
+// Numbers each camera and edge by its position in these lists.
+fn Graph.numbered(self, cameras: [CameraId], edges: [EdgeId]) -> Network {
+  var numbers = List<Size>.filled(cameras.size, 0)
+  for number, id in cameras { numbers[@camera_entries.position_of(id)] = number }
+
+  links = edges.map(id => {
+    edge = @edge_entries.at(id).edge
+    Link {
+      from: numbers[@camera_entries.position_of(edge.from)],
+      to: numbers[@camera_entries.position_of(edge.to)],
+      rotation: edge.rotation,
+      weight: edge.weight,
+    }
+  })
+
+  Network(cameras.size, links)
+}
+
+fn by_id(cameras: [CameraId], orientations: [Rotation]) -> Map<CameraId, Rotation> {
+  var map = Map<CameraId, Rotation>()
+  for number, id in cameras { map[id] = orientations[number] }
+  map
+}
+
+fn parts_of(trees: Forest, cameras: [CameraId]) -> List<Part> {
+  var by_root = Map<Size, Part>()
+  for number, root in trees.roots {
+    by_root.get_or_insert(root, Part { fixed: cameras[root], cameras: [] }).cameras
+      .push(cameras[number])
+  }
+
+  by_root.values()
+}

@@ -1,0 +1,39 @@
+// The graph as the solver sees it, with cameras and edges numbered from 0 so that it can use lists.
+
+import extra/space { Quat }
+import ./rotations { correction }
+
+// An edge between two numbered cameras.
+pub data Link { from: Size, to: Size, rotation: Quat<F64>, weight: F64 }
+
+// A move along a link, in either direction.
+pub data Hop { link: Size, from: Size, to: Size }
+
+// `exits` has the hops that leave each camera.
+pub type Network { pub readonly links: List<Link>, pub readonly exits: List<List<Hop>> }
+
+pub fn Network.new(camera_count: Size, take links: List<Link>) -> Network {
+  var exits = List.filled(camera_count, List<Hop>())
+  for number, link in links {
+    hop = Hop { link: number, from: link.from, to: link.to }
+    exits[link.from].push(hop)
+    exits[link.to].push(hop.reversed())
+  }
+
+  Network { links, exits }
+}
+
+pub fn Network.camera_count(self) -> Size { @exits.size }
+
+// Returns what turns the orientation at the start of a hop into the one at its end.
+pub fn Network.rotation_along(self, hop: Hop) -> Quat<F64> {
+  link = @links[hop.link]
+  if link.from == hop.from { link.rotation } else { link.rotation.inverse() }
+}
+
+pub fn Hop.reversed(self) -> Hop { Hop { link: @link, from: @to, to: @from } }
+
+// Returns the angle between the link's rotation and the one that these orientations give it.
+pub fn Link.residual(self, orientations: [Quat<F64>]) -> F64 {
+  correction(orientations[@to], orientations[@from].times(@rotation)).length()
+}

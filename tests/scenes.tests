@@ -1,0 +1,72 @@
+// Helpers that build graphs whose true orientations are known.
+
+import random
+import rotationgraph { CameraId, EdgeId, Graph, Rotation }
+import vectors { vec3 }
+import extra/space { Quat }
+
+pub const identity: Rotation = Quat.identity()
+
+pub fn about_z(angle: F64) -> Rotation { Quat.from_rotation_vector(vec3(0.0, 0.0, angle)) }
+
+pub fn angle_between(a: Rotation, b: Rotation) -> F64 {
+  [x, y, z, w] = a.inverse().times(b).parts
+  2.0 * vec3(x, y, z).length().atan2(w.abs())
+}
+
+pub data Scene { graph: Graph, cameras: List<CameraId>, truth: List<Rotation>, rng: random.Rng }
+
+// Returns cameras that point every way, and no edges.
+pub fn Scene.new(camera_count: Size, seed: Int) -> Scene {
+  var graph = Graph.new(), rng = random.new(seed)
+  cameras = List.filled_by(camera_count, _ => graph.add_camera())
+  truth = List.filled_by(camera_count, _ => random_turn(edit rng, 3.14 * rng.float()))
+  Scene { graph, cameras, truth, rng }
+}
+
+// Adds an edge that's wrong by the angle `error`, about a random axis.
+pub fn Scene.measure(
+  edit self,
+  from: Size,
+  to: Size,
+  error: F64 = 0.0,
+  weight: F64 = 1.0,
+) -> ignorable EdgeId {
+  rotation = @true_rotation(from, to).times(random_turn(edit @rng, error))
+  @graph.add_edge(@cameras[from], @cameras[to], rotation, weight)
+}
+
+pub fn Scene.true_rotation(self, from: Size, to: Size) -> Rotation {
+  @truth[from].inverse().times(@truth[to])
+}
+
+fn random_turn(edit rng: random.Rng, angle: F64) -> Rotation {
+  axis = vec3(rng.normal(), rng.normal(), rng.normal())
+  Quat.from_axis_angle(axis, angle) else panic("a random axis isn't zero")
+}
+
+// With so few cameras, generated edges often form cycles, and often join the same pair.
+pub type Number = Int where 0 <= it < 9
+pub type Pairs = List<(Number, Number)> where it.size <= 30
+
+// Returns the lowest number that each camera is connected to.
+pub fn lowest_connected(camera_count: Size, pairs: [(Size, Size)]) -> List<Size> {
+  var lowest = List<Size>.filled_by(camera_count, number => number)
+  for _ in 0..camera_count {
+    for (a, b) in pairs {
+      lowest[a] = min(lowest[a], lowest[b])
+      lowest[b] = lowest[a]
+    }
+  }
+
+  lowest
+}
+
+pub fn without_loops(pairs: Pairs) -> List<(Size, Size)> {
+  var kept = List<(Size, Size)>()
+  for (a, b) in pairs {
+    if a != b { kept.push((a, b)) }
+  }
+
+  kept
+}

@@ -6,6 +6,25 @@ import ./solver/averaging
 import ./solver/forest { Forest }
 import ./solver/network { Link, Network }
 
+// Angles are in radians.
+pub data Options {
+  // Averaging ends with the first round in which every camera moves by less than this.
+  tolerance: F64 = 1e-9,
+  // Solving fails if that takes more rounds than this.
+  max_rounds: Size = 1000,
+}
+
+pub type SolveError = invalid_tolerance | not_converged
+
+SolveError is Shown {
+  fn text(self) -> Text {
+    match self {
+      :invalid_tolerance => "the tolerance has to be an angle above zero"
+      :not_converged => "the orientations didn't settle within the tolerance in max_rounds rounds"
+    }
+  }
+}
+
 // Cameras that are connected to each other. `cameras` begins with `fixed`, the earliest added.
 pub data Part { fixed: CameraId, cameras: List<CameraId> }
 
@@ -23,12 +42,15 @@ pub fn Solution.isolated_cameras(self) -> List<CameraId> {
   @parts.filter(part => part.cameras.size == 1).map(part => part.fixed)
 }
 
-pub fn Graph.solve(self) -> Solution {
+pub fn Graph.solve(self, options: Options = Options {}) -> Solution fails SolveError {
+  if not (options.tolerance > 0.0) { fail :invalid_tolerance }
+
   cameras = @cameras()
   edges = @edges()
   measured = @numbered(cameras, edges)
   trees = forest.heaviest(measured)
-  orientations = averaging.chain(measured, trees)
+  orientations = averaging.average(measured, trees, options.tolerance, options.max_rounds)
+    else fail :not_converged
 
   var residuals = Map<EdgeId, F64>()
   for number, link in measured.links { residuals[edges[number]] = link.residual(orientations) }

@@ -3,6 +3,7 @@
 part of rotationgraph
 
 import ./solver/averaging
+import ./solver/basis { Walk }
 import ./solver/forest { Forest }
 import ./solver/network { Link, Network }
 
@@ -25,6 +26,12 @@ SolveError is Shown {
   }
 }
 
+// A move along an edge. If it goes against the edge's direction, `from` is the edge's `to`.
+pub data Step { edge: EdgeId, from: CameraId, to: CameraId }
+
+// A closed walk. `error` is the angle, from 0 to pi, of the rotation that its steps compose to.
+pub data Cycle { steps: List<Step>, error: F64 }
+
 // Cameras that are connected to each other. `cameras` begins with `fixed`, the earliest added.
 pub data Part { fixed: CameraId, cameras: List<CameraId> }
 
@@ -34,6 +41,8 @@ pub data Solution {
   orientations: Map<CameraId, Rotation>,
   // The angle between each edge's rotation and the one that the orientations give it.
   residuals: Map<EdgeId, F64>,
+  // A cycle basis of the graph.
+  cycles: List<Cycle>,
   parts: List<Part>,
 }
 
@@ -48,6 +57,7 @@ pub fn Graph.solve(self, options: Options = Options {}) -> Solution fails SolveE
   cameras = @cameras()
   edges = @edges()
   measured = @numbered(cameras, edges)
+  walks = basis.walk_cycles(measured)
   trees = forest.heaviest(measured)
   orientations = averaging.average(measured, trees, options.tolerance, options.max_rounds)
     else fail :not_converged
@@ -58,6 +68,7 @@ pub fn Graph.solve(self, options: Options = Options {}) -> Solution fails SolveE
   Solution {
     orientations: by_id(cameras, orientations),
     residuals,
+    cycles: walks.map(walk => cycle_of(walk, cameras, edges)),
     parts: parts_of(trees, cameras),
   }
 }
@@ -84,6 +95,16 @@ fn by_id(cameras: [CameraId], orientations: [Rotation]) -> Map<CameraId, Rotatio
   var map = Map<CameraId, Rotation>()
   for number, id in cameras { map[id] = orientations[number] }
   map
+}
+
+fn cycle_of(walk: Walk, cameras: [CameraId], edges: [EdgeId]) -> Cycle {
+  steps = walk.hops.map(hop => Step {
+    edge: edges[hop.link],
+    from: cameras[hop.from],
+    to: cameras[hop.to],
+  })
+
+  Cycle { steps, error: walk.error }
 }
 
 fn parts_of(trees: Forest, cameras: [CameraId]) -> List<Part> {

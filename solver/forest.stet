@@ -9,10 +9,15 @@ pub data Forest {
   branches: List<Hop?>,
   // The root of each camera's tree, which is the lowest-numbered camera of its part.
   roots: List<Size>,
+  // Whether each link is in the forest.
+  is_branch: List<Bool>,
 }
 
 // Returns the forest whose links have the greatest total weight.
 pub fn heaviest(network: Network) -> Forest { grow(network, link => link.weight) }
+
+// Returns a forest that reaches each camera by the fewest hops from its root.
+pub fn breadth_first(network: Network) -> Forest { grow(network, _ => 1.0) }
 
 // A link that could be the next to join a tree. Of equal priorities, the earliest found goes first.
 type Candidate { hop: Hop, priority: F64, serial: Int }
@@ -28,6 +33,7 @@ fn grow(network: Network, priority_of: fn(Link) -> F64) -> Forest {
   var branches = List<Hop?>.filled(count, none)
   var roots = List<Size>.filled(count, 0)
   var is_placed = List.filled(count, false), best_priority = List.filled(count, 0.0)
+  var is_branch = List.filled(network.links.size, false)
   var candidates = Heap<Candidate>(), serial = 0
 
   for root in 0..count {
@@ -49,10 +55,11 @@ fn grow(network: Network, priority_of: fn(Link) -> F64) -> Forest {
         if is_placed[next.hop.to] { continue }
         camera = next.hop.to
         branches[camera] = next.hop
+        is_branch[next.hop.link] = true
         break
       }
     }
   }
 
-  Forest { order, branches, roots }
+  Forest { order, branches, roots, is_branch }
 }

@@ -40,6 +40,21 @@ pub fn Scene.true_rotation(self, from: Size, to: Size) -> Rotation {
   @truth[from].inverse().times(@truth[to])
 }
 
+// Joins each camera to the next `reach` cameras, as the frames of a video are.
+pub fn Scene.measure_strip(edit self, reach: Size, error: F64) {
+  for from in 0..@cameras.size {
+    for to in from + 1..min(from + reach + 1, @cameras.size) { @measure(from, to, error) }
+  }
+}
+
+// Lays the cameras out in rows, and joins each to the ones beside it.
+pub fn Scene.measure_grid(edit self, width: Size, error: F64) {
+  for camera in 0..@cameras.size {
+    if camera % width > 0 { @measure(camera - 1, camera, error) }
+    if camera >= width { @measure(camera, camera - width, error) }
+  }
+}
+
 fn random_turn(edit rng: random.Rng, angle: F64) -> Rotation {
   axis = vec3(rng.normal(), rng.normal(), rng.normal())
   Quat.from_axis_angle(axis, angle) else panic("a random axis isn't zero")

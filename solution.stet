@@ -9,17 +9,20 @@ import ./solver/network { Link, Network }
 
 // Angles are in radians.
 pub data Options {
+  // A cycle fails if its error is more than this. No cycle fails at infinity.
+  threshold: F64 = 5.0.to_radians(),
   // Averaging ends with the first round in which every camera moves by less than this.
   tolerance: F64 = 1e-9,
   // Solving fails if that takes more rounds than this.
   max_rounds: Size = 1000,
 }
 
-pub type SolveError = invalid_tolerance | not_converged
+pub type SolveError = invalid_threshold | invalid_tolerance | not_converged
 
 SolveError is Shown {
   fn text(self) -> Text {
     match self {
+      :invalid_threshold => "the threshold has to be an angle of zero or more"
       :invalid_tolerance => "the tolerance has to be an angle above zero"
       :not_converged => "the orientations didn't settle within the tolerance in max_rounds rounds"
     }
@@ -35,14 +38,18 @@ pub data Cycle { steps: List<Step>, error: F64 }
 // Cameras that are connected to each other. `cameras` begins with `fixed`, the earliest added.
 pub data Part { fixed: CameraId, cameras: List<CameraId> }
 
-// Cameras and edges are listed in the order that they were added, and angles are in radians.
+// Angles are in radians.
 pub data Solution {
   // Each rotates vectors from its camera's frame into the frame of its part's fixed camera.
   orientations: Map<CameraId, Rotation>,
-  // The angle between each edge's rotation and the one that the orientations give it.
+  // The angle between each edge's rotation and the one that the orientations give it. A flagged
+  // edge has none if its cameras end up in different parts, since they then share no frame.
   residuals: Map<EdgeId, F64>,
-  // A cycle basis of the graph.
+  // A cycle basis of the whole graph, flagged edges included.
   cycles: List<Cycle>,
+  // Each flagged edge, with the positions in `cycles` of the failing cycles that it lies on.
+  outliers: Map<EdgeId, List<Size>>,
+  // The parts that remain once the flagged edges are left out.
   parts: List<Part>,
 }
 
@@ -51,26 +58,47 @@ pub fn Solution.isolated_cameras(self) -> List<CameraId> {
   @parts.filter(part => part.cameras.size == 1).map(part => part.fixed)
 }
 
+// Flags the edges on cycles that don't close, and averages the rest into orientations.
 pub fn Graph.solve(self, options: Options = Options {}) -> Solution fails SolveError {
+  if not (options.threshold >= 0.0) { fail :invalid_threshold }
   if not (options.tolerance > 0.0) { fail :invalid_tolerance }
 
   cameras = @cameras()
   edges = @edges()
   measured = @numbered(cameras, edges)
-  walks = basis.walk_cycles(measured)
-  trees = forest.heaviest(measured)
-  orientations = averaging.average(measured, trees, options.tolerance, options.max_rounds)
-    else fail :not_converged
+  cycles = basis.walk_cycles(measured).map(walk => cycle_of(walk, cameras, edges))
+  outliers = find_outliers(cycles, options.threshold)
+
+  kept = @numbered(cameras, edges.filter(id => not outliers.has(id)))
+  trees = forest.heaviest(kept)
+  orientations =
+    averaging.average(kept, trees, options.tolerance, options.max_rounds) else fail :not_converged
 
   var residuals = Map<EdgeId, F64>()
-  for number, link in measured.links { residuals[edges[number]] = link.residual(orientations) }
+  for number, link in measured.links {
+    if trees.roots[link.from] == trees.roots[link.to] {
+      residuals[edges[number]] = link.residual(orientations)
+    }
+  }
 
   Solution {
     orientations: by_id(cameras, orientations),
     residuals,
-    cycles: walks.map(walk => cycle_of(walk, cameras, edges)),
+    cycles,
+    outliers,
     parts: parts_of(trees, cameras),
   }
+}
+
+fn find_outliers(cycles: [Cycle], threshold: F64) -> Map<EdgeId, List<Size>> {
+  var outliers = Map<EdgeId, List<Size>>()
+  for position, cycle in cycles {
+    if cycle.error > threshold {
+      for step in cycle.steps { outliers.get_or_insert(step.edge, []).push(position) }
+    }
+  }
+
+  outliers
 }
 
 // Numbers each camera and edge by its position in these lists.

@@ -66,7 +66,8 @@ pub fn Graph.solve(self, options: Options = Options {}) -> Solution fails SolveE
   cameras = @cameras()
   edges = @edges()
   measured = @numbered(cameras, edges)
-  cycles = basis.walk_cycles(measured).map(walk => cycle_of(walk, cameras, edges))
+  cycles =
+    basis.walk_cycles(measured, options.threshold).map(walk => cycle_of(walk, cameras, edges))
   outliers = find_outliers(cycles, options.threshold)
 
   kept = @numbered(cameras, edges.filter(id => not outliers.has(id)))
@@ -77,7 +78,7 @@ pub fn Graph.solve(self, options: Options = Options {}) -> Solution fails SolveE
   var residuals = Map<EdgeId, F64>()
   for number, link in measured.links {
     if trees.roots[link.from] == trees.roots[link.to] {
-      residuals[edges[number]] = link.residual(orientations)
+      residuals[edges[number]] = link.disagreement(orientations).length()
     }
   }
 

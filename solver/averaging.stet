@@ -3,8 +3,12 @@
 import vectors { Vec3 }
 import extra/space { Quat }
 import ./forest { Forest }
+import ./joint
 import ./network { Network }
 import ./rotations { corrected, correction, renormalized }
+
+// An angle that rounding alone could leave between a camera and its neighbours' average.
+const rounding_error = 1e-14
 
 // Returns orientations in which each root has the identity, and each other camera is at the
 // weighted average of its neighbours' estimates. Returns none if they don't settle in `max_rounds`.
@@ -16,7 +20,11 @@ pub fn average(
 ) -> List<Quat<F64>>? {
   var orientations = chain(network, forest)
   for _ in 0..max_rounds {
-    if sweep(network, forest, edit orientations) < tolerance { return orientations }
+    // The joint step does most of the work. The sweep then shows whether each camera is at its
+    // neighbours' average, since it's accurate whatever the weights are.
+    joint_change = correct_all(network, forest, edit orientations)
+    own_change = sweep(network, forest, edit orientations)
+    if joint_change + own_change < tolerance { return orientations }
   }
 
   none
@@ -32,6 +40,35 @@ fn chain(network: Network, forest: Forest) -> List<Quat<F64>> {
   }
 
   orientations
+}
+
+// Corrects all the cameras but the roots together, and returns the largest angle that any moved by.
+fn correct_all(network: Network, forest: Forest, edit orientations: [Quat<F64>]) -> F64 {
+  scale = heaviest_unsettled(network, forest, orientations) else return 0.0
+  changes = joint.corrections(network, forest, orientations, scale)
+  var largest = 0.0
+  for camera, change in changes {
+    if forest.branches[camera] is none { continue }
+    orientations[camera] = corrected(orientations[camera], change)
+    largest = max(largest, change.length())
+  }
+
+  largest
+}
+
+// Returns the greatest weight at any camera that isn't yet at its neighbours' average.
+fn heaviest_unsettled(network: Network, forest: Forest, orientations: [Quat<F64>]) -> F64? {
+  var heaviest: F64? = none
+  for camera in forest.order {
+    if forest.branches[camera] is none { continue }
+    weight = network.heaviest_at(camera)
+    if heaviest is some(found) and weight <= found { continue }
+    if mean_correction(network, orientations, camera).length() > rounding_error {
+      heaviest = weight
+    }
+  }
+
+  heaviest
 }
 
 // Moves each camera but the roots in turn to the average of its neighbours' estimates, and returns
@@ -51,9 +88,7 @@ fn sweep(network: Network, forest: Forest, edit orientations: [Quat<F64>]) -> F6
 // Returns the weighted mean of the corrections that a camera's neighbours ask for.
 fn mean_correction(network: Network, orientations: [Quat<F64>], camera: Size) -> Vec3<F64> {
   // Weights are taken relative to the heaviest, so that their sum can't overflow or vanish.
-  var heaviest = 0.0
-  for hop in network.exits[camera] { heaviest = max(heaviest, network.links[hop.link].weight) }
-
+  heaviest = network.heaviest_at(camera)
   var sum = Vec3<F64>.zero(), total_weight = 0.0
   for hop in network.exits[camera] {
     estimate = orientations[hop.to].times(network.rotation_along(hop.reversed()))

@@ -1,6 +1,6 @@
 // Walks a cycle basis of a network, and measures how far each cycle is from closing.
 //
-// Each link outside a spanning forest (a chord) gets one cycle, which returns by a shortest path
+// Each link outside a spanning forest (a chord) gets one cycle, which returns by a short path
 // through the forest and the earlier chords. No earlier cycle has that chord, so the cycles are
 // independent. Returning through the forest alone would be simpler, but its cycles can be as long
 // as the network is wide, and a long cycle gathers more noise and implicates more links.
@@ -10,25 +10,49 @@ import ./forest { Forest }
 import ./network { Hop, Network }
 import ./paths { PathFinder }
 
+// The extra hops that it takes to go around a link of a square grid.
+const max_detour = 2
+
 // A closed walk, and the angle of the rotation that its links compose to.
 pub data Walk { hops: List<Hop>, error: F64 }
 
-pub fn walk_cycles(network: Network) -> List<Walk> {
+pub fn walk_cycles(network: Network, threshold: F64) -> List<Walk> {
   trees = forest.breadth_first(network)
   var finder = PathFinder(network.camera_count())
   for branch in trees.branches {
     if branch is some(hop) { finder.open(hop) }
   }
 
-  var walks = List<Walk>()
+  // How many failing cycles each link has been on since it was last on a passing one.
+  var suspicion = List.filled(network.links.size, 0), walks = List<Walk>()
   for chord in chords_outward(network, trees) {
-    var hops = finder.shortest(chord.to, chord.from) else panic("the forest joins a chord's ends")
+    var hops = way_back(edit finder, chord, suspicion)
     hops.insert(0, chord)
-    walks.push(Walk { hops, error: closing_error(network, hops) })
+    error = closing_error(network, hops)
+    for hop in hops {
+      suspicion[hop.link] = if error > threshold { suspicion[hop.link] + 1 } else { 0 }
+    }
+
+    walks.push(Walk { hops, error })
     finder.open(chord)
   }
 
   walks
+}
+
+// Returns a path from a chord's end to its start. Every cycle through a bad link gets its good
+// links flagged too, so the path makes a short detour if that avoids the most suspect ones.
+fn way_back(edit finder: PathFinder, chord: Hop, suspicion: [Int]) -> List<Hop> {
+  var path = finder.shortest(chord.to, chord.from, suspicion.size, _ => true)
+    else panic("the forest joins a chord's ends")
+
+  max_hops = path.size + max_detour
+  while path.map(hop => suspicion[hop.link]).max() is some(worst) and worst > 0 {
+    path =
+      finder.shortest(chord.to, chord.from, max_hops, link => suspicion[link] < worst) else break
+  }
+
+  path
 }
 
 // Returns the chords from the roots outward, so that each has earlier ones nearby to return by.

@@ -1,5 +1,6 @@
 // The graph as the solver sees it, with cameras and edges numbered from 0 so that it can use lists.
 
+import vectors { Vec3 }
 import extra/space { Quat }
 import ./rotations { correction }
 
@@ -25,6 +26,13 @@ pub fn Network.new(camera_count: Size, take links: List<Link>) -> Network {
 
 pub fn Network.camera_count(self) -> Size { @exits.size }
 
+// Returns the greatest weight of a camera's links, or 0 if it has none.
+pub fn Network.heaviest_at(self, camera: Size) -> F64 {
+  var heaviest = 0.0
+  for hop in @exits[camera] { heaviest = max(heaviest, @links[hop.link].weight) }
+  heaviest
+}
+
 // Returns what turns the orientation at the start of a hop into the one at its end.
 pub fn Network.rotation_along(self, hop: Hop) -> Quat<F64> {
   link = @links[hop.link]
@@ -33,7 +41,7 @@ pub fn Network.rotation_along(self, hop: Hop) -> Quat<F64> {
 
 pub fn Hop.reversed(self) -> Hop { Hop { link: @link, from: @to, to: @from } }
 
-// Returns the angle between the link's rotation and the one that these orientations give it.
-pub fn Link.residual(self, orientations: [Quat<F64>]) -> F64 {
-  correction(orientations[@to], orientations[@from].times(@rotation)).length()
+// Returns the correction that this link asks of its `to` camera. Its length is the link's residual.
+pub fn Link.disagreement(self, orientations: [Quat<F64>]) -> Vec3<F64> {
+  correction(orientations[@to], orientations[@from].times(@rotation))
 }

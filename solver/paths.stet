@@ -32,15 +32,24 @@ pub fn PathFinder.open(edit self, hop: Hop) {
   @exits[hop.to].push(hop.reversed())
 }
 
-// Returns a path with the fewest hops between two different cameras, if there is one.
-pub fn PathFinder.shortest(edit self, from: Size, to: Size) -> List<Hop>? {
+// Returns a path with the fewest hops between two different cameras, over the open links that pass
+// `may_use`. Returns none if there isn't one of at most `max_hops`.
+pub fn PathFinder.shortest(
+  edit self,
+  from: Size,
+  to: Size,
+  max_hops: Int,
+  may_use: fn(Size) -> Bool,
+) -> List<Hop>? {
   var forward = @start_wave(from), backward = @start_wave(to)
-  while not forward.front.is_empty() and not backward.front.is_empty() {
+  for _ in 0..max_hops {
+    if forward.front.is_empty() or backward.front.is_empty() { break }
+
     // Spreading the cheaper wave avoids going through all the links of a busy camera.
     meeting = if forward.exit_count <= backward.exit_count {
-      @spread(edit forward, backward.mark)
+      @spread(edit forward, backward.mark, may_use)
     } else {
-      @spread(edit backward, forward.mark)?.reversed()
+      @spread(edit backward, forward.mark, may_use)?.reversed()
     }
 
     if meeting is some(hop) { return @path_through(from, hop, to) }
@@ -56,12 +65,17 @@ fn PathFinder.start_wave(edit self, camera: Size) -> Wave {
 }
 
 // Moves a wave on by one hop. If it meets the other wave, returns the hop that joins them.
-fn PathFinder.spread(edit self, edit wave: Wave, other_mark: Int) -> Hop? {
+fn PathFinder.spread(
+  edit self,
+  edit wave: Wave,
+  other_mark: Int,
+  may_use: fn(Size) -> Bool,
+) -> Hop? {
   front = replace(edit wave.front, [])
   wave.exit_count = 0
   for camera in front {
     for hop in reverse @exits[camera] {
-      if @marks[hop.to] == wave.mark { continue }
+      if @marks[hop.to] == wave.mark or not may_use(hop.link) { continue }
       if @marks[hop.to] == other_mark { return hop }
       @marks[hop.to] = wave.mark
       @arrivals[hop.to] = hop

@@ -29,11 +29,29 @@ test "a quaternion and its negative are the same measurement, even at half a tur
 }
 
 test "a loop's error is shared equally among its edges" {
-  count = 6
+  count = each(6, 3000)
   var scene = Scene(count, seed: 2)
   for camera in 1..count { scene.measure(camera - 1, camera) }
   scene.measure(count - 1, 0, error: 0.06)
-  expect scene.graph.solve().residuals.all((_, angle) => (angle - 0.06 / F64(count)).abs() < 1e-8)
+  expect scene.graph.solve().residuals.all((_, angle) => (angle - 0.06 / F64(count)).abs() < 1e-10)
+}
+
+test "a very heavy edge takes none of a loop's error, and the rest share it" {
+  var scene = Scene(6, seed: 2)
+  heavy = scene.measure(2, 3, weight: 1e9)
+  for camera in [1, 2, 4, 5] { scene.measure(camera - 1, camera) }
+  scene.measure(5, 0, error: 0.05)
+  for edge, angle in scene.graph.solve().residuals {
+    expect (angle - if edge == heavy { 0.0 } else { 0.01 }).abs() < 1e-6
+  }
+}
+
+test "a wide graph settles in a few rounds" {
+  var strip = Scene(200, seed: 4), grid = Scene(400, seed: 4)
+  strip.measure_strip(reach: 4, error: 0.01)
+  grid.measure_grid(width: 20, error: 0.01)
+  expect strip.graph.solve(Options { max_rounds: 8 }) succeeds
+  expect grid.graph.solve(Options { max_rounds: 8 }) succeeds
 }
 
 test "orientations that haven't settled aren't returned" {
@@ -77,5 +95,97 @@ test "no small turn of a camera makes the orientations fit better" (generated: P
         expect weighted_squared_error(scene.graph, turned) >= least
       }
     }
+  }
+}
+
+// The spec's own method: starting from the truth, move each camera but the first to the average of
+// its neighbours' estimates, many times over. Every camera has to be connected to the first.
+fn average_plainly(scene: Scene) -> Map<CameraId, Rotation> {
+  var orientations = Map<CameraId, Rotation>()
+  for number, camera in scene.cameras { orientations[camera] = scene.true_rotation(0, number) }
+  for _ in 0..500 {
+    for camera in scene.cameras[1..] {
+      orientations[camera] = neighbours_average(scene.graph, orientations, camera)
+    }
+  }
+
+  orientations
+}
+
+fn neighbours_average(
+  graph: Graph,
+  orientations: Map<CameraId, Rotation>,
+  camera: CameraId,
+) -> Rotation {
+  own = orientations.get(camera) else panic("every camera is oriented")
+  var sum = vec3(0.0, 0.0, 0.0), total_weight = 0.0
+  for id in graph.edges() {
+    edge = graph.edge(id) else panic("a listed edge is present")
+    if edge.from != camera and edge.to != camera { continue }
+    (other, rotation) = if edge.to == camera {
+      (edge.from, edge.rotation)
+    } else {
+      (edge.to, edge.rotation.inverse())
+    }
+
+    estimate = (orientations.get(other) else panic("every camera is oriented")).times(rotation)
+    sum += own.inverse().times(estimate).to_rotation_vector() * edge.weight
+    total_weight += edge.weight
+  }
+
+  own.times(Quat.from_rotation_vector(sum / total_weight))
+}
+
+test "the answer is the one that plain averaging reaches" {
+  var scene = Scene(6, seed: each(1..4))
+  scene.measure_grid(width: 3, error: 0.2)
+  scene.measure(5, 0, error: 0.2, weight: 2.5)
+  found = scene.graph.solve(Options { threshold: F64.infinity() }).orientations
+  for camera, expected in average_plainly(scene) {
+    expect found.get(camera) is some(orientation) and angle_between(orientation, expected) < 1e-9
+  }
+}
+
+test "each camera ends at its neighbours' average, however far apart the weights are" (
+  generated: Pairs,
+  seed: u8,
+  decades: u8,
+) {
+  expect_averages(generated, seed, decades)
+}
+
+test "cameras settle when their links are far lighter than others in their part" {
+  expect_averages(
+    [(1, 0), (0, 1), (0, 1), (3, 2), (0, 1), (0, 1), (0, 1), (2, 0), (0, 1), (1, 0), (3, 2)],
+    seed: 249,
+    decades: 56,
+  )
+}
+
+fn expect_averages(pairs: Pairs, seed: u8, decades: u8) {
+  var scene = Scene(9, seed)
+  for (from, to) in without_loops(pairs) {
+    scene.measure(from, to, error: 0.009, weight: 10.0.powi(scene.rng.below(Int(decades) + 1)))
+  }
+
+  solution = scene.graph.solve()
+  for camera, orientation in solution.orientations {
+    if solution.parts.any(part => part.fixed == camera) { continue }
+    expect angle_between(
+      orientation,
+      neighbours_average(scene.graph, solution.orientations, camera),
+    ) < 1e-9
+  }
+}
+
+test "errors so small that their squares round to zero are harmless" {
+  for exponent in -1640..-1590 {
+    var graph = Graph.new()
+    cameras = List.filled_by(4, _ => graph.add_camera())
+    for (from, to) in [(0, 1), (1, 2), (2, 3), (3, 1), (1, 3), (2, 3)] {
+      graph.add_edge(cameras[from], cameras[to], about_z(10.0.pow(F64(exponent) / 10.0)))
+    }
+
+    expect graph.solve().residuals.all((_, angle) => angle < 1e-150)
   }
 }

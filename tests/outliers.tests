@@ -57,6 +57,23 @@ test "one wrong edge on any cycle is flagged, and spoils no orientation" (
   }
 }
 
+test "among cameras that all see each other, a wrong edge costs few good ones, wherever it is" {
+  count = 10
+  wrong_pair = (each(0..count), each(0..count))
+  if wrong_pair.0 >= wrong_pair.1 { return }
+
+  var scene = Scene(count, seed: 5)
+  for to in 0..count {
+    for from in 0..to {
+      scene.measure(from, to, error: if (from, to) == wrong_pair { 1.0 } else { 0.0 })
+    }
+  }
+
+  solution = scene.graph.solve()
+  expect 3 <= solution.outliers.size <= 5
+  expect solution.parts.size == 1
+}
+
 fn noisy_scene(pairs: Pairs, seed: u8) -> Scene {
   var scene = Scene(9, seed)
   for (from, to) in without_loops(pairs) {

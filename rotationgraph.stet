@@ -74,6 +74,7 @@ pub fn Graph.edge(self, id: EdgeId) -> Edge? { @edge_entries.get(id)?.edge }
 // Returns the cameras in the order that they were added.
 pub fn Graph.cameras(self) -> List<CameraId> {
   claim every id: CameraId { result.has(id) == @has_camera(id) }
+  claim are_distinct(result)
 
   @camera_entries.ids().sorted_by(id => @camera_entries.at(id).serial)
 }
@@ -194,4 +195,10 @@ pub fn Graph.remove_camera(edit self, id: CameraId) -> ignorable Bool {
 
 spec fn Graph.touches(self, id: EdgeId, camera: CameraId) -> Bool {
   @edge(id) is some(edge) and (edge.from == camera or edge.to == camera)
+}
+
+spec fn are_distinct(cameras: [CameraId]) -> Bool {
+  every j in 0..cameras.size {
+    every i in 0..j { cameras[i] != cameras[j] }
+  }
 }

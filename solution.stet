@@ -60,6 +60,22 @@ pub fn Solution.isolated_cameras(self) -> List<CameraId> {
 
 // Flags the edges on cycles that don't close, and averages the rest into orientations.
 pub fn Graph.solve(self, options: Options = Options {}) -> Solution fails SolveError {
+  claim if succeeds {
+    reports_failing_cycles(result.outliers, result.cycles, options.threshold)
+  }
+
+  claim if succeeds {
+    every id: CameraId {
+      if @has_camera(id) { result.orientations.has(id) }
+    }
+  }
+
+  claim if succeeds {
+    every part in result.parts {
+      identical(result.orientations.get(part.fixed), some(Rotation.identity()))
+    }
+  }
+
   if not (options.threshold >= 0.0) { fail :invalid_threshold }
   if not (options.tolerance > 0.0) { fail :invalid_tolerance }
 
@@ -92,10 +108,29 @@ pub fn Graph.solve(self, options: Options = Options {}) -> Solution fails SolveE
 }
 
 fn find_outliers(cycles: [Cycle], threshold: F64) -> Map<EdgeId, List<Size>> {
+  claim reports_failing_cycles(result, cycles, threshold)
+
   var outliers = Map<EdgeId, List<Size>>()
   for position, cycle in cycles {
+    invariant reports_failing_cycles(outliers, cycles[..position], threshold)
+
     if cycle.error > threshold {
-      for step in cycle.steps { outliers.get_or_insert(step.edge, []).push(position) }
+      spec before = outliers
+      for done, step in cycle.steps {
+        invariant every edge: EdgeId {
+          if outliers.get(edge) is some(positions) { positions.size > 0 }
+        }
+
+        invariant every edge: EdgeId {
+          every other: Size {
+            blames(outliers, edge, other)
+              == (blames(before, edge, other)
+                or (other == position and passes_along(cycle.steps[..done], edge)))
+          }
+        }
+
+        outliers.get_or_insert(step.edge, []).push(position)
+      }
     }
   }
 
@@ -104,6 +139,8 @@ fn find_outliers(cycles: [Cycle], threshold: F64) -> Map<EdgeId, List<Size>> {
 
 // Numbers each camera and edge by its position in these lists.
 fn Graph.numbered(self, cameras: [CameraId], edges: [EdgeId]) -> Network {
+  claim result.camera_count() == cameras.size
+
   var numbers = List<Size>.filled(cameras.size, 0)
   for number, id in cameras { numbers[@camera_entries.position_of(id)] = number }
 
@@ -121,8 +158,18 @@ fn Graph.numbered(self, cameras: [CameraId], edges: [EdgeId]) -> Network {
 }
 
 fn by_id(cameras: [CameraId], orientations: [Rotation]) -> Map<CameraId, Rotation> {
+  proved require are_distinct(cameras), orientations.size == cameras.size
+  claim every number, id in cameras { identical(result.get(id), some(orientations[number])) }
+
   var map = Map<CameraId, Rotation>()
-  for number, id in cameras { map[id] = orientations[number] }
+  for number, id in cameras {
+    invariant every earlier in 0..number {
+      identical(map.get(cameras[earlier]), some(orientations[earlier]))
+    }
+
+    map[id] = orientations[number]
+  }
+
   map
 }
 
@@ -137,11 +184,45 @@ fn cycle_of(walk: Walk, cameras: [CameraId], edges: [EdgeId]) -> Cycle {
 }
 
 fn parts_of(trees: Forest, cameras: [CameraId]) -> List<Part> {
+  claim every part in result {
+    any root in trees.roots { cameras.get(root) == part.fixed }
+  }
+
   var by_root = Map<Size, Part>()
   for number, root in trees.roots {
+    invariant every key, part in by_root { trees.roots.has(key) and cameras.get(key) == part.fixed }
+
     by_root.get_or_insert(root, Part { fixed: cameras[root], cameras: [] }).cameras
       .push(cameras[number])
   }
 
   by_root.values()
+}
+
+// Each flagged edge is reported with at least one cycle, and those are exactly the cycles through
+// it that exceed the threshold.
+spec fn reports_failing_cycles(
+  outliers: Map<EdgeId, List<Size>>,
+  cycles: [Cycle],
+  threshold: F64,
+) -> Bool {
+  (every edge: EdgeId {
+    if outliers.get(edge) is some(positions) { positions.size > 0 }
+  })
+    and every edge: EdgeId {
+      every position: Size {
+        blames(outliers, edge, position)
+          == (position < cycles.size
+            and cycles[position].error > threshold
+            and passes_along(cycles[position].steps, edge))
+      }
+    }
+}
+
+spec fn blames(outliers: Map<EdgeId, List<Size>>, edge: EdgeId, position: Size) -> Bool {
+  outliers.get(edge) is some(positions) and positions.has(position)
+}
+
+spec fn passes_along(steps: [Step], edge: EdgeId) -> Bool {
+  any step in steps { step.edge == edge }
 }

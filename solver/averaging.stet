@@ -18,8 +18,14 @@ pub fn average(
   tolerance: F64,
   max_rounds: Size,
 ) -> List<Quat<F64>>? {
+  claim if result is some(found) {
+    found.size == network.camera_count() and fixes_roots(forest, found)
+  }
+
   var orientations = chain(network, forest)
   for _ in 0..max_rounds {
+    invariant orientations.size == network.camera_count() and fixes_roots(forest, orientations)
+
     // The joint step does most of the work. The sweep then shows whether each camera is at its
     // neighbours' average, since it's accurate whatever the weights are.
     joint_change = correct_all(network, forest, edit orientations)
@@ -32,6 +38,8 @@ pub fn average(
 
 // Returns the orientations that the forest's links give, with the identity at each root.
 fn chain(network: Network, forest: Forest) -> List<Quat<F64>> {
+  claim result.size == network.camera_count() and fixes_roots(forest, result)
+
   var orientations = List.filled(network.camera_count(), Quat<F64>.identity())
   for camera in forest.order {
     branch = forest.branches[camera] else continue
@@ -44,6 +52,8 @@ fn chain(network: Network, forest: Forest) -> List<Quat<F64>> {
 
 // Corrects all the cameras but the roots together, and returns the largest angle that any moved by.
 fn correct_all(network: Network, forest: Forest, edit orientations: [Quat<F64>]) -> F64 {
+  claim if fixes_roots(forest, old orientations) { fixes_roots(forest, orientations) }
+
   scale = heaviest_unsettled(network, forest, orientations) else return 0.0
   changes = joint.corrections(network, forest, orientations, scale)
   var largest = 0.0
@@ -74,6 +84,8 @@ fn heaviest_unsettled(network: Network, forest: Forest, orientations: [Quat<F64>
 // Moves each camera but the roots in turn to the average of its neighbours' estimates, and returns
 // the largest angle that any moved by.
 fn sweep(network: Network, forest: Forest, edit orientations: [Quat<F64>]) -> F64 {
+  claim if fixes_roots(forest, old orientations) { fixes_roots(forest, orientations) }
+
   var largest = 0.0
   for camera in forest.order {
     if forest.branches[camera] is none { continue }
@@ -98,4 +110,10 @@ fn mean_correction(network: Network, orientations: [Quat<F64>], camera: Size) ->
   }
 
   sum / total_weight
+}
+
+pub spec fn fixes_roots(forest: Forest, orientations: [Quat<F64>]) -> Bool {
+  every camera in 0..min(orientations.size, forest.branches.size) {
+    if forest.branches[camera] is none { identical(orientations[camera], Quat<F64>.identity()) }
+  }
 }

@@ -28,20 +28,29 @@ fn goes_before(a: Candidate, b: Candidate) -> Bool {
 
 // This is Prim's algorithm. Priorities have to be above zero.
 fn grow(network: Network, priority_of: fn(Link) -> F64) -> Forest {
-  count = network.camera_count()
-  var order = List<Size>()
-  var branches = List<Hop?>.filled(count, none)
-  var roots = List<Size>.filled(count, 0)
-  var is_placed = List.filled(count, false), best_priority = List.filled(count, 0.0)
-  var is_branch = List.filled(network.links.size, false)
-  var candidates = Heap<Candidate>(), serial = 0
+  claim result.fits(network)
 
+  count = network.camera_count()
+  var forest = Forest {
+    order: [],
+    branches: List<Hop?>.filled(count, none),
+    roots: List<Size>.filled_by(count, camera => camera),
+    is_branch: List.filled(network.links.size, false),
+  }
+
+  var is_placed = List.filled(count, false), best_priority = List.filled(count, 0.0)
+  var candidates = Heap<Candidate>(), serial = 0
   for root in 0..count {
+    invariant forest.fits(network) and forest.covers_only(is_placed)
+
+    if is_placed[root] { continue }
     var camera: Size = root
-    while not is_placed[camera] {
-      is_placed[camera] = true
-      roots[camera] = root
-      order.push(camera)
+    is_placed[root] = true
+    loop {
+      invariant forest.fits(network) and forest.covers_only(is_placed)
+      invariant is_placed[root] and forest.branches[root] is none
+
+      forest.order.push(camera)
       for hop in network.exits[camera] {
         priority = priority_of(network.links[hop.link])
         if not is_placed[hop.to] and priority > best_priority[hop.to] {
@@ -51,15 +60,45 @@ fn grow(network: Network, priority_of: fn(Link) -> F64) -> Forest {
         }
       }
 
-      while candidates.pop(goes_before) is some(next) {
-        if is_placed[next.hop.to] { continue }
-        camera = next.hop.to
-        branches[camera] = next.hop
-        is_branch[next.hop.link] = true
-        break
-      }
+      branch = next_branch(edit candidates, is_placed) else break
+      camera = branch.to
+      is_placed[camera] = true
+      forest.roots[camera] = root
+      forest.branches[camera] = branch
+      forest.is_branch[branch.link] = true
     }
   }
 
-  Forest { order, branches, roots, is_branch }
+  forest
+}
+
+fn next_branch(edit candidates: Heap<Candidate>, is_placed: [Bool]) -> Hop? {
+  claim if result is some(hop) { is_placed.get(hop.to) == false }
+
+  while candidates.pop(goes_before) is some(next) {
+    if not is_placed[next.hop.to] { return next.hop }
+  }
+
+  none
+}
+
+// The lists have an item for each camera or link, and no root has a parent.
+pub spec fn Forest.fits(self, network: Network) -> Bool {
+  @roots.size == network.camera_count()
+    and @branches.size == network.camera_count()
+    and @is_branch.size == network.links.size
+    and every root in @roots { root < @branches.size and @branches[root] is none }
+}
+
+// No tree has reached a camera that isn't placed.
+spec fn Forest.covers_only(self, is_placed: [Bool]) -> Bool {
+  is_placed.size == @roots.size
+    and is_placed.size == @branches.size
+    and every camera, root in @roots {
+      if is_placed[camera] {
+        is_placed.get(root) == true
+      } else {
+        root == camera and @branches[camera] is none
+      }
+    }
 }

@@ -61,6 +61,10 @@ pub fn Solution.isolated_cameras(self) -> List<CameraId> {
 // Flags the edges on cycles that don't close, and averages the rest into orientations.
 pub fn Graph.solve(self, options: Options = Options {}) -> Solution fails SolveError {
   claim if succeeds {
+    every cycle in result.cycles { @has_closed_walk(cycle.steps) }
+  }
+
+  claim if succeeds {
     reports_failing_cycles(result.outliers, result.cycles, options.threshold)
   }
 
@@ -140,19 +144,24 @@ fn find_outliers(cycles: [Cycle], threshold: F64) -> Map<EdgeId, List<Size>> {
 // Numbers each camera and edge by its position in these lists.
 fn Graph.numbered(self, cameras: [CameraId], edges: [EdgeId]) -> Network {
   claim result.camera_count() == cameras.size
+  claim @is_numbered(result.links, cameras, edges)
 
-  var numbers = List<Size>.filled(cameras.size, 0)
-  for number, id in cameras { numbers[@camera_entries.position_of(id)] = number }
+  var numbers = Map<CameraId, Size>()
+  for number, id in cameras {
+    invariant every camera, found in numbers { cameras.get(found) == camera }
 
-  links = edges.map(id => {
-    edge = @edge_entries.at(id).edge
-    Link {
-      from: numbers[@camera_entries.position_of(edge.from)],
-      to: numbers[@camera_entries.position_of(edge.to)],
-      rotation: edge.rotation,
-      weight: edge.weight,
-    }
-  })
+    numbers[id] = number
+  }
+
+  var links = List<Link>()
+  for done, id in edges {
+    invariant @is_numbered(links, cameras, edges[..done])
+
+    edge = @edge(id) else panic("only edges that are present are listed")
+    from = numbers.get(edge.from) else panic("an edge's cameras are present")
+    to = numbers.get(edge.to) else panic("an edge's cameras are present")
+    links.push(Link { from, to, rotation: edge.rotation, weight: edge.weight })
+  }
 
   Network(cameras.size, links)
 }
@@ -225,4 +234,25 @@ spec fn blames(outliers: Map<EdgeId, List<Size>>, edge: EdgeId, position: Size) 
 
 spec fn passes_along(steps: [Step], edge: EdgeId) -> Bool {
   any step in steps { step.edge == edge }
+}
+
+// Each step crosses an edge that's present, and ends where the next one, or else the first, starts.
+spec fn Graph.has_closed_walk(self, steps: [Step]) -> Bool {
+  steps.size > 0
+    and steps[steps.size - 1].to == steps[0].from
+    and (every i in 1..steps.size { steps[i - 1].to == steps[i].from })
+    and every step in steps {
+      @edge(step.edge) is some(edge)
+        and ((step.from == edge.from and step.to == edge.to)
+          or (step.from == edge.to and step.to == edge.from))
+    }
+}
+
+// Each link joins the same cameras as the edge with its number.
+spec fn Graph.is_numbered(self, links: [Link], cameras: [CameraId], edges: [EdgeId]) -> Bool {
+  links.size == edges.size and every number, link in links {
+    @edge(edges[number]) is some(edge)
+      and cameras.get(link.from) == edge.from
+      and cameras.get(link.to) == edge.to
+  }
 }

@@ -7,7 +7,7 @@
 
 import extra/space { Quat }
 import ./forest { Forest }
-import ./network { Hop, Network }
+import ./network { Hop, Link, Network, is_walk }
 import ./paths { PathFinder }
 
 // The extra hops that it takes to go around a link of a square grid.
@@ -17,8 +17,10 @@ const max_detour = 2
 pub data Walk { hops: List<Hop>, error: F64 }
 
 pub fn walk_cycles(network: Network, threshold: F64) -> List<Walk> {
+  claim every walk in result { walk.is_closed(network.links) }
+
   trees = forest.breadth_first(network)
-  var finder = PathFinder(network.camera_count())
+  var finder = PathFinder(network.camera_count(), network.links)
   for branch in trees.branches {
     if branch is some(hop) { finder.open(hop) }
   }
@@ -26,6 +28,8 @@ pub fn walk_cycles(network: Network, threshold: F64) -> List<Walk> {
   // How many failing cycles each link has been on since it was last on a passing one.
   var suspicion = List.filled(network.links.size, 0), walks = List<Walk>()
   for chord in chords_outward(network, trees) {
+    invariant every walk in walks { walk.is_closed(network.links) }
+
     var hops = way_back(edit finder, chord, suspicion)
     hops.insert(0, chord)
     error = closing_error(network, hops)
@@ -43,6 +47,8 @@ pub fn walk_cycles(network: Network, threshold: F64) -> List<Walk> {
 // Returns a path from a chord's end to its start. Every cycle through a bad link gets its good
 // links flagged too, so the path makes a short detour if that avoids the most suspect ones.
 fn way_back(edit finder: PathFinder, chord: Hop, suspicion: [Int]) -> List<Hop> {
+  claim is_walk(finder.links, result, chord.to, chord.from)
+
   var path = finder.shortest(chord.to, chord.from, suspicion.size, _ => true)
     else panic("the forest joins a chord's ends")
 
@@ -57,6 +63,8 @@ fn way_back(edit finder: PathFinder, chord: Hop, suspicion: [Int]) -> List<Hop> 
 
 // Returns the chords from the roots outward, so that each has earlier ones nearby to return by.
 fn chords_outward(network: Network, trees: Forest) -> List<Hop> {
+  claim every chord in result { chord.follows(network.links) }
+
   var ranks = List.filled(network.camera_count(), 0)
   for rank, camera in trees.order { ranks[camera] = rank }
 
@@ -75,4 +83,8 @@ fn closing_error(network: Network, hops: [Hop]) -> F64 {
   var total = Quat<F64>.identity()
   for hop in hops { total = total.times(network.rotation_along(hop)) }
   total.to_rotation_vector().length()
+}
+
+pub spec fn Walk.is_closed(self, links: [Link]) -> Bool {
+  @hops.first() is some(first) and is_walk(links, @hops, first.from, first.from)
 }

@@ -42,6 +42,7 @@ fn grow(network: Network, priority_of: fn(Link) -> F64) -> Forest {
   var candidates = Heap<Candidate>(), serial = 0
   for root in 0..count {
     invariant forest.fits(network) and forest.covers_only(is_placed)
+    invariant are_links(candidates.items(), network)
 
     if is_placed[root] { continue }
     var camera: Size = root
@@ -49,9 +50,12 @@ fn grow(network: Network, priority_of: fn(Link) -> F64) -> Forest {
     loop {
       invariant forest.fits(network) and forest.covers_only(is_placed)
       invariant is_placed[root] and forest.branches[root] is none
+      invariant are_links(candidates.items(), network)
 
       forest.order.push(camera)
       for hop in network.exits[camera] {
+        invariant are_links(candidates.items(), network)
+
         priority = priority_of(network.links[hop.link])
         if not is_placed[hop.to] and priority > best_priority[hop.to] {
           best_priority[hop.to] = priority
@@ -74,6 +78,13 @@ fn grow(network: Network, priority_of: fn(Link) -> F64) -> Forest {
 
 fn next_branch(edit candidates: Heap<Candidate>, is_placed: [Bool]) -> Hop? {
   claim if result is some(hop) { is_placed.get(hop.to) == false }
+  claim if result is some(hop) {
+    any candidate in (old candidates).items() { candidate.hop == hop }
+  }
+
+  claim every candidate in candidates.items() {
+    any earlier in (old candidates).items() { earlier.hop == candidate.hop }
+  }
 
   while candidates.pop(goes_before) is some(next) {
     if not is_placed[next.hop.to] { return next.hop }
@@ -82,11 +93,14 @@ fn next_branch(edit candidates: Heap<Candidate>, is_placed: [Bool]) -> Hop? {
   none
 }
 
-// The lists have an item for each camera or link, and no root has a parent.
+// The lists have an item for each camera or link, each branch is a link, and no root has a parent.
 pub spec fn Forest.fits(self, network: Network) -> Bool {
   @roots.size == network.camera_count()
     and @branches.size == network.camera_count()
     and @is_branch.size == network.links.size
+    and (every branch in @branches {
+      if branch is some(hop) { hop.follows(network.links) }
+    })
     and every root in @roots { root < @branches.size and @branches[root] is none }
 }
 
@@ -101,4 +115,8 @@ spec fn Forest.covers_only(self, is_placed: [Bool]) -> Bool {
         root == camera and @branches[camera] is none
       }
     }
+}
+
+spec fn are_links(candidates: [Candidate], network: Network) -> Bool {
+  every candidate in candidates { candidate.hop.follows(network.links) }
 }

@@ -12,10 +12,24 @@ pub data Hop { link: Size, from: Size, to: Size }
 
 // `exits` has the hops that leave each camera.
 pub type Network { pub readonly links: List<Link>, pub readonly exits: List<List<Hop>> }
+  claim every link in @links { link.from < @exits.size and link.to < @exits.size }
+  claim every camera, hops in @exits {
+    every hop in hops { hop.from == camera and hop.follows(@links) }
+  }
 
 pub fn Network.new(camera_count: Size, take links: List<Link>) -> Network {
+  claim identical(result.links, old links) and result.camera_count() == camera_count
+
   var exits = List.filled(camera_count, List<Hop>())
   for number, link in links {
+    invariant every earlier in links[..number] {
+      earlier.from < camera_count and earlier.to < camera_count
+    }
+
+    invariant every camera, hops in exits {
+      every hop in hops { hop.from == camera and hop.follows(links) }
+    }
+
     hop = Hop { link: number, from: link.from, to: link.to }
     exits[link.from].push(hop)
     exits[link.to].push(hop.reversed())
@@ -44,4 +58,19 @@ pub fn Hop.reversed(self) -> Hop { Hop { link: @link, from: @to, to: @from } }
 // Returns the correction that this link asks of its `to` camera. Its length is the link's residual.
 pub fn Link.disagreement(self, orientations: [Quat<F64>]) -> Vec3<F64> {
   correction(orientations[@to], orientations[@from].times(@rotation))
+}
+
+// The hop goes from one end of its link to the other.
+pub spec fn Hop.follows(self, links: [Link]) -> Bool {
+  links.get(@link) is some(link)
+    and ((@from == link.from and @to == link.to) or (@from == link.to and @to == link.from))
+}
+
+// The hops lead from one camera to another, each starting where the one before it ended.
+pub spec fn is_walk(links: [Link], hops: [Hop], from: Size, to: Size) -> Bool {
+  hops.size > 0
+    and hops[0].from == from
+    and hops[hops.size - 1].to == to
+    and (every hop in hops { hop.follows(links) })
+    and every i in 1..hops.size { hops[i - 1].to == hops[i].from }
 }

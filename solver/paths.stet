@@ -1,8 +1,9 @@
 // Finds short paths in a network whose links are opened one at a time.
 
-import ./network { Hop }
+import ./network { Hop, Link, is_walk }
 
 pub type PathFinder {
+  pub readonly links: [Link],
   // The hops that leave each camera along open links.
   exits: List<List<Hop>>,
   // The mark of the last wave to reach each camera. Each wave has a new one, so that a search
@@ -12,14 +13,21 @@ pub type PathFinder {
   // The hop by which that wave reached each camera.
   arrivals: List<Hop?>,
 }
+  claim every camera, hops in @exits {
+    every hop in hops { hop.from == camera and hop.follows(@links) }
+  }
+  claim every camera, arrival in @arrivals {
+    if arrival is some(hop) { hop.to == camera and hop.follows(@links) }
+  }
 
 // One half of a search, which spreads out from one end of the path. `exit_count` counts the hops
 // that leave the cameras in `front`, which is the work of spreading one step further.
 type Wave { mark: Int, front: List<Size>, exit_count: Int }
 
 // Returns a finder with no open links.
-pub fn PathFinder.new(camera_count: Size) -> PathFinder {
+pub fn PathFinder.new(camera_count: Size, links: [Link]) -> PathFinder {
   PathFinder {
+    links,
     exits: List.filled(camera_count, List<Hop>()),
     marks: List.filled(camera_count, 0),
     arrivals: List<Hop?>.filled(camera_count, none),
@@ -28,6 +36,8 @@ pub fn PathFinder.new(camera_count: Size) -> PathFinder {
 
 // Opens a link in both directions.
 pub fn PathFinder.open(edit self, hop: Hop) {
+  proved require hop.follows(@links)
+
   @exits[hop.from].push(hop)
   @exits[hop.to].push(hop.reversed())
 }
@@ -41,6 +51,8 @@ pub fn PathFinder.shortest(
   max_hops: Int,
   may_use: fn(Size) -> Bool,
 ) -> List<Hop>? {
+  claim if result is some(path) { is_walk(@links, path, from, to) }
+
   var forward = @start_wave(from), backward = @start_wave(to)
   for _ in 0..max_hops {
     if forward.front.is_empty() or backward.front.is_empty() { break }
@@ -71,6 +83,8 @@ fn PathFinder.spread(
   other_mark: Int,
   may_use: fn(Size) -> Bool,
 ) -> Hop? {
+  claim if result is some(hop) { hop.follows(@links) }
+
   front = replace(edit wave.front, [])
   wave.exit_count = 0
   for camera in front {
@@ -89,8 +103,13 @@ fn PathFinder.spread(
 
 // Follows both waves back from the hop where they met.
 fn PathFinder.path_through(self, from: Size, meeting: Hop, to: Size) -> List<Hop> {
+  proved require meeting.follows(@links)
+  claim is_walk(@links, result, from, to)
+
   var path: List<Hop> = [meeting], camera = meeting.from
   while camera != from {
+    invariant is_walk(@links, path.reversed(), camera, meeting.to)
+
     hop = @arrival_at(camera)
     path.push(hop)
     camera = hop.from
@@ -99,6 +118,8 @@ fn PathFinder.path_through(self, from: Size, meeting: Hop, to: Size) -> List<Hop
   path.reverse()
   camera = meeting.to
   while camera != to {
+    invariant is_walk(@links, path, from, camera)
+
     hop = @arrival_at(camera)
     path.push(hop.reversed())
     camera = hop.from

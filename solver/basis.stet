@@ -18,6 +18,8 @@ pub data Walk { hops: List<Hop>, error: F64 }
 
 pub fn walk_cycles(network: Network, threshold: F64) -> List<Walk> {
   claim every walk in result { walk.is_closed(network.links) }
+  claim result.size
+    == network.links.size - network.camera_count() + forest.breadth_first(network).tree_count()
 
   trees = forest.breadth_first(network)
   var finder = PathFinder(network.camera_count(), network.links)
@@ -63,7 +65,9 @@ fn way_back(edit finder: PathFinder, chord: Hop, suspicion: [Int]) -> List<Hop> 
 
 // Returns the chords from the roots outward, so that each has earlier ones nearby to return by.
 fn chords_outward(network: Network, trees: Forest) -> List<Hop> {
+  proved require trees.fits(network)
   claim every chord in result { chord.follows(network.links) }
+  claim result.size == network.links.size - trees.is_branch.count(is_used => is_used)
 
   var ranks = List.filled(network.camera_count(), 0)
   for rank, camera in trees.order { ranks[camera] = rank }

@@ -41,20 +41,20 @@ fn grow(network: Network, priority_of: fn(Link) -> F64) -> Forest {
   var is_placed = List.filled(count, false), best_priority = List.filled(count, 0.0)
   var candidates = Heap<Candidate>(), serial = 0
   for root in 0..count {
-    invariant forest.fits(network) and forest.covers_only(is_placed)
-    invariant are_links(candidates.items(), network)
+    invariant forest.fits(network) and forest.covers_only(network, is_placed)
+    invariant leave_placed_cameras(candidates.items(), network, is_placed)
 
     if is_placed[root] { continue }
     var camera: Size = root
     is_placed[root] = true
     loop {
-      invariant forest.fits(network) and forest.covers_only(is_placed)
-      invariant is_placed[root] and forest.branches[root] is none
-      invariant are_links(candidates.items(), network)
+      invariant forest.fits(network) and forest.covers_only(network, is_placed)
+      invariant is_placed[camera] and is_placed[root] and forest.branches[root] is none
+      invariant leave_placed_cameras(candidates.items(), network, is_placed)
 
       forest.order.push(camera)
       for hop in network.exits[camera] {
-        invariant are_links(candidates.items(), network)
+        invariant leave_placed_cameras(candidates.items(), network, is_placed)
 
         priority = priority_of(network.links[hop.link])
         if not is_placed[hop.to] and priority > best_priority[hop.to] {
@@ -93,20 +93,29 @@ fn next_branch(edit candidates: Heap<Candidate>, is_placed: [Bool]) -> Hop? {
   none
 }
 
-// The lists have an item for each camera or link, each branch is a link, and no root has a parent.
+// The lists have an item for each camera or link, each branch is a different link, and no root has
+// a parent.
 pub spec fn Forest.fits(self, network: Network) -> Bool {
   @roots.size == network.camera_count()
     and @branches.size == network.camera_count()
     and @is_branch.size == network.links.size
+    and @is_branch.count(is_used => is_used) == network.camera_count() - @tree_count()
     and (every branch in @branches {
       if branch is some(hop) { hop.follows(network.links) }
     })
     and every root in @roots { root < @branches.size and @branches[root] is none }
 }
 
-// No tree has reached a camera that isn't placed.
-spec fn Forest.covers_only(self, is_placed: [Bool]) -> Bool {
-  is_placed.size == @roots.size
+pub spec fn Forest.tree_count(self) -> Int { @branches.count(branch => branch is none) }
+
+// No tree has reached a camera that isn't placed, or taken one of its links.
+spec fn Forest.covers_only(self, network: Network, is_placed: [Bool]) -> Bool {
+  (every number, link in network.links {
+    if @is_branch.get(number) == true {
+      is_placed.get(link.from) == true and is_placed.get(link.to) == true
+    }
+  })
+    and is_placed.size == @roots.size
     and is_placed.size == @branches.size
     and every camera, root in @roots {
       if is_placed[camera] {
@@ -117,6 +126,8 @@ spec fn Forest.covers_only(self, is_placed: [Bool]) -> Bool {
     }
 }
 
-spec fn are_links(candidates: [Candidate], network: Network) -> Bool {
-  every candidate in candidates { candidate.hop.follows(network.links) }
+spec fn leave_placed_cameras(candidates: [Candidate], network: Network, is_placed: [Bool]) -> Bool {
+  every candidate in candidates {
+    candidate.hop.follows(network.links) and is_placed.get(candidate.hop.from) == true
+  }
 }

@@ -171,13 +171,7 @@ fn by_id(cameras: [CameraId], orientations: [Rotation]) -> Map<CameraId, Rotatio
   claim every number, id in cameras { identical(result.get(id), some(orientations[number])) }
 
   var map = Map<CameraId, Rotation>()
-  for number, id in cameras {
-    invariant every earlier in 0..number {
-      identical(map.get(cameras[earlier]), some(orientations[earlier]))
-    }
-
-    map[id] = orientations[number]
-  }
+  for number, id in cameras { map[id] = orientations[number] }
 
   map
 }

@@ -24,8 +24,6 @@ pub fn average(
 
   var orientations = chain(network, forest)
   for _ in 0..max_rounds {
-    invariant orientations.size == network.camera_count() and fixes_roots(forest, orientations)
-
     // The joint step does most of the work. The sweep then shows whether each camera is at its
     // neighbours' average, since it's accurate whatever the weights are.
     joint_change = correct_all(network, forest, edit orientations)

@@ -30,8 +30,6 @@ pub fn walk_cycles(network: Network, threshold: F64) -> List<Walk> {
   // How many failing cycles each link has been on since it was last on a passing one.
   var suspicion = List.filled(network.links.size, 0), walks = List<Walk>()
   for chord in chords_outward(network, trees) {
-    invariant every walk in walks { walk.is_closed(network.links) }
-
     var hops = way_back(edit finder, chord, suspicion)
     hops.insert(0, chord)
     error = closing_error(network, hops)

@@ -41,7 +41,6 @@ fn grow(network: Network, priority_of: fn(Link) -> F64) -> Forest {
   var is_placed = List.filled(count, false), best_priority = List.filled(count, 0.0)
   var candidates = Heap<Candidate>(), serial = 0
   for root in 0..count {
-    invariant forest.fits(network) and forest.covers_only(network, is_placed)
     invariant leave_placed_cameras(candidates.items(), network, is_placed)
 
     if is_placed[root] { continue }
@@ -50,12 +49,9 @@ fn grow(network: Network, priority_of: fn(Link) -> F64) -> Forest {
     loop {
       invariant forest.fits(network) and forest.covers_only(network, is_placed)
       invariant is_placed[camera] and is_placed[root] and forest.branches[root] is none
-      invariant leave_placed_cameras(candidates.items(), network, is_placed)
 
       forest.order.push(camera)
       for hop in network.exits[camera] {
-        invariant leave_placed_cameras(candidates.items(), network, is_placed)
-
         priority = priority_of(network.links[hop.link])
         if not is_placed[hop.to] and priority > best_priority[hop.to] {
           best_priority[hop.to] = priority

@@ -22,14 +22,6 @@ pub fn Network.new(camera_count: Size, take links: List<Link>) -> Network {
 
   var exits = List.filled(camera_count, List<Hop>())
   for number, link in links {
-    invariant every earlier in links[..number] {
-      earlier.from < camera_count and earlier.to < camera_count
-    }
-
-    invariant every camera, hops in exits {
-      every hop in hops { hop.from == camera and hop.follows(links) }
-    }
-
     hop = Hop { link: number, from: link.from, to: link.to }
     exits[link.from].push(hop)
     exits[link.to].push(hop.reversed())

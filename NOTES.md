@@ -2,7 +2,8 @@
 
 ## Open questions
 - **Should every edge of a failing cycle be flagged?** SPEC.md says that "edges that lie on failing cycles are flagged", and later only that an edge is flagged "only if" it's on one. The package takes the first at its word, so the good edges that share a cycle with a bad one are left out too. Sparing those that also lie on a passing cycle would keep more data, and would let some bad edges through.
-- **What is the residual of an edge between two parts?** Leaving out flagged edges can split a part, and each piece then has its own fixed camera. An angle measured between two pieces would mean nothing, so such an edge's residual is `none`.
+- **What is the residual of an edge between two parts?** Leaving out flagged edges can split a part, and each piece then has its own fixed camera. An angle measured between two pieces would mean nothing, so such an edge has no entry in `residuals`.
+- **Should the threshold grow with a cycle's length?** SPEC.md speaks of one threshold, so it doesn't. A long loop whose honest drift exceeds it has all its edges flagged.
 
 ## Rules that must always hold
 1. Every edge joins two different cameras that are in the graph. Removing a camera removes its edges, and no others.
@@ -12,3 +13,14 @@
 5. A flagged edge never pulls on an orientation.
 6. The first camera of each part has the identity orientation.
 7. Orientations that haven't settled are never returned: each agrees with the weighted average of its neighbours' estimates.
+
+## Other rules
+- A part's first camera is the earliest added of those that remain.
+- Cameras, edges, orientations, residuals and parts are listed in the order that they were added, whatever has been removed.
+- A pair of cameras can have several edges, in either direction. Two of them make a cycle.
+- A weight has to be finite and above zero. An edge with twice the weight counts as two, and weights play no part in flagging.
+- A quaternion is scaled to unit length, and refused if that can't be done.
+- Removing a camera or an edge that isn't there returns false.
+- `solve` refuses a threshold that's negative or NaN, and a tolerance that isn't above zero.
+- Cycles are chosen to be short, and to avoid the edges of earlier failing cycles. So a different threshold can give a different basis.
+- An edge more than about 10^12 times heavier than those around it keeps its two cameras near their first estimate, since the lighter edges' pull on them is lost in rounding.

@@ -11,7 +11,7 @@ import ./solver/network { Link, Network }
 pub data Options {
   // A cycle fails if its error is more than this. No cycle fails at infinity.
   threshold: F64 = 5.0.to_radians(),
-  // Averaging ends with the first round in which every camera moves by less than this.
+  // Averaging ends once a round moves every camera by less than this.
   tolerance: F64 = 1e-9,
   // Solving fails if that takes more rounds than this.
   max_rounds: Size = 1000,
@@ -172,7 +172,6 @@ fn by_id(cameras: [CameraId], orientations: [Rotation]) -> Map<CameraId, Rotatio
 
   var map = Map<CameraId, Rotation>()
   for number, id in cameras { map[id] = orientations[number] }
-
   map
 }
 

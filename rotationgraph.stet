@@ -53,7 +53,7 @@ EdgeError is Shown {
     match self {
       :unknown_camera(camera) => "camera {camera} isn't in the graph"
       :same_camera => "an edge has to join two different cameras"
-      :invalid_rotation => "a rotation has to be a finite quaternion that isn't zero"
+      :invalid_rotation => "a rotation has to be a quaternion that can be scaled to unit length"
       :invalid_weight => "a weight has to be a finite number above zero"
     }
   }

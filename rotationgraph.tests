@@ -28,7 +28,7 @@ test "an edge that makes no sense is refused" {
   expect graph.add_edge(a, gone, identity) fails EdgeError.unknown_camera(gone)
   expect graph.add_edge(gone, a, identity) fails EdgeError.unknown_camera(gone)
   expect graph.add_edge(a, a, identity) fails :same_camera
-  for part in [0.0, nan, F64.infinity()] {
+  for part in [0.0, 1e-200, 1e200, nan, F64.infinity()] {
     expect graph.add_edge(a, b, Quat { parts: [0.0, part, 0.0, 0.0] }) fails :invalid_rotation
   }
 

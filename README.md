@@ -59,11 +59,11 @@ Every edge of a failing cycle is flagged, so one bad edge takes a few good ones 
 ## What's proved
 
 - Every edge joins two different cameras that are present. `add_edge` refuses exactly the edges that wouldn't, or whose rotation or weight is invalid, and then changes nothing.
-- Removing a camera removes its edges. No addition or removal changes any other camera or edge.
+- Removing a camera removes its edges. Apart from that, an addition or a removal leaves every other camera and edge as it was.
 - Every reported cycle is a closed walk over edges that are present.
 - An edge is flagged exactly when it's on a reported cycle whose error exceeds the threshold, and it's listed with exactly those cycles. Measuring that error is only tested.
 - Every camera gets an orientation, and each part's fixed camera gets exactly the identity.
-- The cycle search finds edges − cameras + 1 cycles for each tree of a spanning forest, in total. That those trees are the connected parts is only tested.
+- The cycle search finds edges − cameras + trees cycles in all, counting the trees of its spanning forest. That those trees are the connected parts is only tested.
 
 These are about the calls that return. It isn't proved that `solve` succeeds, ends or never panics.
 

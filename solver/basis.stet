@@ -49,7 +49,7 @@ pub fn walk_cycles(network: Network, threshold: F64) -> List<Walk> {
 fn way_back(edit finder: PathFinder, chord: Hop, suspicion: [Int]) -> List<Hop> {
   claim is_walk(finder.links, result, chord.to, chord.from)
 
-  var path = finder.shortest(chord.to, chord.from, suspicion.size, _ => true)
+  var path = finder.shortest(chord.to, chord.from, finder.links.size, _ => true)
     else panic("the forest joins a chord's ends")
 
   max_hops = path.size + max_detour

@@ -12,7 +12,7 @@
 4. An edge is flagged exactly when one of those cycles through it exceeds the threshold, and the report names the cycles.
 5. A flagged edge never pulls on an orientation.
 6. The first camera of each part has the identity orientation.
-7. Orientations that haven't settled are never returned: each agrees with the weighted average of its neighbours' estimates.
+7. Orientations that haven't settled are never returned: each camera agrees with the weighted average of its neighbours' estimates, and so does each group of cameras taken as a whole, however far apart the weights are.
 
 ## Other rules
 - A part's first camera is the earliest added of those that remain.
@@ -23,4 +23,3 @@
 - Removing a camera or an edge that isn't there returns false.
 - `solve` refuses a threshold that's negative or NaN, and a tolerance that isn't above zero.
 - Cycles are chosen to be short, and to avoid the edges of earlier failing cycles. So a different threshold can give a different basis.
-- An edge more than about 10^12 times heavier than those around it keeps its two cameras near their first estimate, since the lighter edges' pull on them is lost in rounding.

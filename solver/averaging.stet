@@ -7,9 +7,6 @@ import ./joint
 import ./network { Network }
 import ./rotations { corrected, correction, renormalized }
 
-// An angle that rounding alone could leave between a camera and its neighbours' average.
-const rounding_error = 1e-14
-
 // Returns orientations in which each root has the identity, and each other camera is at the
 // weighted average of its neighbours' estimates. Returns none if they don't settle in `max_rounds`.
 pub fn average(
@@ -23,12 +20,9 @@ pub fn average(
   }
 
   var orientations = chain(network, forest)
+  scales = joint.scales(network, forest)
   for _ in 0..max_rounds {
-    // The joint step does most of the work. The sweep then shows whether each camera is at its
-    // neighbours' average, since it's accurate whatever the weights are.
-    joint_change = correct_all(network, forest, edit orientations)
-    own_change = sweep(network, forest, edit orientations)
-    if joint_change + own_change < tolerance { return orientations }
+    if run_round(network, forest, scales, edit orientations) < tolerance { return orientations }
   }
 
   none
@@ -48,11 +42,34 @@ fn chain(network: Network, forest: Forest) -> List<Quat<F64>> {
   orientations
 }
 
-// Corrects all the cameras but the roots together, and returns the largest angle that any moved by.
-fn correct_all(network: Network, forest: Forest, edit orientations: [Quat<F64>]) -> F64 {
+// Returns an angle that no camera moved by more than.
+fn run_round(
+  network: Network,
+  forest: Forest,
+  scales: [F64],
+  edit orientations: [Quat<F64>],
+) -> F64 {
   claim if fixes_roots(forest, old orientations) { fixes_roots(forest, orientations) }
 
-  scale = heaviest_unsettled(network, forest, orientations) else return 0.0
+  // The joint steps do most of the work. The sweep then shows whether each camera is at its
+  // neighbours' average, since it's accurate whatever the weights are.
+  var change = 0.0
+  for scale in scales {
+    change += correct_all(network, forest, scale, edit orientations)
+  }
+
+  change + sweep(network, forest, edit orientations)
+}
+
+// Corrects all the cameras but the roots together, and returns the largest angle that any moved by.
+fn correct_all(
+  network: Network,
+  forest: Forest,
+  scale: F64,
+  edit orientations: [Quat<F64>],
+) -> F64 {
+  claim if fixes_roots(forest, old orientations) { fixes_roots(forest, orientations) }
+
   changes = joint.corrections(network, forest, orientations, scale)
   var largest = 0.0
   for camera, change in changes {
@@ -62,21 +79,6 @@ fn correct_all(network: Network, forest: Forest, edit orientations: [Quat<F64>])
   }
 
   largest
-}
-
-// Returns the greatest weight at any camera that isn't yet at its neighbours' average.
-fn heaviest_unsettled(network: Network, forest: Forest, orientations: [Quat<F64>]) -> F64? {
-  var heaviest: F64? = none
-  for camera in forest.order {
-    if forest.branches[camera] is none { continue }
-    weight = network.heaviest_at(camera)
-    if heaviest is some(found) and weight <= found { continue }
-    if mean_correction(network, orientations, camera).length() > rounding_error {
-      heaviest = weight
-    }
-  }
-
-  heaviest
 }
 
 // Moves each camera but the roots in turn to the average of its neighbours' estimates, and returns

@@ -6,7 +6,10 @@
 // system of a network of springs, one for each link, and conjugate gradients solves it here.
 //
 // That method sums over the whole network, so it can't see weights that are many orders of
-// magnitude apart. Each call works near one scale of weight, and leaves other cameras almost still.
+// magnitude apart. So each call works at one scale of weight. It bends only the branches of the
+// heaviest forest that are near that scale, and turns the cameras between them as rigid groups. No
+// link between two groups is heavier than the scale, and the links inside a group are left out, so
+// a heavy link's rounding errors can't drown the pull of a light one.
 
 import vectors { Vec3 }
 import extra/space { Quat }
@@ -18,24 +21,45 @@ type Vector = Vec3<F64>
 // The equations are only an approximation, so there's no gain in solving them more closely.
 const relative_accuracy = 1e-3
 
-// A camera is held still if it has a link this many times heavier than the scale.
-const max_weight = 1e6
+// Each scale is at most this share of the one before.
+const scale_step = 1e-3
 
-// Each camera is also tied to where it is, by this share of its links' weight or of the scale.
-// Otherwise rounding errors could swing cameras that are only held by very light links. This
-// can't be more than averaging's `rounding_error`, or such cameras would creep for many rounds.
-const damping = 1e-14
+// A branch bends if it weighs from this share of the scale up to all of it. That spans two steps,
+// so that branches of similar weights always bend together at some scale.
+const lightest_bent = scale_step * scale_step
 
-// `weight` is relative to the scale.
-type Spring { from: Size, to: Size, weight: F64 }
+// A link between two groups. `weight` is relative to the scale.
+type Spring { link: Size, from: Size, to: Size, weight: F64 }
 
-// The factors that eliminate a camera from its parent's equation. Both are 0 if it's held still.
-type Row { camera: Size, parent: Size, parent_share: F64, inverse_stiffness: F64 }
+// The branch that a group hangs by. `weight` is relative to the scale.
+type Stem { parent: Size, weight: F64 }
 
-type System { springs: List<Spring>, ties: List<F64>, leaves_first: List<Row> }
+// The factors that eliminate a group from its parent's equation. Both are 0 if it's held still.
+type Row { parent: Size, parent_share: F64, inverse_stiffness: F64 }
 
-// Returns a correction for each camera that brings it close to its neighbours' average, if its
-// heaviest link weighs about `scale`.
+// `groups` has each camera's group, and `rows` has a row for each group. A group is numbered after
+// its parent. Group 0 has all the roots, and is held still.
+type System { groups: List<Size>, springs: List<Spring>, rows: List<Row> }
+
+// Returns the scales that it takes to bend every branch of the heaviest forest, from the top down.
+pub fn scales(network: Network, forest: Forest) -> List<F64> {
+  var weights = List<F64>()
+  for branch in forest.branches {
+    if branch is some(hop) { weights.push(network.links[hop.link].weight) }
+  }
+
+  weights.sort_by(weight => -weight)
+  var chosen = List<F64>()
+  for weight in weights {
+    if chosen.last() is some(scale) and weight / scale > scale_step { continue }
+    chosen.push(weight)
+  }
+
+  chosen
+}
+
+// Returns a correction for each camera that brings its group at this scale close to the average of
+// that group's neighbours. `forest` has to be the heaviest one.
 pub fn corrections(
   network: Network,
   forest: Forest,
@@ -43,65 +67,56 @@ pub fn corrections(
   scale: F64,
 ) -> List<Vector> {
   system = System(network, forest, scale)
-  var forces = List.filled(orientations.size, Vector.zero())
-  for number, link in network.links {
-    force = link.disagreement(orientations) * system.springs[number].weight
-    forces[link.to] += force
-    forces[link.from] -= force
+  var forces = List.filled(system.rows.size, Vector.zero())
+  for spring in system.springs {
+    force = network.links[spring.link].disagreement(orientations) * spring.weight
+    forces[spring.to] += force
+    forces[spring.from] -= force
   }
 
-  system.solve(forces)
+  moves = system.solve(forces)
+  system.groups.map(group => moves[group])
 }
 
 fn System.new(network: Network, forest: Forest, scale: F64) -> System {
-  // The cap only prevents overflow, since it applies between cameras that are both held still.
-  springs = network.links.map(link => Spring {
-    from: link.from,
-    to: link.to,
-    weight: min(link.weight / scale, max_weight),
-  })
-
-  var ties = List.filled(network.camera_count(), damping)
-  for spring in springs {
-    ties[spring.from] += damping * spring.weight
-    ties[spring.to] += damping * spring.weight
+  var groups = List<Size>.filled(network.camera_count(), 0)
+  var stems: List<Stem> = [Stem { parent: 0, weight: 0.0 }]
+  for camera in forest.order {
+    branch = forest.branches[camera] else continue
+    weight = network.links[branch.link].weight / scale
+    if lightest_bent <= weight <= 1.0 {
+      stems.push(Stem { parent: groups[branch.from], weight })
+      groups[camera] = stems.size - 1
+    } else {
+      groups[camera] = groups[branch.from]
+    }
   }
 
-  leaves_first =
-    eliminate(springs, ties, forest, camera => network.heaviest_at(camera) / scale > max_weight)
-  System { springs, ties, leaves_first }
+  var springs = List<Spring>(), ties = List.filled(stems.size, 0.0)
+  for number, link in network.links {
+    (from, to) = (groups[link.from], groups[link.to])
+    if from == to { continue }
+    weight = link.weight / scale
+    springs.push(Spring { link: number, from, to, weight })
+    if not forest.is_branch[number] {
+      ties[from] += weight
+      ties[to] += weight
+    }
+  }
+
+  System { groups, springs, rows: eliminate(stems, ties) }
 }
 
-// Factors a simpler system, in which each spring outside the forest ties its two cameras to where
+// Factors a simpler system, in which each spring outside the forest ties its two groups to where
 // they are and not to each other. That one can be solved exactly, by a pass up the trees and back.
-fn eliminate(
-  springs: [Spring],
-  take ties: List<F64>,
-  forest: Forest,
-  is_held: fn(Size) -> Bool,
-) -> List<Row> {
-  for number, spring in springs {
-    if forest.is_branch[number] { continue }
-    ties[spring.from] += spring.weight
-    ties[spring.to] += spring.weight
-  }
-
-  var rows = List<Row>()
-  for camera in reverse forest.order {
-    var row = Row { camera, parent: camera, parent_share: 0.0, inverse_stiffness: 0.0 }
-    if forest.branches[camera] is some(branch) {
-      weight = springs[branch.link].weight
-      if is_held(camera) {
-        ties[branch.from] += weight
-      } else {
-        row.parent = branch.from
-        row.inverse_stiffness = 1.0 / (weight + ties[camera])
-        row.parent_share = weight * row.inverse_stiffness
-        ties[branch.from] += row.parent_share * ties[camera]
-      }
-    }
-
-    rows.push(row)
+fn eliminate(stems: [Stem], take ties: List<F64>) -> List<Row> {
+  var rows = List.filled(stems.size, Row { parent: 0, parent_share: 0.0, inverse_stiffness: 0.0 })
+  for group in reverse 1..stems.size {
+    stem = stems[group]
+    inverse_stiffness = 1.0 / (stem.weight + ties[group])
+    parent_share = stem.weight * inverse_stiffness
+    ties[stem.parent] += parent_share * ties[group]
+    rows[group] = Row { parent: stem.parent, parent_share, inverse_stiffness }
   }
 
   rows
@@ -120,26 +135,28 @@ fn System.solve(self, take forces: List<Vector>) -> List<Vector> {
   for _ in 0..3 * count {
     if energy <= enough { break }
     @resist(direction, edit resistance)
-    step = energy / dot(direction, resistance)
-    for camera in 0..count {
-      moves[camera] += direction[camera] * step
-      forces[camera] -= resistance[camera] * step
+    stiffness = dot(direction, resistance)
+    if stiffness <= 0.0 { break }  // The forces are so small that their squares round to zero.
+    step = energy / stiffness
+    for group in 0..count {
+      moves[group] += direction[group] * step
+      forces[group] -= resistance[group] * step
     }
 
     @guess_moves(forces, edit guess)
     earlier_energy = replace(edit energy, dot(forces, guess))
     momentum = energy / earlier_energy
-    for camera in 0..count {
-      direction[camera] = guess[camera] + direction[camera] * momentum
+    for group in 0..count {
+      direction[group] = guess[group] + direction[group] * momentum
     }
   }
 
   moves
 }
 
-// Finds the forces that it takes to move the cameras by `moves`.
+// Finds the forces that it takes to move the groups by `moves`.
 fn System.resist(self, moves: [Vector], edit forces: [Vector]) {
-  for camera, tie in @ties { forces[camera] = moves[camera] * tie }
+  for edit force in forces { force = Vector.zero() }
   for spring in @springs {
     force = (moves[spring.to] - moves[spring.from]) * spring.weight
     forces[spring.to] += force
@@ -147,18 +164,17 @@ fn System.resist(self, moves: [Vector], edit forces: [Vector]) {
   }
 }
 
-// Finds how these forces would move the cameras of the simpler system.
+// Finds how these forces would move the groups of the simpler system.
 fn System.guess_moves(self, forces: [Vector], edit moves: [Vector]) {
   moves.copy_from(forces)
-  for row in @leaves_first { moves[row.parent] += moves[row.camera] * row.parent_share }
-  for row in reverse @leaves_first {
-    moves[row.camera] =
-      moves[row.camera] * row.inverse_stiffness + moves[row.parent] * row.parent_share
+  for group, row in reverse @rows { moves[row.parent] += moves[group] * row.parent_share }
+  for group, row in @rows {
+    moves[group] = moves[group] * row.inverse_stiffness + moves[row.parent] * row.parent_share
   }
 }
 
 fn dot(a: [Vector], b: [Vector]) -> F64 {
   var sum = 0.0
-  for camera, vector in a { sum += vector.dot(b[camera]) }
+  for group, vector in a { sum += vector.dot(b[group]) }
   sum
 }

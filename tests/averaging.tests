@@ -1,4 +1,4 @@
-import rotationgraph { CameraId, Graph, Options, Rotation }
+import rotationgraph { CameraId, Graph, Options, Rotation, Solution }
 import vectors { vec3 }
 import extra/space { Quat }
 import ./scenes { Pairs, Scene, about_z, angle_between, identity, without_loops }
@@ -46,12 +46,56 @@ test "a very heavy edge takes none of a loop's error, and the rest share it" {
   }
 }
 
+test "two cameras that a very heavy edge joins are moved together by the light ones" {
+  heavy = each(1.0, 1e3, 1e6, 1e11, 1e12, 1e13, 1e20, 1e308)
+  var graph = Graph.new()
+  cameras = List.filled_by(4, _ => graph.add_camera())
+  for from, (degrees, weight) in [(10.0, 2.0), (10.0, heavy), (10.0, 1.0), (-26.0, 1.0)] {
+    graph.add_edge(cameras[from], cameras[(from + 1) % 4], about_z(degrees.to_radians()), weight)
+  }
+
+  // The loop is out by 4 degrees, and an edge's share of that goes by one over its weight.
+  expected = 10.0 - 4.0 * 0.5 / (2.5 + 1.0 / heavy)
+  expect graph.solve().orientations.get(cameras[1]) is some(found)
+    and angle_between(found, about_z(expected.to_radians())) < 1e-9
+}
+
+test "a loop's error is shared by one over each weight, however far apart they are" (
+  seed: u8,
+  decades: u8,
+) {
+  var scene = Scene(12, seed)
+  weights = List.filled_by(12, _ => 10.0.pow(F64(decades) * (2.0 * scene.rng.float() - 1.0)))
+  for from, weight in weights {
+    scene.measure(from, (from + 1) % 12, error: if from == 0 { 0.05 } else { 0.0 }, weight)
+  }
+
+  residuals = scene.graph.solve().residuals.values()
+  total = weights.sum(weight => 1.0 / weight)
+  for number, weight in weights {
+    expect (residuals[number] - 0.05 / (weight * total)).abs() < 1e-9
+  }
+}
+
 test "a wide graph settles in a few rounds" {
   var strip = Scene(200, seed: 4), grid = Scene(400, seed: 4)
   strip.measure_strip(reach: 4, error: 0.01)
   grid.measure_grid(width: 20, error: 0.01)
   expect strip.graph.solve(Options { max_rounds: 8 }) succeeds
   expect grid.graph.solve(Options { max_rounds: 8 }) succeeds
+}
+
+test "a wide graph settles in a few rounds, however far apart its weights are" {
+  decades = each(4.0, 20.0, 300.0)
+  var scene = Scene(200, seed: 4)
+  for from in 0..200 {
+    for reach in [1, 15] {
+      weight = 10.0.pow(decades * scene.rng.float())
+      scene.measure(from, (from + reach) % 200, error: 0.001, weight)
+    }
+  }
+
+  expect scene.graph.solve(Options { max_rounds: 8 }) succeeds
 }
 
 test "orientations that haven't settled aren't returned" {
@@ -146,7 +190,7 @@ test "the answer is the one that plain averaging reaches" {
   }
 }
 
-test "each camera ends at its neighbours' average, however far apart the weights are" (
+test "each camera and group ends at its neighbours' average, however far apart the weights are" (
   generated: Pairs,
   seed: u8,
   decades: u8,
@@ -170,11 +214,38 @@ fn expect_averages(pairs: Pairs, seed: u8, decades: u8) {
 
   solution = scene.graph.solve()
   for camera, orientation in solution.orientations {
-    if solution.parts.any(part => part.fixed == camera) { continue }
+    if solution.isolated_cameras().has(camera) { continue }
     expect angle_between(
       orientation,
       neighbours_average(scene.graph, solution.orientations, camera),
     ) < 1e-9
+  }
+
+  expect_balanced_groups(scene, solution)
+}
+
+// Cameras that a heavy edge joins are each at their neighbours' average wherever the pair is. So
+// this takes every set of cameras, and averages the turns that the edges leaving it ask for.
+fn expect_balanced_groups(scene: Scene, solution: Solution) {
+  set_count = 1 << scene.cameras.size
+  var sums = List.filled(set_count, vec3(0.0, 0.0, 0.0)), weights = List.filled(set_count, 0.0)
+  for id in scene.graph.edges() {
+    if solution.outliers.has(id) { continue }
+    edge = scene.graph.edge(id) else panic("a listed edge is present")
+    from = solution.orientations.get(edge.from) else panic("every camera is oriented")
+    to = solution.orientations.get(edge.to) else panic("every camera is oriented")
+    pull = from.times(edge.rotation).times(to.inverse()).to_rotation_vector() * edge.weight
+    from_bit = 1 << (scene.cameras.find(edge.from) else panic("the camera is in the scene"))
+    to_bit = 1 << (scene.cameras.find(edge.to) else panic("the camera is in the scene"))
+    for set in 0..set_count {
+      if ((set & from_bit) == 0) == ((set & to_bit) == 0) { continue }
+      sums[set] += if (set & to_bit) == 0 { pull * -1.0 } else { pull }
+      weights[set] += edge.weight
+    }
+  }
+
+  for set, weight in weights {
+    if weight > 0.0 { expect (sums[set] / weight).length() < 1e-9 }
   }
 }
 

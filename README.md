@@ -54,6 +54,8 @@ A `Graph` also has `remove_camera`, `remove_edge`, `has_camera`, `edge`, `camera
 
 Every edge of a failing cycle is flagged, so one bad edge takes a few good ones with it. To get them back, remove the edges with large residuals and solve again, as [demo/main.stet](demo/main.stet) does. A bad edge that's on no cycle can't be detected.
 
+How near the orientations come to the truth depends on the noise and on the graph's shape, and small residuals don't show it. Along a chain, the error grows with the square root of the length: 100,000 cameras with 0.01° of noise on each edge drift by 2° or 3°, and every residual is zero.
+
 10,000 cameras with 100,000 edges among them at random take under a second. Long, thin graphs are the slowest, and their time grows with the square of their length: a loop of 10,000 video frames, each joined to the next five, takes about 3 seconds.
 
 ## What's proved
@@ -74,4 +76,4 @@ These are about the calls that return. It isn't proved that `solve` succeeds, en
 - A single wrong edge on any cycle is flagged, and flagged edges have no effect on the orientations.
 - The orientations are the ones that plain neighbour averaging reaches, no small turn of a camera fits the edges better, and the residuals are right.
 - A removed id is never given out again.
-- Graphs of up to 100,000 cameras come out within a degree of the truth.
+- Five graphs of 3,000 to 100,000 cameras settle, have all their wrong edges flagged, and come out about as near the truth as their noise allows.

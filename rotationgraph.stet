@@ -3,7 +3,7 @@
 
 pub module
 
-part solution
+part solution, rules, proofs/solution
 
 import idmap { Groups, Id, IdMap }
 import extra/space { Quat }
@@ -82,6 +82,7 @@ pub fn Graph.cameras(self) -> List<CameraId> {
 // Returns the edges in the order that they were added.
 pub fn Graph.edges(self) -> List<EdgeId> {
   claim every id: EdgeId { result.has(id) == (@edge(id) is not none) }
+  claim are_distinct(result)
 
   @edge_entries.ids().sorted_by(id => @edge_entries.at(id).serial)
 }
@@ -197,8 +198,8 @@ spec fn Graph.touches(self, id: EdgeId, camera: CameraId) -> Bool {
   @edge(id) is some(edge) and (edge.from == camera or edge.to == camera)
 }
 
-spec fn are_distinct(cameras: [CameraId]) -> Bool {
-  every j in 0..cameras.size {
-    every i in 0..j { cameras[i] != cameras[j] }
+spec fn are_distinct<T>(ids: [Id<T>]) -> Bool {
+  every j in 0..ids.size {
+    every i in 0..j { ids[i] != ids[j] }
   }
 }

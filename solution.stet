@@ -5,7 +5,7 @@ part of rotationgraph
 import ./solver/averaging
 import ./solver/basis { Walk }
 import ./solver/forest { Forest }
-import ./solver/network { Link, Network }
+import ./solver/network { Hop, Link, Network }
 
 // Angles are in radians.
 pub data Options {
@@ -65,6 +65,12 @@ pub fn Graph.solve(self, options: Options = Options {}) -> Solution fails SolveE
   }
 
   claim if succeeds {
+    every cycle in result.cycles {
+      identical(cycle.error, @composed(cycle.steps).to_rotation_vector().length())
+    }
+  }
+
+  claim if succeeds {
     reports_failing_cycles(result.outliers, result.cycles, options.threshold)
   }
 
@@ -80,17 +86,24 @@ pub fn Graph.solve(self, options: Options = Options {}) -> Solution fails SolveE
     }
   }
 
+  // The averaging is given every edge that isn't flagged and no other, and its answer is returned.
+  claim if succeeds {
+    unflagged = @numbered(@cameras(), @unflagged_edges(result.outliers))
+    averaging.average(unflagged, forest.heaviest(unflagged), options.tolerance, options.max_rounds)
+        is some(found)
+      and has_by_id(result.orientations, @cameras(), found)
+  }
+
   if not (options.threshold >= 0.0) { fail :invalid_threshold }
   if not (options.tolerance > 0.0) { fail :invalid_tolerance }
 
   cameras = @cameras()
   edges = @edges()
   measured = @numbered(cameras, edges)
-  cycles =
-    basis.walk_cycles(measured, options.threshold).map(walk => cycle_of(walk, cameras, edges))
+  cycles = @cycles_of(measured, cameras, edges, options.threshold)
   outliers = find_outliers(cycles, options.threshold)
 
-  kept = @numbered(cameras, edges.filter(id => not outliers.has(id)))
+  kept = @numbered(cameras, @unflagged_edges(outliers))
   trees = forest.heaviest(kept)
   orientations =
     averaging.average(kept, trees, options.tolerance, options.max_rounds) else fail :not_converged
@@ -109,6 +122,38 @@ pub fn Graph.solve(self, options: Options = Options {}) -> Solution fails SolveE
     outliers,
     parts: parts_of(trees, cameras),
   }
+}
+
+fn Graph.cycles_of(
+  self,
+  network: Network,
+  cameras: [CameraId],
+  edges: [EdgeId],
+  threshold: F64,
+) -> List<Cycle> {
+  proved require are_distinct(cameras), @is_numbered(network.links, cameras, edges)
+  claim every cycle in result { @has_closed_walk(cycle.steps) }
+  claim every cycle in result {
+    identical(cycle.error, @composed(cycle.steps).to_rotation_vector().length())
+  }
+
+  walks = basis.walk_cycles(network, threshold)
+  cycles = walks.map(walk => cycle_of(walk, cameras, edges))
+  prove every position, walk in walks {
+    identical(@composed(cycles[position].steps), basis.composed(network.links, walk.hops))
+  } by {
+    compose_alike(self, network.links, cameras, edges, walk.hops, cycles[position].steps)
+  }
+
+  cycles
+}
+
+fn Graph.unflagged_edges(self, outliers: Map<EdgeId, List<Size>>) -> List<EdgeId> {
+  claim every id: EdgeId {
+    result.has(id) == (@edge(id) is not none and not outliers.has(id))
+  }
+
+  @edges().filter(id => not outliers.has(id))
 }
 
 fn find_outliers(cycles: [Cycle], threshold: F64) -> Map<EdgeId, List<Size>> {
@@ -168,7 +213,7 @@ fn Graph.numbered(self, cameras: [CameraId], edges: [EdgeId]) -> Network {
 
 fn by_id(cameras: [CameraId], orientations: [Rotation]) -> Map<CameraId, Rotation> {
   proved require are_distinct(cameras), orientations.size == cameras.size
-  claim every number, id in cameras { identical(result.get(id), some(orientations[number])) }
+  claim has_by_id(result, cameras, orientations)
 
   var map = Map<CameraId, Rotation>()
   for number, id in cameras { map[id] = orientations[number] }
@@ -199,53 +244,4 @@ fn parts_of(trees: Forest, cameras: [CameraId]) -> List<Part> {
   }
 
   by_root.values()
-}
-
-// Each flagged edge is reported with at least one cycle, and those are exactly the cycles through
-// it that exceed the threshold.
-spec fn reports_failing_cycles(
-  outliers: Map<EdgeId, List<Size>>,
-  cycles: [Cycle],
-  threshold: F64,
-) -> Bool {
-  (every edge: EdgeId {
-    if outliers.get(edge) is some(positions) { positions.size > 0 }
-  })
-    and every edge: EdgeId {
-      every position: Size {
-        blames(outliers, edge, position)
-          == (position < cycles.size
-            and cycles[position].error > threshold
-            and passes_along(cycles[position].steps, edge))
-      }
-    }
-}
-
-spec fn blames(outliers: Map<EdgeId, List<Size>>, edge: EdgeId, position: Size) -> Bool {
-  outliers.get(edge) is some(positions) and positions.has(position)
-}
-
-spec fn passes_along(steps: [Step], edge: EdgeId) -> Bool {
-  any step in steps { step.edge == edge }
-}
-
-// Each step crosses an edge that's present, and ends where the next one, or else the first, starts.
-spec fn Graph.has_closed_walk(self, steps: [Step]) -> Bool {
-  steps.size > 0
-    and steps[steps.size - 1].to == steps[0].from
-    and (every i in 1..steps.size { steps[i - 1].to == steps[i].from })
-    and every step in steps {
-      @edge(step.edge) is some(edge)
-        and ((step.from == edge.from and step.to == edge.to)
-          or (step.from == edge.to and step.to == edge.from))
-    }
-}
-
-// Each link joins the same cameras as the edge with its number.
-spec fn Graph.is_numbered(self, links: [Link], cameras: [CameraId], edges: [EdgeId]) -> Bool {
-  links.size == edges.size and every number, link in links {
-    @edge(edges[number]) is some(edge)
-      and cameras.get(link.from) == edge.from
-      and cameras.get(link.to) == edge.to
-  }
 }

@@ -18,6 +18,10 @@ pub data Walk { hops: List<Hop>, error: F64 }
 
 pub fn walk_cycles(network: Network, threshold: F64) -> List<Walk> {
   claim every walk in result { walk.is_closed(network.links) }
+  claim every walk in result {
+    identical(walk.error, composed(network.links, walk.hops).to_rotation_vector().length())
+  }
+
   claim result.size
     == network.links.size - network.camera_count() + forest.breadth_first(network).tree_count()
 
@@ -82,11 +86,26 @@ fn chords_outward(network: Network, trees: Forest) -> List<Hop> {
 }
 
 fn closing_error(network: Network, hops: [Hop]) -> F64 {
+  claim identical(result, composed(network.links, hops).to_rotation_vector().length())
+
   var total = Quat<F64>.identity()
-  for hop in hops { total = total.times(network.rotation_along(hop)) }
+  for done, hop in hops {
+    invariant identical(total, composed(network.links, hops[..done]))
+
+    total = total.times(network.rotation_along(hop))
+  }
+
   total.to_rotation_vector().length()
 }
 
 pub spec fn Walk.is_closed(self, links: [Link]) -> Bool {
   @hops.first() is some(first) and is_walk(links, @hops, first.from, first.from)
+}
+
+// The product of the hops' rotations, each inverted if its hop goes against its link.
+pub spec fn composed(links: [Link], hops: [Hop]) -> Quat<F64> {
+  hop = hops.last() else return Quat<F64>.identity()
+  link = links.get(hop.link) else return Quat<F64>.identity()
+  rotation = if hop.from == link.from { link.rotation } else { link.rotation.inverse() }
+  composed(links, hops[..hops.size - 1]).times(rotation)
 }

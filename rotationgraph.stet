@@ -37,12 +37,35 @@ pub type Graph {
     }
   }
 
+  // Any two cameras have an order, and the next will come after them all.
+  claim every a: CameraId {
+    every b: CameraId {
+      if a != b
+          and @camera_entries.get(a) is some(first)
+          and @camera_entries.get(b) is some(second) {
+        first.serial != second.serial
+      }
+    }
+  }
+  claim every id: CameraId {
+    if @camera_entries.get(id) is some(entry) { entry.serial <= @next_serial }
+  }
+
   // Each edge is listed under both of its cameras, and nothing else is listed.
   claim @leaving.joins(@camera_entries, @edge_entries)
   claim @arriving.joins(@camera_entries, @edge_entries)
   claim every id: EdgeId {
     if @edge_entries.get(id) is some(entry) {
       @leaving.owner_of(id) == entry.edge.from and @arriving.owner_of(id) == entry.edge.to
+    }
+  }
+
+  // No change alters which of two cameras was added first.
+  claim every method {
+    every a: CameraId {
+      every b: CameraId {
+        if (old self).is_earlier(a, b) and @has_camera(a) and @has_camera(b) { @is_earlier(a, b) }
+      }
     }
   }
 
@@ -75,6 +98,7 @@ pub fn Graph.edge(self, id: EdgeId) -> Edge? { @edge_entries.get(id)?.edge }
 pub fn Graph.cameras(self) -> List<CameraId> {
   claim every id: CameraId { result.has(id) == @has_camera(id) }
   claim are_distinct(result)
+  claim @are_in_order(result)
 
   @camera_entries.ids().sorted_by(id => @camera_entries.at(id).serial)
 }
@@ -91,6 +115,10 @@ pub fn Graph.add_camera(edit self) -> CameraId {
   claim not (old self).has_camera(result)
   claim every id: CameraId {
     @has_camera(id) == (id == result or (old self).has_camera(id))
+  }
+
+  claim every id: CameraId {
+    if (old self).has_camera(id) { @is_earlier(id, result) }
   }
 
   claim every id: EdgeId { identical(@edge(id), (old self).edge(id)) }
@@ -192,6 +220,19 @@ pub fn Graph.remove_camera(edit self, id: CameraId) -> ignorable Bool {
   }
 
   @camera_entries.remove(id) is not none
+}
+
+// Both cameras are present, and `a` was added before `b`.
+spec fn Graph.is_earlier(self, a: CameraId, b: CameraId) -> Bool {
+  @camera_entries.get(a) is some(first)
+    and @camera_entries.get(b) is some(second)
+    and first.serial < second.serial
+}
+
+spec fn Graph.are_in_order(self, cameras: [CameraId]) -> Bool {
+  every j in 0..cameras.size {
+    every i in 0..j { @is_earlier(cameras[i], cameras[j]) }
+  }
 }
 
 spec fn Graph.touches(self, id: EdgeId, camera: CameraId) -> Bool {

@@ -37,6 +37,11 @@ pub type Graph {
     }
   }
 
+  // Every edge has a weight that can be averaged.
+  claim every id: EdgeId {
+    if @edge_entries.get(id) is some(entry) { entry.edge.weight > 0.0 }
+  }
+
   // Any two cameras have an order, and the next will come after them all.
   claim every a: CameraId {
     every b: CameraId {

@@ -13,15 +13,20 @@ pub data Hop { link: Size, from: Size, to: Size }
 // `exits` has the hops that leave each camera.
 pub type Network { pub readonly links: List<Link>, pub readonly exits: List<List<Hop>> }
   claim every link in @links { link.from < @exits.size and link.to < @exits.size }
+  claim every link in @links { link.weight > 0.0 }
+  claim lists_each_link(@exits, @links)
   claim every camera, hops in @exits {
     every hop in hops { hop.from == camera and hop.follows(@links) }
   }
 
 pub fn Network.new(camera_count: Size, take links: List<Link>) -> Network {
+  proved require every link in links { link.weight > 0.0 }
   claim identical(result.links, old links) and result.camera_count() == camera_count
 
   var exits = List.filled(camera_count, List<Hop>())
   for number, link in links {
+    invariant lists_each_link(exits, links[..number])
+
     hop = Hop { link: number, from: link.from, to: link.to }
     exits[link.from].push(hop)
     exits[link.to].push(hop.reversed())
@@ -50,6 +55,17 @@ pub fn Hop.reversed(self) -> Hop { Hop { link: @link, from: @to, to: @from } }
 // Returns the correction that this link asks of its `to` camera. Its length is the link's residual.
 pub fn Link.disagreement(self, orientations: [Quat<F64>]) -> Vec3<F64> {
   correction(orientations[@to], orientations[@from].times(@rotation))
+}
+
+// Each link can be followed from both of its ends.
+spec fn lists_each_link(exits: [List<Hop>], links: [Link]) -> Bool {
+  every link in links {
+    leads_to(exits, link.from, link.to) and leads_to(exits, link.to, link.from)
+  }
+}
+
+pub spec fn leads_to(exits: [List<Hop>], from: Size, to: Size) -> Bool {
+  from < exits.size and any hop in exits[from] { hop.to == to }
 }
 
 // The hop goes from one end of its link to the other.

@@ -69,3 +69,50 @@ spec fn has_by_id(
 ) -> Bool {
   every number, id in cameras { identical(map.get(id), orientations.get(number)) }
 }
+
+// Some of these edges, taken in either direction, lead from one camera to the other. A way either
+// does without the last edge, or crosses it once.
+spec fn Graph.connects(self, edges: [EdgeId], a: CameraId, b: CameraId) -> Bool {
+  id = edges.last() else return a == b
+  rest = edges[..edges.size - 1]
+  @connects(rest, a, b)
+    or (@edge(id) is some(edge)
+      and ((@connects(rest, a, edge.from) and @connects(rest, edge.to, b))
+        or (@connects(rest, a, edge.to) and @connects(rest, edge.from, b))))
+}
+
+// Each camera is in exactly one part, and a part has just the cameras that these edges connect to
+// its fixed one.
+spec fn Graph.are_connected_parts(self, parts: [Part], edges: [EdgeId]) -> Bool {
+  (every id: CameraId {
+    if @has_camera(id) { parts.count(part => part.cameras.has(id)) == 1 }
+  })
+    and every part in parts {
+      every id: CameraId {
+        part.cameras.has(id) == (@has_camera(id) and @connects(edges, part.fixed, id))
+      }
+    }
+}
+
+// Just the edges whose cameras `kept` connects have residuals, and each is the angle between the
+// orientation of its `to` camera and its own estimate of that.
+spec fn Graph.has_residuals(
+  self,
+  residuals: Map<EdgeId, F64>,
+  kept: [EdgeId],
+  orientations: Map<CameraId, Rotation>,
+) -> Bool {
+  every id: EdgeId {
+    if @edge(id) is some(edge) and @connects(kept, edge.from, edge.to) {
+      orientations.get(edge.from) is some(from)
+        and orientations.get(edge.to) is some(to)
+        and residuals.get(id) is some(angle)
+        and identical(
+          angle,
+          from.times(edge.rotation).times(to.inverse()).to_rotation_vector().length(),
+        )
+    } else {
+      not residuals.has(id)
+    }
+  }
+}

@@ -55,6 +55,10 @@ pub data Solution {
 
 // Returns the cameras that are in parts of their own, whose orientations therefore say nothing.
 pub fn Solution.isolated_cameras(self) -> List<CameraId> {
+  claim every id: CameraId {
+    result.has(id) == any part in @parts { part.fixed == id and part.cameras.size == 1 }
+  }
+
   @parts.filter(part => part.cameras.size == 1).map(part => part.fixed)
 }
 
@@ -86,6 +90,27 @@ pub fn Graph.solve(self, options: Options = Options {}) -> Solution fails SolveE
     }
   }
 
+  // Each camera is in one part, with just the cameras that unflagged edges connect it to.
+  claim if succeeds {
+    @are_connected_parts(result.parts, @unflagged_edges(result.outliers))
+  }
+
+  // A part's fixed camera is its earliest.
+  claim if succeeds {
+    every part in result.parts {
+      part.cameras.first() == part.fixed and @are_in_order(part.cameras)
+    }
+  }
+
+  // An edge has a residual if unflagged edges connect its cameras, as they do if it's one of them.
+  claim if succeeds {
+    @has_residuals(result.residuals, @unflagged_edges(result.outliers), result.orientations)
+  }
+
+  claim if succeeds {
+    every id in @unflagged_edges(result.outliers) { result.residuals.has(id) }
+  }
+
   // The averaging is given every edge that isn't flagged and no other, and its answer is returned.
   claim if succeeds {
     unflagged = @numbered(@cameras(), @unflagged_edges(result.outliers))
@@ -103,24 +128,19 @@ pub fn Graph.solve(self, options: Options = Options {}) -> Solution fails SolveE
   cycles = @cycles_of(measured, cameras, edges, options.threshold)
   outliers = find_outliers(cycles, options.threshold)
 
-  kept = @numbered(cameras, @unflagged_edges(outliers))
+  kept_edges = @unflagged_edges(outliers)
+  kept = @numbered(cameras, kept_edges)
   trees = forest.heaviest(kept)
+  proof trees_are_parts(self, kept, cameras, kept_edges, trees)
   orientations =
     averaging.average(kept, trees, options.tolerance, options.max_rounds) else fail :not_converged
 
-  var residuals = Map<EdgeId, F64>()
-  for number, link in measured.links {
-    if trees.roots[link.from] == trees.roots[link.to] {
-      residuals[edges[number]] = link.disagreement(orientations).length()
-    }
-  }
-
   Solution {
     orientations: by_id(cameras, orientations),
-    residuals,
+    residuals: residuals_of(measured, edges, trees, orientations),
     cycles,
     outliers,
-    parts: parts_of(trees, cameras),
+    parts: @parts_of(trees, cameras),
   }
 }
 
@@ -230,14 +250,69 @@ fn cycle_of(walk: Walk, cameras: [CameraId], edges: [EdgeId]) -> Cycle {
   Cycle { steps, error: walk.error }
 }
 
-fn parts_of(trees: Forest, cameras: [CameraId]) -> List<Part> {
-  claim every part in result {
-    any root in trees.roots { cameras.get(root) == part.fixed }
+// Measures each link whose cameras are in one tree.
+fn residuals_of(
+  network: Network,
+  edges: [EdgeId],
+  trees: Forest,
+  orientations: [Rotation],
+) -> Map<EdgeId, F64> {
+  proved require are_distinct(edges), edges.size == network.links.size
+  proved require trees.roots.size == network.camera_count(), orientations.size == trees.roots.size
+  claim every id, _ in result { edges.has(id) }
+  claim every number, link in network.links {
+    identical(
+      result.get(edges[number]),
+      if trees.roots[link.from] == trees.roots[link.to] {
+        some(link.disagreement(orientations).length())
+      } else {
+        none
+      },
+    )
   }
+
+  var residuals = Map<EdgeId, F64>()
+  for number, link in network.links {
+    invariant every id, _ in residuals { edges[..number].has(id) }
+
+    if trees.roots[link.from] == trees.roots[link.to] {
+      residuals[edges[number]] = link.disagreement(orientations).length()
+    }
+  }
+
+  residuals
+}
+
+fn Graph.parts_of(self, trees: Forest, cameras: [CameraId]) -> List<Part> {
+  proved require are_distinct(cameras), @are_in_order(cameras), trees.roots.size == cameras.size
+  proved require every number, root in trees.roots { root <= number and trees.roots[root] == root }
+  claim every part in result {
+    part.cameras.first() == part.fixed and @are_in_order(part.cameras)
+  }
+
+  claim every part in result {
+    any root in trees.roots { is_tree(part, root, trees.roots, cameras) }
+  }
+
+  claim every id in cameras { result.count(part => part.cameras.has(id)) == 1 }
 
   var by_root = Map<Size, Part>()
   for number, root in trees.roots {
-    invariant every key, part in by_root { trees.roots.has(key) and cameras.get(key) == part.fixed }
+    invariant every key: Size {
+      by_root.has(key) == (key < number and trees.roots[key] == key)
+    }
+
+    invariant every key, part in by_root {
+      is_tree(part, key, trees.roots[..number], cameras[..number])
+    }
+
+    invariant every _, part in by_root {
+      part.cameras.first() == part.fixed and @are_in_order(part.cameras)
+    }
+
+    invariant every other, id in cameras {
+      by_root.values().count(part => part.cameras.has(id)) == Int(other < number)
+    }
 
     by_root.get_or_insert(root, Part { fixed: cameras[root], cameras: [] }).cameras
       .push(cameras[number])

@@ -116,3 +116,13 @@ spec fn Graph.has_residuals(
     }
   }
 }
+
+// Each cycle starts with an edge that it doesn't cross again, and that no earlier cycle crosses. So
+// no sum of cycles cancels out, since nothing could cancel that edge of the last of them.
+spec fn are_independent(cycles: [Cycle]) -> Bool {
+  every position, cycle in cycles {
+    cycle.steps.first() is some(first)
+      and not passes_along(cycle.steps[1..], first.edge)
+      and every earlier in cycles[..position] { not passes_along(earlier.steps, first.edge) }
+  }
+}

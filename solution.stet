@@ -68,6 +68,7 @@ pub fn Graph.solve(self, options: Options = Options {}) -> Solution fails SolveE
     every cycle in result.cycles { @has_closed_walk(cycle.steps) }
   }
 
+  claim if succeeds { are_independent(result.cycles) }
   claim if succeeds {
     every cycle in result.cycles {
       identical(cycle.error, @composed(cycle.steps).to_rotation_vector().length())
@@ -151,7 +152,9 @@ fn Graph.cycles_of(
   edges: [EdgeId],
   threshold: F64,
 ) -> List<Cycle> {
-  proved require are_distinct(cameras), @is_numbered(network.links, cameras, edges)
+  proved require are_distinct(cameras), are_distinct(edges)
+  proved require @is_numbered(network.links, cameras, edges)
+  claim are_independent(result)
   claim every cycle in result { @has_closed_walk(cycle.steps) }
   claim every cycle in result {
     identical(cycle.error, @composed(cycle.steps).to_rotation_vector().length())

@@ -18,6 +18,7 @@ pub data Walk { hops: List<Hop>, error: F64 }
 
 pub fn walk_cycles(network: Network, threshold: F64) -> List<Walk> {
   claim every walk in result { walk.is_closed(network.links) }
+  claim have_own_links(result)
   claim every walk in result {
     identical(walk.error, composed(network.links, walk.hops).to_rotation_vector().length())
   }
@@ -28,12 +29,21 @@ pub fn walk_cycles(network: Network, threshold: F64) -> List<Walk> {
   trees = forest.breadth_first(network)
   var finder = PathFinder(network.camera_count(), network.links)
   for branch in trees.branches {
+    invariant every link, is_open in finder.is_open {
+      if is_open { trees.is_branch[link] }
+    }
+
     if branch is some(hop) { finder.open(hop) }
   }
 
   // How many failing cycles each link has been on since it was last on a passing one.
   var suspicion = List.filled(network.links.size, 0), walks = List<Walk>()
-  for chord in chords_outward(network, trees) {
+  chords = chords_outward(network, trees)
+  for done, chord in chords {
+    invariant every later in done..chords.size { not finder.is_open[chords[later].link] }
+    invariant every walk in walks { finder.are_open(walk.hops) }
+    invariant have_own_links(walks)
+
     var hops = way_back(edit finder, chord, suspicion)
     hops.insert(0, chord)
     error = closing_error(network, hops)
@@ -51,7 +61,7 @@ pub fn walk_cycles(network: Network, threshold: F64) -> List<Walk> {
 // Returns a path from a chord's end to its start. Every cycle through a bad link gets its good
 // links flagged too, so the path makes a short detour if that avoids the most suspect ones.
 fn way_back(edit finder: PathFinder, chord: Hop, suspicion: [Int]) -> List<Hop> {
-  claim is_walk(finder.links, result, chord.to, chord.from)
+  claim is_walk(finder.links, result, chord.to, chord.from) and finder.are_open(result)
 
   var path = finder.shortest(chord.to, chord.from, finder.links.size, _ => true)
     else panic("the forest joins a chord's ends")
@@ -68,7 +78,14 @@ fn way_back(edit finder: PathFinder, chord: Hop, suspicion: [Int]) -> List<Hop> 
 // Returns the chords from the roots outward, so that each has earlier ones nearby to return by.
 fn chords_outward(network: Network, trees: Forest) -> List<Hop> {
   proved require trees.fits(network)
-  claim every chord in result { chord.follows(network.links) }
+  claim every chord in result {
+    chord.follows(network.links) and not trees.is_branch[chord.link]
+  }
+
+  claim every j in 0..result.size {
+    every i in 0..j { result[i].link != result[j].link }
+  }
+
   claim result.size == network.links.size - trees.is_branch.count(is_used => is_used)
 
   var ranks = List.filled(network.camera_count(), 0)
@@ -108,4 +125,15 @@ pub spec fn composed(links: [Link], hops: [Hop]) -> Quat<F64> {
   link = links.get(hop.link) else return Quat<F64>.identity()
   rotation = if hop.from == link.from { link.rotation } else { link.rotation.inverse() }
   composed(links, hops[..hops.size - 1]).times(rotation)
+}
+
+// Each walk starts with a link that it doesn't cross again, and that no earlier walk crosses.
+pub spec fn have_own_links(walks: [Walk]) -> Bool {
+  every position, walk in walks {
+    walk.hops.first() is some(first)
+      and (every hop in walk.hops[1..] { hop.link != first.link })
+      and every earlier in walks[..position] {
+        every hop in earlier.hops { hop.link != first.link }
+      }
+  }
 }

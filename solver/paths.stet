@@ -4,6 +4,8 @@ import ./network { Hop, Link, is_walk }
 
 pub type PathFinder {
   pub readonly links: [Link],
+  // Whether each link is open.
+  pub readonly is_open: ProofOnly<List<Bool>>,
   // The hops that leave each camera along open links.
   exits: List<List<Hop>>,
   // The mark of the last wave to reach each camera. Each wave has a new one, so that a search
@@ -13,11 +15,16 @@ pub type PathFinder {
   // The hop by which that wave reached each camera.
   arrivals: List<Hop?>,
 }
+  claim @is_open.size == @links.size
   claim every camera, hops in @exits {
-    every hop in hops { hop.from == camera and hop.follows(@links) }
+    every hop in hops {
+      hop.from == camera and hop.follows(@links) and @is_open[hop.link]
+    }
   }
   claim every camera, arrival in @arrivals {
-    if arrival is some(hop) { hop.to == camera and hop.follows(@links) }
+    if arrival is some(hop) {
+      hop.to == camera and hop.follows(@links) and @is_open[hop.link]
+    }
   }
 
 // One half of a search, which spreads out from one end of the path. `exit_count` counts the hops
@@ -28,6 +35,7 @@ type Wave { mark: Int, front: List<Size>, exit_count: Int }
 pub fn PathFinder.new(camera_count: Size, links: [Link]) -> PathFinder {
   PathFinder {
     links,
+    is_open: proof_only(List.filled(links.size, false)),
     exits: List.filled(camera_count, List<Hop>()),
     marks: List.filled(camera_count, 0),
     arrivals: List<Hop?>.filled(camera_count, none),
@@ -38,6 +46,7 @@ pub fn PathFinder.new(camera_count: Size, links: [Link]) -> PathFinder {
 pub fn PathFinder.open(edit self, hop: Hop) {
   proved require hop.follows(@links)
 
+  @is_open = proof_only(@is_open.with_item_at(hop.link, true))
   @exits[hop.from].push(hop)
   @exits[hop.to].push(hop.reversed())
 }
@@ -51,7 +60,7 @@ pub fn PathFinder.shortest(
   max_hops: Int,
   may_use: fn(Size) -> Bool,
 ) -> List<Hop>? {
-  claim if result is some(path) { is_walk(@links, path, from, to) }
+  claim if result is some(path) { is_walk(@links, path, from, to) and @are_open(path) }
 
   var forward = @start_wave(from), backward = @start_wave(to)
   for _ in 0..max_hops {
@@ -83,7 +92,7 @@ fn PathFinder.spread(
   other_mark: Int,
   may_use: fn(Size) -> Bool,
 ) -> Hop? {
-  claim if result is some(hop) { hop.follows(@links) }
+  claim if result is some(hop) { hop.follows(@links) and @is_open[hop.link] }
 
   front = replace(edit wave.front, [])
   wave.exit_count = 0
@@ -103,12 +112,12 @@ fn PathFinder.spread(
 
 // Follows both waves back from the hop where they met.
 fn PathFinder.path_through(self, from: Size, meeting: Hop, to: Size) -> List<Hop> {
-  proved require meeting.follows(@links)
-  claim is_walk(@links, result, from, to)
+  proved require meeting.follows(@links), @is_open[meeting.link]
+  claim is_walk(@links, result, from, to) and @are_open(result)
 
   var path: List<Hop> = [meeting], camera = meeting.from
   while camera != from {
-    invariant is_walk(@links, path.reversed(), camera, meeting.to)
+    invariant is_walk(@links, path.reversed(), camera, meeting.to) and @are_open(path)
 
     hop = @arrival_at(camera)
     path.push(hop)
@@ -118,7 +127,7 @@ fn PathFinder.path_through(self, from: Size, meeting: Hop, to: Size) -> List<Hop
   path.reverse()
   camera = meeting.to
   while camera != to {
-    invariant is_walk(@links, path, from, camera)
+    invariant is_walk(@links, path, from, camera) and @are_open(path)
 
     hop = @arrival_at(camera)
     path.push(hop.reversed())
@@ -130,4 +139,8 @@ fn PathFinder.path_through(self, from: Size, meeting: Hop, to: Size) -> List<Hop
 
 fn PathFinder.arrival_at(self, camera: Size) -> Hop {
   @arrivals[camera] else panic("a wave records how it reached each camera")
+}
+
+pub spec fn PathFinder.are_open(self, hops: [Hop]) -> Bool {
+  every hop in hops { @is_open.get(hop.link) == true }
 }

@@ -126,3 +126,17 @@ spec fn are_independent(cycles: [Cycle]) -> Bool {
       and every earlier in cycles[..position] { not passes_along(earlier.steps, first.edge) }
   }
 }
+
+// The cameras that are connected to this one have edges - cameras + 1 of the cycles.
+spec fn Graph.has_share_of(
+  self,
+  cycles: [Cycle],
+  cameras: [CameraId],
+  edges: [EdgeId],
+  camera: CameraId,
+) -> Bool {
+  cycles.count(cycle => cycle.steps.first() is some(step) and @connects(edges, camera, step.from))
+    == edges.count(id => @edge(id) is some(edge) and @connects(edges, camera, edge.from))
+      - cameras.count(other => @connects(edges, camera, other))
+      + 1
+}

@@ -68,6 +68,11 @@ pub fn Graph.solve(self, options: Options = Options {}) -> Solution fails SolveE
     every cycle in result.cycles { @has_closed_walk(cycle.steps) }
   }
 
+  // These parts are those of the whole graph, flagged edges included.
+  claim if succeeds {
+    every camera in @cameras() { @has_share_of(result.cycles, @cameras(), @edges(), camera) }
+  }
+
   claim if succeeds { are_independent(result.cycles) }
   claim if succeeds {
     every cycle in result.cycles {
@@ -154,18 +159,25 @@ fn Graph.cycles_of(
 ) -> List<Cycle> {
   proved require are_distinct(cameras), are_distinct(edges)
   proved require @is_numbered(network.links, cameras, edges)
+  proved require network.camera_count() == cameras.size
+  claim every camera in cameras { @has_share_of(result, cameras, edges, camera) }
   claim are_independent(result)
   claim every cycle in result { @has_closed_walk(cycle.steps) }
   claim every cycle in result {
     identical(cycle.error, @composed(cycle.steps).to_rotation_vector().length())
   }
 
-  walks = basis.walk_cycles(network, threshold)
+  trees = forest.breadth_first(network)
+  walks = basis.walk_cycles(network, trees, threshold)
   cycles = walks.map(walk => cycle_of(walk, cameras, edges))
   prove every position, walk in walks {
     identical(@composed(cycles[position].steps), basis.composed(network.links, walk.hops))
   } by {
     compose_alike(self, network.links, cameras, edges, walk.hops, cycles[position].steps)
+  }
+
+  prove every number, camera in cameras { @has_share_of(cycles, cameras, edges, camera) } by {
+    count_alike(self, network, cameras, edges, trees, walks, cycles, number)
   }
 
   cycles

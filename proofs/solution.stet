@@ -65,6 +65,58 @@ proof fn trees_are_parts(
   }
 }
 
+// A tree has as many cameras, links and walks as its connected part has cameras, edges and cycles.
+proof fn count_alike(
+  graph: Graph,
+  network: Network,
+  cameras: [CameraId],
+  edges: [EdgeId],
+  trees: Forest,
+  walks: [Walk],
+  cycles: [Cycle],
+  number: Int,
+) {
+  require are_distinct(cameras), cameras.size == network.camera_count(), 0 <= number < cameras.size
+  require graph.is_numbered(network.links, cameras, edges), trees.spans(network)
+  require cycles.size == walks.size
+  require every i, walk in walks { are_named(cycles[i].steps, walk.hops, cameras, edges) }
+  require every root: Size {
+    walks.count(walk => walk.starts_under(trees, root)) == trees.chord_count(network.links, root)
+  }
+
+  claim graph.has_share_of(cycles, cameras, edges, cameras[number])
+
+  camera = cameras[number]
+  root = trees.roots[number]
+  trees_are_parts(graph, network, cameras, edges, trees)
+  forest.count_chords(trees, network, root)
+  count_pairs(
+    cameras,
+    trees.roots,
+    other => graph.connects(edges, camera, other),
+    other => other == root,
+  )
+  count_pairs(
+    edges,
+    network.links,
+    id => graph.edge(id) is some(edge) and graph.connects(edges, camera, edge.from),
+    link => trees.is_under(root, link.from),
+  )
+  count_pairs(
+    cycles,
+    walks,
+    cycle => cycle.steps.first() is some(step) and graph.connects(edges, camera, step.from),
+    walk => walk.starts_under(trees, root),
+  )
+}
+
+proof fn count_pairs<A: Exact, B: Exact>(xs: [A], ys: [B], f: fn(A) -> Bool, g: fn(B) -> Bool) {
+  require xs.size == ys.size, every i, x in xs { f(x) == g(ys[i]) }
+  claim xs.count(f) == ys.count(g)
+
+  if xs.size > 0 { count_pairs(xs[..xs.size - 1], ys[..xs.size - 1], f, g) }
+}
+
 // If no link joins two trees, no series of them does.
 proof fn stays_in_tree(
   graph: Graph,

@@ -16,17 +16,19 @@ const max_detour = 2
 // A closed walk, and the angle of the rotation that its links compose to.
 pub data Walk { hops: List<Hop>, error: F64 }
 
-pub fn walk_cycles(network: Network, threshold: F64) -> List<Walk> {
+// The cycles are shortest if `trees` is a breadth-first forest.
+pub fn walk_cycles(network: Network, trees: Forest, threshold: F64) -> List<Walk> {
+  proved require trees.spans(network)
   claim every walk in result { walk.is_closed(network.links) }
   claim have_own_links(result)
   claim every walk in result {
     identical(walk.error, composed(network.links, walk.hops).to_rotation_vector().length())
   }
 
-  claim result.size
-    == network.links.size - network.camera_count() + forest.breadth_first(network).tree_count()
+  claim every root: Size {
+    result.count(walk => walk.starts_under(trees, root)) == trees.chord_count(network.links, root)
+  }
 
-  trees = forest.breadth_first(network)
   var finder = PathFinder(network.camera_count(), network.links)
   for branch in trees.branches {
     invariant every link, is_open in finder.is_open {
@@ -43,6 +45,10 @@ pub fn walk_cycles(network: Network, threshold: F64) -> List<Walk> {
     invariant every later in done..chords.size { not finder.is_open[chords[later].link] }
     invariant every walk in walks { finder.are_open(walk.hops) }
     invariant have_own_links(walks)
+    invariant every root: Size {
+      walks.count(walk => walk.starts_under(trees, root))
+        == chords[..done].count(other => trees.is_under(root, other.from))
+    }
 
     var hops = way_back(edit finder, chord, suspicion)
     hops.insert(0, chord)
@@ -82,17 +88,25 @@ fn chords_outward(network: Network, trees: Forest) -> List<Hop> {
     chord.follows(network.links) and not trees.is_branch[chord.link]
   }
 
-  claim every j in 0..result.size {
-    every i in 0..j { result[i].link != result[j].link }
+  claim have_distinct_links(result)
+  claim every root: Size {
+    result.count(chord => trees.is_under(root, chord.from))
+      == trees.chord_count(network.links, root)
   }
-
-  claim result.size == network.links.size - trees.is_branch.count(is_used => is_used)
 
   var ranks = List.filled(network.camera_count(), 0)
   for rank, camera in trees.order { ranks[camera] = rank }
 
   var chords = List<Hop>()
   for number, link in network.links {
+    invariant have_distinct_links(chords) and every chord in chords { chord.link < number }
+    invariant every root: Size {
+      chords.count(chord => trees.is_under(root, chord.from))
+        == range_list(0, number).count(other => {
+          trees.is_branch.get(other) == false and trees.has_link(network.links, root, other)
+        })
+    }
+
     if not trees.is_branch[number] {
       chords.push(Hop { link: number, from: link.from, to: link.to })
     }
@@ -117,6 +131,16 @@ fn closing_error(network: Network, hops: [Hop]) -> F64 {
 
 pub spec fn Walk.is_closed(self, links: [Link]) -> Bool {
   @hops.first() is some(first) and is_walk(links, @hops, first.from, first.from)
+}
+
+pub spec fn Walk.starts_under(self, trees: Forest, root: Int) -> Bool {
+  @hops.first() is some(first) and trees.is_under(root, first.from)
+}
+
+spec fn have_distinct_links(hops: [Hop]) -> Bool {
+  every i in 0..hops.size {
+    every j in 0..hops.size { i == j or hops[i].link != hops[j].link }
+  }
 }
 
 // The product of the hops' rotations, each inverted if its hop goes against its link.

@@ -1,5 +1,7 @@
 // Spanning forests, which have a tree for each connected part of a network.
 
+part proofs/forest
+
 import ./network { Hop, Link, Network }
 
 pub data Forest {
@@ -145,7 +147,6 @@ pub spec fn Forest.fits(self, network: Network) -> Bool {
     and @branches.size == network.camera_count()
     and @depths.size == network.camera_count()
     and @is_branch.size == network.links.size
-    and @is_branch.count(is_used => is_used) == network.camera_count() - @tree_count()
     and (every camera in @order { camera < @roots.size })
     and (every camera, root in @roots { root <= camera and @branches[root] is none })
     and (every camera, branch in @branches {
@@ -168,7 +169,7 @@ pub spec fn Forest.hangs_by(self, camera: Int, link: Int) -> Bool {
   @branches.get(camera) is some(some(hop)) and hop.link == link
 }
 
-pub spec fn Forest.tree_count(self) -> Int { @branches.count(branch => branch is none) }
+pub spec fn Forest.is_under(self, root: Int, camera: Int) -> Bool { @roots.get(camera) == root }
 
 // No tree has reached a camera that isn't placed, and no link joins two trees that are.
 spec fn Forest.covers_only(self, network: Network, is_placed: [Bool]) -> Bool {

@@ -1,0 +1,73 @@
+// Counts the links that a tree leaves out.
+
+part of forest
+
+// The links among a tree's cameras that aren't its branches.
+pub spec fn Forest.chord_count(self, links: [Link], root: Int) -> Int {
+  range_list(0, links.size).count(number => {
+    @is_branch.get(number) == false and @has_link(links, root, number)
+  })
+}
+
+pub spec fn Forest.has_link(self, links: [Link], root: Int, number: Int) -> Bool {
+  links.get(number) is some(link) and @is_under(root, link.from)
+}
+
+// A tree has a branch for each of its cameras but the root, and the rest of its links are chords.
+pub proof fn count_chords(forest: Forest, network: Network, root: Int) {
+  require forest.fits(network), forest.is_under(root, root)
+  claim forest.chord_count(network.links, root)
+    == network.links.count(link => forest.is_under(root, link.from))
+      - forest.roots.count(other => other == root)
+      + 1
+
+  count_branches(forest, network, root, forest.roots.size)
+  count_links(forest, network, root, network.links.size)
+}
+
+// One of the first `camera_count` cameras hangs by this link of the tree.
+spec fn Forest.is_taken(self, links: [Link], root: Int, camera_count: Int, number: Int) -> Bool {
+  @has_link(links, root, number)
+    and links.get(number) is some(link)
+    and ((link.from < camera_count and @hangs_by(link.from, number))
+      or (link.to < camera_count and @hangs_by(link.to, number)))
+}
+
+proof fn count_branches(forest: Forest, network: Network, root: Int, camera_count: Int) {
+  require forest.fits(network), forest.is_under(root, root), 0 <= camera_count <= forest.roots.size
+  claim range_list(0, network.links.size)
+      .count(number => forest.is_taken(network.links, root, camera_count, number))
+    == forest.roots[..camera_count].count(other => other == root) - Int(root < camera_count)
+
+  if camera_count > 0 {
+    camera = camera_count - 1
+    numbers = range_list(0, network.links.size)
+    count_branches(forest, network, root, camera)
+    if forest.branches[camera] is some(hop) {
+      count_differs_at(
+        numbers,
+        hop.link,
+        number => forest.is_taken(network.links, root, camera, number),
+        number => forest.is_taken(network.links, root, camera_count, number),
+      )
+    } else {
+      count_same(
+        numbers,
+        number => forest.is_taken(network.links, root, camera, number),
+        number => forest.is_taken(network.links, root, camera_count, number),
+      )
+    }
+  }
+}
+
+proof fn count_links(forest: Forest, network: Network, root: Int, link_count: Int) {
+  require forest.fits(network), 0 <= link_count <= network.links.size
+  claim network.links[..link_count].count(link => forest.is_under(root, link.from))
+    == range_list(0, link_count).count(number => {
+      forest.is_branch.get(number) == false and forest.has_link(network.links, root, number)
+    })
+      + range_list(0, link_count)
+        .count(number => forest.is_taken(network.links, root, forest.roots.size, number))
+
+  if link_count > 0 { count_links(forest, network, root, link_count - 1) }
+}

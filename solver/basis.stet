@@ -5,10 +5,13 @@
 // independent. Returning through the forest alone would be simpler, but its cycles can be as long
 // as the network is wide, and a long cycle gathers more noise and implicates more links.
 
+part proofs/basis
+
 import extra/space { Quat }
+import ./counts
 import ./forest { Forest }
 import ./network { Hop, Link, Network, is_walk }
-import ./paths { PathFinder }
+import ./paths { Filter, PathFinder }
 
 // The extra hops that it takes to go around a link of a square grid.
 const max_detour = 2
@@ -19,6 +22,8 @@ pub data Walk { hops: List<Hop>, error: F64 }
 // The cycles are shortest if `trees` is a breadth-first forest.
 pub fn walk_cycles(network: Network, trees: Forest, threshold: F64) -> List<Walk> {
   proved require trees.spans(network)
+  claim never panics except [counts.plus]
+  claim terminates
   claim every walk in result { walk.is_closed(network.links) }
   claim have_own_links(result)
   claim every walk in result {
@@ -30,7 +35,8 @@ pub fn walk_cycles(network: Network, trees: Forest, threshold: F64) -> List<Walk
   }
 
   var finder = PathFinder(network.camera_count(), network.links)
-  for branch in trees.branches {
+  for done, branch in trees.branches {
+    invariant has_open(finder, trees.branches[..done])
     invariant every link, is_open in finder.is_open {
       if is_open { trees.is_branch[link] }
     }
@@ -45,16 +51,18 @@ pub fn walk_cycles(network: Network, trees: Forest, threshold: F64) -> List<Walk
     invariant every later in done..chords.size { not finder.is_open[chords[later].link] }
     invariant every walk in walks { finder.are_open(walk.hops) }
     invariant have_own_links(walks)
+    invariant has_open(finder, trees.branches)
     invariant every root: Size {
       walks.count(walk => walk.starts_under(trees, root))
         == chords[..done].count(other => trees.is_under(root, other.from))
     }
 
+    proof forest_joins_ends(finder, trees, network, chord)
     var hops = way_back(edit finder, chord, suspicion)
     hops.insert(0, chord)
     error = closing_error(network, hops)
     for hop in hops {
-      suspicion[hop.link] = if error > threshold { suspicion[hop.link] + 1 } else { 0 }
+      suspicion[hop.link] = if error > threshold { counts.plus(suspicion[hop.link], 1) } else { 0 }
     }
 
     walks.push(Walk { hops, error })
@@ -67,18 +75,37 @@ pub fn walk_cycles(network: Network, trees: Forest, threshold: F64) -> List<Walk
 // Returns a path from a chord's end to its start. Every cycle through a bad link gets its good
 // links flagged too, so the path makes a short detour if that avoids the most suspect ones.
 fn way_back(edit finder: PathFinder, chord: Hop, suspicion: [Int]) -> List<Hop> {
+  proved require chord.from != chord.to, chord.follows(finder.links)
+  proved require suspicion.size == finder.links.size, finder.joins(chord.to, chord.from)
+  claim never panics except [counts.plus]
+  claim terminates
   claim is_walk(finder.links, result, chord.to, chord.from) and finder.are_open(result)
 
-  var path = finder.shortest(chord.to, chord.from, finder.links.size, _ => true)
+  var filter = Filter { scores: suspicion, limit: none }
+  var path = finder.shortest(chord.to, chord.from, finder.marks.size, filter)
     else panic("the forest joins a chord's ends")
 
   max_hops = path.size + max_detour
-  while path.map(hop => suspicion[hop.link]).max() is some(worst) and worst > 0 {
-    path =
-      finder.shortest(chord.to, chord.from, max_hops, link => suspicion[link] < worst) else break
+  var worst = worst_suspicion(path, suspicion)
+  while worst > 0 {
+    invariant is_walk(finder.links, path, chord.to, chord.from) and finder.are_open(path)
+    decreases worst
+
+    filter.limit = worst
+    path = finder.shortest(chord.to, chord.from, max_hops, filter) else break
+    worst = worst_suspicion(path, suspicion)
   }
 
   path
+}
+
+fn worst_suspicion(path: [Hop], suspicion: [Int]) -> Int {
+  proved require every hop in path { hop.link < suspicion.size }
+  claim result == 0 or any hop in path { suspicion[hop.link] == result }
+
+  var worst = 0
+  for hop in path { worst = max(worst, suspicion[hop.link]) }
+  worst
 }
 
 // Returns the chords from the roots outward, so that each has earlier ones nearby to return by.
@@ -117,6 +144,8 @@ fn chords_outward(network: Network, trees: Forest) -> List<Hop> {
 }
 
 fn closing_error(network: Network, hops: [Hop]) -> F64 {
+  proved require every hop in hops { hop.link < network.links.size }
+  claim never panics
   claim identical(result, composed(network.links, hops).to_rotation_vector().length())
 
   var total = Quat<F64>.identity()

@@ -13,14 +13,15 @@ pub data Hop { link: Size, from: Size, to: Size }
 // `exits` has the hops that leave each camera.
 pub type Network { pub readonly links: List<Link>, pub readonly exits: List<List<Hop>> }
   claim every link in @links { link.from < @exits.size and link.to < @exits.size }
-  claim every link in @links { link.weight > 0.0 }
+  claim every link in @links { link.from != link.to and link.weight > 0.0 }
   claim lists_each_link(@exits, @links)
   claim every camera, hops in @exits {
     every hop in hops { hop.from == camera and hop.follows(@links) }
   }
 
 pub fn Network.new(camera_count: Size, take links: List<Link>) -> Network {
-  proved require every link in links { link.weight > 0.0 }
+  proved require every link in links { link.from < camera_count and link.to < camera_count }
+  proved require every link in links { link.from != link.to and link.weight > 0.0 }
   claim identical(result.links, old links) and result.camera_count() == camera_count
 
   var exits = List.filled(camera_count, List<Hop>())

@@ -4,8 +4,10 @@ part of rotationgraph
 
 import ./solver/averaging
 import ./solver/basis { Walk }
+import ./solver/counts
 import ./solver/forest { Forest }
 import ./solver/network { Hop, Link, Network }
+import ./solver/rotations
 
 // Angles are in radians.
 pub data Options {
@@ -64,6 +66,22 @@ pub fn Solution.isolated_cameras(self) -> List<CameraId> {
 
 // Flags the edges on cycles that don't close, and averages the rest into orientations.
 pub fn Graph.solve(self, options: Options = Options {}) -> Solution fails SolveError {
+  claim terminates
+  claim never panics except [counts.plus, rotations.renormalized]
+
+  // It only fails for an invalid option, or because the averaging ran out of rounds.
+  claim (fails :invalid_threshold) == not (options.threshold >= 0.0)
+  claim (fails :invalid_tolerance) == (options.threshold >= 0.0 and not (options.tolerance > 0.0))
+  claim if fails :not_converged {
+    last averaging.average(_, _, tolerance, max_rounds) returned none
+      and identical(tolerance, options.tolerance)
+      and max_rounds == options.max_rounds
+  }
+
+  claim if options.threshold >= 0.0 and options.tolerance > 0.0 and options.max_rounds > 0 {
+    if @edges().is_empty() { succeeds }
+  }
+
   claim if succeeds {
     every cycle in result.cycles { @has_closed_walk(cycle.steps) }
   }
@@ -160,6 +178,8 @@ fn Graph.cycles_of(
   proved require are_distinct(cameras), are_distinct(edges)
   proved require @is_numbered(network.links, cameras, edges)
   proved require network.camera_count() == cameras.size
+  claim never panics except [counts.plus]
+  claim terminates
   claim every camera in cameras { @has_share_of(result, cameras, edges, camera) }
   claim are_independent(result)
   claim every cycle in result { @has_closed_walk(cycle.steps) }
@@ -223,12 +243,19 @@ fn find_outliers(cycles: [Cycle], threshold: F64) -> Map<EdgeId, List<Size>> {
 
 // Numbers each camera and edge by its position in these lists.
 fn Graph.numbered(self, cameras: [CameraId], edges: [EdgeId]) -> Network {
+  proved require every id: CameraId {
+    if @has_camera(id) { cameras.has(id) }
+  }
+
+  proved require every id in edges { @edge(id) is not none }
+  claim never panics
   claim result.camera_count() == cameras.size
   claim @is_numbered(result.links, cameras, edges)
 
   var numbers = Map<CameraId, Size>()
   for number, id in cameras {
     invariant every camera, found in numbers { cameras.get(found) == camera }
+    invariant every camera in cameras[..number] { numbers.has(camera) }
 
     numbers[id] = number
   }

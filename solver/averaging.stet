@@ -15,6 +15,18 @@ pub fn average(
   tolerance: F64,
   max_rounds: Size,
 ) -> List<Quat<F64>>? {
+  proved require forest.fits(network)
+  claim never panics except [renormalized]
+
+  // It returns after the first round that moves less than the tolerance, and at no other time. It
+  // only gives up when `max_rounds` rounds have all moved more.
+  claim if result is not none { last run_round returned change and change < tolerance }
+  claim if result is none {
+    run_round.calls.size == max_rounds
+      and every run_round returned change { not (change < tolerance) }
+  }
+
+  claim if network.links.is_empty() and tolerance > 0.0 and max_rounds > 0 { result is not none }
   claim if result is some(found) {
     found.size == network.camera_count() and fixes_roots(forest, found)
   }
@@ -30,6 +42,8 @@ pub fn average(
 
 // Returns the orientations that the forest's links give, with the identity at each root.
 fn chain(network: Network, forest: Forest) -> List<Quat<F64>> {
+  proved require forest.fits(network)
+  claim never panics except [renormalized]
   claim result.size == network.camera_count() and fixes_roots(forest, result)
 
   var orientations = List.filled(network.camera_count(), Quat<F64>.identity())
@@ -49,6 +63,9 @@ fn run_round(
   scales: [F64],
   edit orientations: [Quat<F64>],
 ) -> F64 {
+  proved require forest.fits(network), orientations.size == network.camera_count()
+  claim never panics except [renormalized]
+  claim if network.links.is_empty() and scales.is_empty() { result == 0.0 }
   claim if fixes_roots(forest, old orientations) { fixes_roots(forest, orientations) }
 
   // The joint steps do most of the work. The sweep then shows whether each camera is at its
@@ -68,6 +85,8 @@ fn correct_all(
   scale: F64,
   edit orientations: [Quat<F64>],
 ) -> F64 {
+  proved require forest.fits(network), orientations.size == network.camera_count()
+  claim never panics except [renormalized]
   claim if fixes_roots(forest, old orientations) { fixes_roots(forest, orientations) }
 
   changes = joint.corrections(network, forest, orientations, scale)
@@ -84,6 +103,9 @@ fn correct_all(
 // Moves each camera but the roots in turn to the average of its neighbours' estimates, and returns
 // the largest angle that any moved by.
 fn sweep(network: Network, forest: Forest, edit orientations: [Quat<F64>]) -> F64 {
+  proved require forest.fits(network), orientations.size == network.camera_count()
+  claim never panics except [renormalized]
+  claim if network.links.is_empty() { result == 0.0 }
   claim if fixes_roots(forest, old orientations) { fixes_roots(forest, orientations) }
 
   var largest = 0.0
@@ -99,6 +121,9 @@ fn sweep(network: Network, forest: Forest, edit orientations: [Quat<F64>]) -> F6
 
 // Returns the weighted mean of the corrections that a camera's neighbours ask for.
 fn mean_correction(network: Network, orientations: [Quat<F64>], camera: Size) -> Vec3<F64> {
+  proved require camera < network.camera_count(), orientations.size == network.camera_count()
+  claim never panics
+
   // Weights are taken relative to the heaviest, so that their sum can't overflow or vanish.
   heaviest = network.heaviest_at(camera)
   var sum = Vec3<F64>.zero(), total_weight = 0.0

@@ -2,6 +2,7 @@
 
 part proofs/forest
 
+import ./counts
 import ./network { Hop, Link, Network }
 
 pub data Forest {
@@ -41,6 +42,8 @@ fn goes_before(a: Candidate, b: Candidate) -> Bool {
 // This is Prim's algorithm.
 fn grow(network: Network, priority_of: fn(Link) -> F64) -> Forest {
   proved require every link in network.links { priority_of(link) > 0.0 }
+  claim never panics except [counts.plus]
+  claim terminates
   claim result.spans(network)
 
   count = network.camera_count()
@@ -77,6 +80,8 @@ fn grow(network: Network, priority_of: fn(Link) -> F64) -> Forest {
           and forest.has_seen(link.to, link.from, camera, best_priority, is_placed)
       }
 
+      decreases is_placed.count(is_done => not is_done)
+
       forest.order.push(camera)
       spec earlier_priority = best_priority
       for done, hop in network.exits[camera] {
@@ -93,7 +98,7 @@ fn grow(network: Network, priority_of: fn(Link) -> F64) -> Forest {
         priority = priority_of(network.links[hop.link])
         if not is_placed[hop.to] and priority > best_priority[hop.to] {
           best_priority[hop.to] = priority
-          serial += 1
+          serial = counts.plus(serial, 1)
           candidates.push(Candidate { hop, priority, serial }, goes_before)
         }
       }

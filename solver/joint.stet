@@ -40,9 +40,16 @@ type Row { parent: Size, parent_share: F64, inverse_stiffness: F64 }
 // `groups` has each camera's group, and `rows` has a row for each group. A group is numbered after
 // its parent. Group 0 has all the roots, and is held still.
 type System { groups: List<Size>, springs: List<Spring>, rows: List<Row> }
+  claim every group in @groups { group < @rows.size }
+  claim every spring in @springs { spring.from < @rows.size and spring.to < @rows.size }
+  claim every row in @rows { row.parent < @rows.size }
 
 // Returns the scales that it takes to bend every branch of the heaviest forest, from the top down.
 pub fn scales(network: Network, forest: Forest) -> List<F64> {
+  proved require forest.fits(network)
+  claim never panics
+  claim if network.links.is_empty() { result.is_empty() }
+
   var weights = List<F64>()
   for branch in forest.branches {
     if branch is some(hop) { weights.push(network.links[hop.link].weight) }
@@ -66,6 +73,10 @@ pub fn corrections(
   orientations: [Quat<F64>],
   scale: F64,
 ) -> List<Vector> {
+  proved require forest.fits(network), orientations.size == network.camera_count()
+  claim never panics
+  claim result.size == orientations.size
+
   system = System(network, forest, scale)
   var forces = List.filled(system.rows.size, Vector.zero())
   for spring in system.springs {
@@ -79,9 +90,17 @@ pub fn corrections(
 }
 
 fn System.new(network: Network, forest: Forest, scale: F64) -> System {
+  proved require forest.fits(network)
+  claim never panics
+  claim result.groups.size == network.camera_count()
+  claim every spring in result.springs { spring.link < network.links.size }
+
   var groups = List<Size>.filled(network.camera_count(), 0)
   var stems: List<Stem> = [Stem { parent: 0, weight: 0.0 }]
   for camera in forest.order {
+    invariant every group in groups { group < stems.size }
+    invariant every stem in stems { stem.parent < stems.size }
+
     branch = forest.branches[camera] else continue
     weight = network.links[branch.link].weight / scale
     if lightest_bent <= weight <= 1.0 {
@@ -94,6 +113,10 @@ fn System.new(network: Network, forest: Forest, scale: F64) -> System {
 
   var springs = List<Spring>(), ties = List.filled(stems.size, 0.0)
   for number, link in network.links {
+    invariant every spring in springs {
+      spring.from < stems.size and spring.to < stems.size and spring.link < number
+    }
+
     (from, to) = (groups[link.from], groups[link.to])
     if from == to { continue }
     weight = link.weight / scale
@@ -110,6 +133,10 @@ fn System.new(network: Network, forest: Forest, scale: F64) -> System {
 // Factors a simpler system, in which each spring outside the forest ties its two groups to where
 // they are and not to each other. That one can be solved exactly, by a pass up the trees and back.
 fn eliminate(stems: [Stem], take ties: List<F64>) -> List<Row> {
+  proved require ties.size == stems.size, every stem in stems { stem.parent < stems.size }
+  claim never panics
+  claim result.size == stems.size and every row in result { row.parent < stems.size }
+
   var rows = List.filled(stems.size, Row { parent: 0, parent_share: 0.0, inverse_stiffness: 0.0 })
   for group in reverse 1..stems.size {
     stem = stems[group]
@@ -124,6 +151,10 @@ fn eliminate(stems: [Stem], take ties: List<F64>) -> List<Row> {
 
 // Returns the moves that balance these forces.
 fn System.solve(self, take forces: List<Vector>) -> List<Vector> {
+  proved require forces.size == @rows.size
+  claim never panics
+  claim result.size == @rows.size
+
   count = forces.size
   var moves = List.filled(count, Vector.zero())
   var guess = copy moves, resistance = copy moves

@@ -1,7 +1,7 @@
 import rotationgraph { CameraId, Graph, Options, Rotation, Solution }
 import vectors { vec3 }
 import extra/space { Quat }
-import ./scenes { Pairs, Scene, about_z, angle_between, identity, without_loops }
+import ./scenes { Number, Pairs, Scene, about_z, angle_between, identity, without_loops }
 
 test "two measurements of one pair meet at their weighted mean, at any scale of weights" {
   scale = each(1.0, 5e307, 5e-324)
@@ -259,4 +259,27 @@ test "errors so small that their squares round to zero are harmless" {
 
     expect graph.solve().residuals.all((_, angle) => angle < 1e-150)
   }
+}
+
+// A rotation and a weight that may be any floats at all.
+data WildEdge { from: Number, to: Number, parts: [F64; 4], weight: F64 }
+
+test "any edges that a graph accepts give rotations and angles, and never a NaN" (
+  edges: List<WildEdge>,
+  is_flagging: Bool,
+) {
+  var scene = Scene(9, seed: 1)
+  for edge in edges {
+    (from, to) = (scene.cameras[edge.from], scene.cameras[edge.to])
+    _ = scene.graph.add_edge(from, to, Quat { parts: edge.parts }, edge.weight.abs()) catch _ {}
+  }
+
+  solution =
+    scene.graph.solve(Options { threshold: if is_flagging { 0.1 } else { F64.infinity() } })
+  for _, orientation in solution.orientations {
+    expect (orientation.parts.sum(part => part * part) - 1.0).abs() < 1e-12
+  }
+
+  expect solution.residuals.all((_, angle) => 0.0 <= angle < 3.1416)
+  expect solution.cycles.all(cycle => 0.0 <= cycle.error < 3.1416)
 }

@@ -261,9 +261,7 @@ fn Graph.numbered(self, cameras: [CameraId], edges: [EdgeId]) -> Network {
   }
 
   var links = List<Link>()
-  for done, id in edges {
-    invariant @is_numbered(links, cameras, edges[..done])
-
+  for id in edges {
     edge = @edge(id) else panic("only edges that are present are listed")
     from = numbers.get(edge.from) else panic("an edge's cameras are present")
     to = numbers.get(edge.to) else panic("an edge's cameras are present")

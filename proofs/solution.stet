@@ -90,6 +90,8 @@ proof fn count_alike(
   root = trees.roots[number]
   trees_are_parts(graph, network, cameras, edges, trees)
   forest.count_chords(trees, network, root)
+
+  // The cameras, the edges and the cycles each pair off with their numbered forms.
   count_pairs(
     cameras,
     trees.roots,

@@ -48,10 +48,10 @@ pub fn walk_cycles(network: Network, trees: Forest, threshold: F64) -> List<Walk
   var suspicion = List.filled(network.links.size, 0), walks = List<Walk>()
   chords = chords_outward(network, trees)
   for done, chord in chords {
+    // A chord is closed until its turn, and walks only return by open links, so it's new to them.
+    invariant have_own_links(walks)
     invariant every later in done..chords.size { not finder.is_open[chords[later].link] }
     invariant every walk in walks { finder.are_open(walk.hops) }
-    invariant have_own_links(walks)
-    invariant has_open(finder, trees.branches)
     invariant every root: Size {
       walks.count(walk => walk.starts_under(trees, root))
         == chords[..done].count(other => trees.is_under(root, other.from))
@@ -88,7 +88,6 @@ fn way_back(edit finder: PathFinder, chord: Hop, suspicion: [Int]) -> List<Hop> 
   max_hops = path.size + max_detour
   var worst = worst_suspicion(path, suspicion)
   while worst > 0 {
-    invariant is_walk(finder.links, path, chord.to, chord.from) and finder.are_open(path)
     decreases worst
 
     filter.limit = worst

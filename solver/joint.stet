@@ -99,7 +99,6 @@ fn System.new(network: Network, forest: Forest, scale: F64) -> System {
   var stems: List<Stem> = [Stem { parent: 0, weight: 0.0 }]
   for camera in forest.order {
     invariant every group in groups { group < stems.size }
-    invariant every stem in stems { stem.parent < stems.size }
 
     branch = forest.branches[camera] else continue
     weight = network.links[branch.link].weight / scale

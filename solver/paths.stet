@@ -159,16 +159,11 @@ fn PathFinder.spread(edit self, edit wave: Wave, other_mark: Int, filter: Filter
   front = replace(edit wave.front, [])
   wave.exit_count = 0
   for done, camera in front {
-    invariant @has_spread(old self, wave.mark, other_mark, filter)
-    invariant @reach(wave.mark) == (old self).reach(wave.mark) + wave.front.size
-    invariant @reach(other_mark) == (old self).reach(other_mark)
     invariant @is_new_front(old self, wave)
-    invariant every other in front[..done] { @stay_within(@exits[other], wave.mark, filter) }
 
     for tried, hop in reverse @exits[camera] {
       invariant @has_spread(old self, wave.mark, other_mark, filter)
       invariant @reach(wave.mark) == (old self).reach(wave.mark) + wave.front.size
-      invariant @reach(other_mark) == (old self).reach(other_mark)
       invariant @is_new_front(old self, wave)
       invariant every other in front[..done] { @stay_within(@exits[other], wave.mark, filter) }
       invariant @stay_within(@exits[camera][tried..], wave.mark, filter)
@@ -203,9 +198,6 @@ fn PathFinder.path_through(self, from: Size, meeting: Hop, to: Size) -> List<Hop
   while camera != from {
     invariant is_walk(@links, path.reversed(), camera, meeting.to) and @are_open(path)
     invariant @marks[camera] == @marks[meeting.from]
-    invariant every hop in path {
-      hop == meeting or @is_arrival(hop.link, @marks[meeting.from], from)
-    }
 
     decreases @depths[camera].hops
 

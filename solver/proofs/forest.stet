@@ -22,7 +22,6 @@ pub proof fn count_chords(forest: Forest, network: Network, root: Int) {
       + 1
 
   count_branches(forest, network, root, forest.roots.size)
-  count_links(forest, network, root, network.links.size)
 }
 
 // One of the first `camera_count` cameras hangs by this link of the tree.
@@ -50,24 +49,6 @@ proof fn count_branches(forest: Forest, network: Network, root: Int, camera_coun
         number => forest.is_taken(network.links, root, camera, number),
         number => forest.is_taken(network.links, root, camera_count, number),
       )
-    } else {
-      count_same(
-        numbers,
-        number => forest.is_taken(network.links, root, camera, number),
-        number => forest.is_taken(network.links, root, camera_count, number),
-      )
     }
   }
-}
-
-proof fn count_links(forest: Forest, network: Network, root: Int, link_count: Int) {
-  require forest.fits(network), 0 <= link_count <= network.links.size
-  claim network.links[..link_count].count(link => forest.is_under(root, link.from))
-    == range_list(0, link_count).count(number => {
-      forest.is_branch.get(number) == false and forest.has_link(network.links, root, number)
-    })
-      + range_list(0, link_count)
-        .count(number => forest.is_taken(network.links, root, forest.roots.size, number))
-
-  if link_count > 0 { count_links(forest, network, root, link_count - 1) }
 }

@@ -98,6 +98,16 @@ test "a wide graph settles in a few rounds, however far apart its weights are" {
   expect scene.graph.solve(Options { max_rounds: 8 }) succeeds
 }
 
+test "one heavy edge doesn't slow the settling of many that weigh about the same" {
+  var scene = Scene(101, seed: 4)
+  scene.measure(0, 100, weight: 10.0.powi(each(1..8)))
+  for from in 0..100 {
+    scene.measure(from, (from + 1) % 100, error: 0.001, weight: 0.5 + scene.rng.float())
+  }
+
+  expect scene.graph.solve(Options { max_rounds: 4 }) succeeds
+}
+
 test "orientations that haven't settled aren't returned" {
   var scene = Scene(3, seed: 3)
   for camera in 0..3 { scene.measure(camera, (camera + 1) % 3, error: 0.01) }

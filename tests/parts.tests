@@ -59,6 +59,8 @@ test "exact edges give the true orientations, relative to each part's first came
       == not pairs.any(((a, b)) => a == number or b == number)
   }
 
+  expect solution.orientations.keys() == scene.cameras
+  expect solution.parts.map(part => part.fixed) == Set.of(firsts).map(first => scene.cameras[first])
   expect solution.residuals.keys() == scene.graph.edges()
   expect solution.residuals.all((_, angle) => angle < 1e-12)
 }

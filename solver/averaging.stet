@@ -34,7 +34,9 @@ pub fn average(
   var orientations = chain(network, forest)
   scales = joint.scales(network, forest)
   for _ in 0..max_rounds {
-    if run_round(network, forest, scales, edit orientations) < tolerance { return orientations }
+    if run_round(network, forest, scales, tolerance, edit orientations) < tolerance {
+      return orientations
+    }
   }
 
   none
@@ -61,6 +63,7 @@ fn run_round(
   network: Network,
   forest: Forest,
   scales: [F64],
+  tolerance: F64,
   edit orientations: [Quat<F64>],
 ) -> F64 {
   proved require forest.fits(network), orientations.size == network.camera_count()
@@ -71,8 +74,11 @@ fn run_round(
   // The joint steps do most of the work. The sweep then shows whether each camera is at its
   // neighbours' average, since it's accurate whatever the weights are.
   var change = 0.0
+
+  // Steps that are skipped add up to under the tolerance.
+  negligible = tolerance / F64(scales.size)
   for scale in scales {
-    change += correct_all(network, forest, scale, edit orientations)
+    change += correct_all(network, forest, scale, negligible, edit orientations)
   }
 
   change + sweep(network, forest, edit orientations)
@@ -83,13 +89,14 @@ fn correct_all(
   network: Network,
   forest: Forest,
   scale: F64,
+  negligible: F64,
   edit orientations: [Quat<F64>],
 ) -> F64 {
   proved require forest.fits(network), orientations.size == network.camera_count()
   claim never panics except [renormalized]
   claim if fixes_roots(forest, old orientations) { fixes_roots(forest, orientations) }
 
-  changes = joint.corrections(network, forest, orientations, scale)
+  changes = joint.corrections(network, forest, orientations, scale, negligible) else return 0.0
   var largest = 0.0
   for camera, change in changes {
     if forest.branches[camera] is none { continue }

@@ -29,7 +29,7 @@ const scale_step = 1e-3
 const lightest_bent = scale_step * scale_step
 
 // A link between two groups. `weight` is relative to the scale.
-type Spring { link: Size, from: Size, to: Size, weight: F64 }
+type Spring { from: Size, to: Size, weight: F64 }
 
 // The branch that a group hangs by. `weight` is relative to the scale.
 type Stem { parent: Size, weight: F64 }
@@ -37,11 +37,12 @@ type Stem { parent: Size, weight: F64 }
 // The factors that eliminate a group from its parent's equation. Both are 0 if it's held still.
 type Row { parent: Size, parent_share: F64, inverse_stiffness: F64 }
 
-// `groups` has each camera's group, and `rows` has a row for each group. A group is numbered after
+// `groups` has each camera's group, and each group has a stem and a row. A group is numbered after
 // its parent. Group 0 has all the roots, and is held still.
-type System { groups: List<Size>, springs: List<Spring>, rows: List<Row> }
+type System { groups: List<Size>, springs: List<Spring>, stems: List<Stem>, rows: List<Row> }
   claim every group in @groups { group < @rows.size }
   claim every spring in @springs { spring.from < @rows.size and spring.to < @rows.size }
+  claim @stems.size == @rows.size and every stem in @stems { stem.parent < @rows.size }
   claim every row in @rows { row.parent < @rows.size }
 
 // Returns the scales that it takes to bend every branch of the heaviest forest, from the top down.
@@ -66,25 +67,30 @@ pub fn scales(network: Network, forest: Forest) -> List<F64> {
 }
 
 // Returns a correction for each camera that brings its group at this scale close to the average of
-// that group's neighbours. `forest` has to be the heaviest one.
+// that group's neighbours, or none if it's clear that none would reach the angle `negligible`.
+// `forest` has to be the heaviest one.
 pub fn corrections(
   network: Network,
   forest: Forest,
   orientations: [Quat<F64>],
   scale: F64,
-) -> List<Vector> {
+  negligible: F64,
+) -> List<Vector>? {
   proved require forest.fits(network), orientations.size == network.camera_count()
   claim never panics
-  claim result.size == orientations.size
+  claim if result is some(changes) { changes.size == orientations.size }
 
   system = System(network, forest, scale)
   var forces = List.filled(system.rows.size, Vector.zero())
-  for spring in system.springs {
-    force = network.links[spring.link].disagreement(orientations) * spring.weight
-    forces[spring.to] += force
-    forces[spring.from] -= force
+  for link in network.links {
+    (from, to) = (system.groups[link.from], system.groups[link.to])
+    if from == to { continue }
+    force = link.disagreement(orientations) * (link.weight / scale)
+    forces[to] += force
+    forces[from] -= force
   }
 
+  if system.bound_on_moves(forces) < negligible { return none }
   moves = system.solve(forces)
   system.groups.map(group => moves[group])
 }
@@ -93,7 +99,6 @@ fn System.new(network: Network, forest: Forest, scale: F64) -> System {
   proved require forest.fits(network)
   claim never panics
   claim result.groups.size == network.camera_count()
-  claim every spring in result.springs { spring.link < network.links.size }
 
   var groups = List<Size>.filled(network.camera_count(), 0)
   var stems: List<Stem> = [Stem { parent: 0, weight: 0.0 }]
@@ -112,21 +117,20 @@ fn System.new(network: Network, forest: Forest, scale: F64) -> System {
 
   var springs = List<Spring>(), ties = List.filled(stems.size, 0.0)
   for number, link in network.links {
-    invariant every spring in springs {
-      spring.from < stems.size and spring.to < stems.size and spring.link < number
-    }
+    invariant every spring in springs { spring.from < stems.size and spring.to < stems.size }
 
     (from, to) = (groups[link.from], groups[link.to])
     if from == to { continue }
     weight = link.weight / scale
-    springs.push(Spring { link: number, from, to, weight })
+    springs.push(Spring { from, to, weight })
     if not forest.is_branch[number] {
       ties[from] += weight
       ties[to] += weight
     }
   }
 
-  System { groups, springs, rows: eliminate(stems, ties) }
+  rows = eliminate(stems, ties)
+  System { groups, springs, stems, rows }
 }
 
 // Factors a simpler system, in which each spring outside the forest ties its two groups to where
@@ -146,6 +150,22 @@ fn eliminate(stems: [Stem], take ties: List<F64>) -> List<Row> {
   }
 
   rows
+}
+
+// Returns an angle that these forces can't move any group by more than. It adds up how far the
+// stems would bend if they bore the forces alone, and the other springs can only stiffen them.
+fn System.bound_on_moves(self, take forces: List<Vector>) -> F64 {
+  proved require forces.size == @rows.size
+  claim never panics
+
+  var total = 0.0
+  for group in reverse 1..@stems.size {
+    stem = @stems[group]
+    forces[stem.parent] += forces[group]
+    total += forces[group].length() / stem.weight
+  }
+
+  total
 }
 
 // Returns the moves that balance these forces.

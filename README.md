@@ -60,20 +60,35 @@ How near the orientations come to the truth depends on the noise and on the grap
 
 ## What's proved
 
+Of a graph:
+
 - Every edge joins two different cameras that are present. `add_edge` refuses exactly the edges that wouldn't, or whose rotation or weight is invalid, and then changes nothing.
 - Removing a camera removes its edges. Apart from that, an addition or a removal leaves every other camera and edge as it was.
-- Every reported cycle is a closed walk over edges that are present.
-- An edge is flagged exactly when it's on a reported cycle whose error exceeds the threshold, and it's listed with exactly those cycles. Measuring that error is only tested.
-- Every camera gets an orientation, and each part's fixed camera gets exactly the identity.
-- The cycle search finds edges − cameras + trees cycles in all, counting the trees of its spanning forest. That those trees are the connected parts is only tested.
+- `cameras()` lists the cameras in the order that they were added.
 
-These are about the calls that return. It isn't proved that `solve` succeeds, ends or never panics.
+Of each solution, in the terms that [rules.stet](rules.stet) defines:
+
+- Each connected part of the whole graph gets edges − cameras + 1 cycles. Each is a closed walk over edges that are present, and they're independent: each crosses one edge just once that no earlier cycle has.
+- A cycle's error is the angle of the product of its edges' rotations.
+- An edge is flagged exactly when it's on a reported cycle whose error exceeds the threshold, and it's listed with exactly those cycles.
+- Each camera is in exactly one of `parts`, with just the cameras that unflagged edges connect it to. A part's fixed camera is its earliest, and gets exactly the identity.
+- Every camera gets an orientation from the averaging, which is given all the unflagged edges, with their own rotations and weights, and no flagged one. That its answer is the right average is only tested.
+- An edge has a residual exactly when unflagged edges connect its cameras, and that's the angle between its rotation and the orientations that are returned.
+
+Of `solve` itself:
+
+- It always ends.
+- It refuses exactly the thresholds and tolerances that are invalid. Otherwise it fails only when `max_rounds` rounds in a row have each reported a move that isn't under the tolerance, and it answers only after one that is. That the rounds do settle is only tested, except on a graph with no edges.
+- Short of running out of memory, it can panic in just two places, which are checked as it runs: if a 64-bit counter overflows, or if an orientation can't be scaled back to unit length, as after a NaN.
+
+The proofs take the libraries as they are. They say which of extra/space's products and angles are worked out, and not that those are geometrically right.
 
 ## What's only tested
 
-- The cycles are independent, each part gets its own share of them, and their errors match a product of matrices.
-- The parts are the connected ones, and each one's fixed camera is its earliest.
-- A single wrong edge on any cycle is flagged, and flagged edges have no effect on the orientations.
-- The orientations are the ones that plain neighbour averaging reaches, no small turn of a camera fits the edges better, and the residuals are right.
-- A removed id is never given out again.
+- The orientations are the ones that plain neighbour averaging reaches, and no small turn of a camera fits the edges better.
+- In graphs of nine cameras, each camera and each set of cameras, the fixed one included, is at its neighbours' average, with weights up to 10^255 apart. A loop's error is shared by one over each weight.
+- The averaging settles in a few rounds on strips, grids and loops, and no rotations or weights that `add_edge` accepts lead to a NaN.
+- Cycles are short, and their errors match a product of matrices.
+- A single wrong edge on any cycle is flagged.
+- A removed id is never given out again, and edges, orientations, residuals and parts are listed in order.
 - Five graphs of 3,000 to 100,000 cameras settle, have all their wrong edges flagged, and come out about as near the truth as their noise allows.

@@ -18,8 +18,8 @@ pub fn average(
   proved require forest.fits(network)
   claim never panics except [renormalized]
 
-  // It returns after the first round that moves less than the tolerance, and at no other time. It
-  // only gives up when `max_rounds` rounds have all moved more.
+  // It only answers after a round that moves less than the tolerance, and only gives up after
+  // `max_rounds` rounds that don't.
   claim if result is not none { last run_round returned change and change < tolerance }
   claim if result is none {
     run_round.calls.size == max_rounds

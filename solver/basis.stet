@@ -19,7 +19,7 @@ const max_detour = 2
 // A closed walk, and the angle of the rotation that its links compose to.
 pub data Walk { hops: List<Hop>, error: F64 }
 
-// The cycles are shortest if `trees` is a breadth-first forest.
+// A breadth-first forest keeps the cycles short.
 pub fn walk_cycles(network: Network, trees: Forest, threshold: F64) -> List<Walk> {
   proved require trees.spans(network)
   claim never panics except [counts.plus]

@@ -37,6 +37,8 @@ pub fn walk_cycles(network: Network, trees: Forest, threshold: F64) -> List<Walk
   var finder = PathFinder(network.camera_count(), network.links)
   for done, branch in trees.branches {
     invariant has_open(finder, trees.branches[..done])
+
+    // Only branches are opened here, so every chord starts out closed.
     invariant every link, is_open in finder.is_open {
       if is_open { trees.is_branch[link] }
     }

@@ -159,9 +159,8 @@ fn PathFinder.spread(edit self, edit wave: Wave, other_mark: Int, filter: Filter
   front = replace(edit wave.front, [])
   wave.exit_count = 0
   for done, camera in front {
-    invariant @is_new_front(old self, wave)
-
     for tried, hop in reverse @exits[camera] {
+      // The wave only takes cameras that neither wave had, and its new front lists them all.
       invariant @has_spread(old self, wave.mark, other_mark, filter)
       invariant @reach(wave.mark) == (old self).reach(wave.mark) + wave.front.size
       invariant @is_new_front(old self, wave)

@@ -1,5 +1,6 @@
 import rotationgraph { Graph, Options }
-import ./scenes { Number, Pairs, Scene, identity, lowest_connected, without_loops }
+import extra/space { Quat }
+import ./scenes { Number, Pairs, Scene, about_z, identity, lowest_connected, without_loops }
 
 test "a triangle that doesn't close loses all its edges, but an edge on no cycle is kept" {
   var scene = Scene(4, seed: 1)
@@ -109,4 +110,16 @@ test "flagged edges have no more effect than if they were removed" (pairs: Pairs
   for edge, _ in solution.outliers { graph.remove_edge(edge) }
   without = graph.solve(Options { threshold: F64.infinity() })
   expect without.orientations == solution.orientations and without.parts == solution.parts
+}
+
+test "a wrong edge is flagged, even on a long loop of very short quaternions" {
+  count = 2000
+  var graph = Graph.new()
+  cameras = List.filled_by(count, _ => graph.add_camera())
+  for camera in 1..count {
+    graph.add_edge(cameras[camera - 1], cameras[camera], Quat { parts: [0.0, 0.0, 0.0, 1.6e-162] })
+  }
+
+  wrong = graph.add_edge(cameras[count - 1], cameras[0], about_z(1.0))
+  expect graph.solve().outliers.has(wrong)
 }

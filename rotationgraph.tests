@@ -1,3 +1,5 @@
+import arrays
+
 const identity: Rotation = Quat.identity()
 
 test "removing a camera removes its edges, and the other ids stay valid" {
@@ -43,6 +45,29 @@ test "a rotation is scaled to unit length" {
   var graph = Graph.new()
   id = graph.add_edge(graph.add_camera(), graph.add_camera(), Quat { parts: [0.0, 0.0, 0.0, 4.0] })
   expect graph.edge(id)?.rotation == identity
+}
+
+test "a quaternion of any length is stored as the same rotation at unit length, or refused" (
+  parts: [i8; 4],
+) {
+  length = parts.sum(part => F64(part) * F64(part)).sqrt()
+  if length == 0.0 { return }
+
+  var graph = Graph.new()
+  a = graph.add_camera()
+  b = graph.add_camera()
+  for exponent in -320..=300 {
+    given = Quat { parts: arrays.map(parts, part => F64(part) * 10.0.pow(F64(exponent))) }
+    id = graph.add_edge(a, b, given) catch :invalid_rotation {
+      expect exponent.abs() > 150
+      continue
+    }
+
+    stored = graph.edge(id) else panic("the edge was just added")
+    for i, part in parts {
+      expect (stored.rotation.parts[i] - F64(part) / length).abs() < 1e-15
+    }
+  }
 }
 
 // A number picks one of the ids that have been given out so far, even one that has been removed.

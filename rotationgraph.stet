@@ -154,7 +154,7 @@ pub fn Graph.add_edge(
       and @edge(result) is some(edge)
       and edge.from == from
       and edge.to == to
-      and identical(some(edge.rotation), rotation.normalize())
+      and identical(some(edge.rotation), rotation.normalize()?.normalize())
       and identical(edge.weight, weight)
   }
 
@@ -167,7 +167,9 @@ pub fn Graph.add_edge(
   if not @has_camera(from) { fail :unknown_camera(from) }
   if not @has_camera(to) { fail :unknown_camera(to) }
   if from == to { fail :same_camera }
-  unit = rotation.normalize() else fail :invalid_rotation
+
+  // A very short quaternion's squares have few digits, so one pass only gets it near unit length.
+  unit = rotations.renormalized(rotation.normalize() else fail :invalid_rotation)
   if not (weight.is_finite() and weight > 0.0) { fail :invalid_weight }
 
   @next_serial += 1

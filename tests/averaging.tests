@@ -133,6 +133,18 @@ fn weighted_squared_error(graph: Graph, orientations: Map<CameraId, Rotation>) -
   total
 }
 
+test "a robot that drifts as it goes out and back is put right by lighter edges across its route" {
+  var scene = Scene(160, seed: 1)
+  scene.measure_route(List.filled_by(160, camera => camera), drift: 1.5.to_radians(), weight: 2.0)
+  for camera in 0..79 { scene.measure(camera, 159 - camera, error: 0.001) }
+
+  solution = scene.graph.solve()
+  expect solution.outliers.is_empty()
+  for number, found in solution.orientations.values() {
+    expect angle_between(found, scene.true_rotation(0, number)).to_degrees() < 5.0
+  }
+}
+
 test "no small turn of a camera makes the orientations fit better" (generated: Pairs, seed: u8) {
   var scene = Scene(9, seed)
   for (from, to) in without_loops(generated) {

@@ -36,6 +36,16 @@ pub fn Scene.measure(
   @graph.add_edge(@cameras[from], @cameras[to], rotation, weight)
 }
 
+// Joins each camera of `route` to the next, by edges that all overturn by the angle `drift` about
+// the world's z axis, as a gyroscope's do.
+pub fn Scene.measure_route(edit self, route: [Size], drift: F64, weight: F64) {
+  for i in 1..route.size {
+    (from, to) = (route[i - 1], route[i])
+    rotation = @truth[from].inverse().times(about_z(drift)).times(@truth[to])
+    @graph.add_edge(@cameras[from], @cameras[to], rotation, weight)
+  }
+}
+
 pub fn Scene.true_rotation(self, from: Size, to: Size) -> Rotation {
   @truth[from].inverse().times(@truth[to])
 }

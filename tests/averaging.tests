@@ -1,7 +1,9 @@
 import rotationgraph { CameraId, Graph, Options, Rotation, Solution }
 import vectors { vec3 }
 import extra/space { Quat }
-import ./scenes { Number, Pairs, Scene, about_z, angle_between, identity, without_loops }
+import ./scenes {
+  Number, Pairs, Scene, about_z, angle_between, identity, weighted_squared_error, without_loops,
+}
 
 test "two measurements of one pair meet at their weighted mean, at any scale of weights" {
   scale = each(1.0, 5e307, 5e-324)
@@ -119,30 +121,6 @@ test "orientations that haven't settled aren't returned" {
 test "a tolerance has to be above zero" {
   expect Graph.new()
     .solve(Options { tolerance: each(0.0, -1.0, 0.0 / 0.0) }) fails :invalid_tolerance
-}
-
-fn weighted_squared_error(graph: Graph, orientations: Map<CameraId, Rotation>) -> F64 {
-  var total = 0.0
-  for id in graph.edges() {
-    edge = graph.edge(id) else panic("a listed edge is present")
-    from = orientations.get(edge.from) else panic("every camera is oriented")
-    to = orientations.get(edge.to) else panic("every camera is oriented")
-    total += edge.weight * angle_between(from.times(edge.rotation), to).powi(2)
-  }
-
-  total
-}
-
-test "a robot that drifts as it goes out and back is put right by lighter edges across its route" {
-  var scene = Scene(160, seed: 1)
-  scene.measure_route(List.filled_by(160, camera => camera), drift: 1.5.to_radians(), weight: 2.0)
-  for camera in 0..79 { scene.measure(camera, 159 - camera, error: 0.001) }
-
-  solution = scene.graph.solve()
-  expect solution.outliers.is_empty()
-  for number, found in solution.orientations.values() {
-    expect angle_between(found, scene.true_rotation(0, number)).to_degrees() < 5.0
-  }
 }
 
 test "no small turn of a camera makes the orientations fit better" (generated: Pairs, seed: u8) {

@@ -70,6 +70,18 @@ fn random_turn(edit rng: random.Rng, angle: F64) -> Rotation {
   Quat.from_axis_angle(axis, angle) else panic("a random axis isn't zero")
 }
 
+pub fn weighted_squared_error(graph: Graph, orientations: Map<CameraId, Rotation>) -> F64 {
+  var total = 0.0
+  for id in graph.edges() {
+    edge = graph.edge(id) else panic("a listed edge is present")
+    from = orientations.get(edge.from) else panic("every camera is oriented")
+    to = orientations.get(edge.to) else panic("every camera is oriented")
+    total += edge.weight * angle_between(from.times(edge.rotation), to).powi(2)
+  }
+
+  total
+}
+
 // With so few cameras, generated edges often form cycles, and often join the same pair.
 pub type Number = Int where 0 <= it < 9
 pub type Pairs = List<(Number, Number)> where it.size <= 30

@@ -23,3 +23,4 @@
 - Removing a camera or an edge that isn't there returns false.
 - `solve` refuses a threshold that's negative or NaN, and a tolerance that isn't above zero.
 - Cycles are chosen to be short, and to avoid the edges of earlier failing cycles. So a different threshold can give a different basis.
+- If the heaviest edges alone leave some edge a quarter turn out or more, two first guesses get up to 8 rounds each, which don't count toward `max_rounds`. Each part goes on from the one with the smaller weighted squared error.

@@ -41,7 +41,7 @@ A `Graph` also has `remove_camera`, `remove_edge`, `has_camera`, `edge`, `camera
 |-|-|-|
 | `threshold` | 5° | A cycle fails if its error is more than this. Set it above the noise that your longest loop gathers, or to infinity to flag nothing. |
 | `tolerance` | 1e-9 | Averaging ends once a round moves every camera by less than this. |
-| `max_rounds` | 1000 | `solve` fails with `:not_converged` after this many. Ordinary graphs take fewer than 30. |
+| `max_rounds` | 1000 | `solve` fails with `:not_converged` after this many. Ordinary graphs take fewer than 30. One whose errors add up to whole turns can take thousands, or need a looser `tolerance`. |
 
 | `Solution` | What it has |
 |-|-|
@@ -55,6 +55,8 @@ A `Graph` also has `remove_camera`, `remove_edge`, `has_camera`, `edge`, `camera
 Every edge of a failing cycle is flagged, so one bad edge takes a few good ones with it. To get them back, remove the edges with large residuals and solve again, as [demo/main.stet](demo/main.stet) does. A bad edge that's on no cycle can't be detected.
 
 How near the orientations come to the truth depends on the noise and on the graph's shape, and small residuals don't show it. Along a chain, the error grows with the square root of the length: 100,000 cameras with 0.01° of noise on each edge drift by 2° or 3°, and every residual is zero.
+
+Where errors add up to half a turn or more, several answers can have each camera at its neighbours' average. `solve` tries two first guesses on such graphs, and keeps the one that fits better. That needn't be the best of all, so distrust an answer in which unflagged edges have large residuals.
 
 10,000 cameras with 100,000 edges among them at random take under a second. Long, thin graphs are the slowest, and their time grows with the square of their length: a loop of 10,000 video frames, each joined to the next five, takes about 3 seconds.
 
@@ -87,6 +89,7 @@ The proofs take the libraries as they are. They say which of extra/space's produ
 
 - The orientations are the ones that plain neighbour averaging reaches, and no small turn of a camera fits the edges better.
 - In graphs of nine cameras, each camera and each set of cameras, the fixed one included, is at its neighbours' average, with weights up to 10^255 apart. A loop's error is shared by one over each weight.
+- On surveys in rows and spirals whose edges drift by whole turns, the answer fits the edges at least as well as the truth does.
 - The averaging settles in a few rounds on strips, grids and loops, and no rotations or weights that `add_edge` accepts lead to a NaN.
 - Cycles are short, and their errors match a product of matrices.
 - A single wrong edge on any cycle is flagged.

@@ -304,7 +304,7 @@ fn residuals_of(
     identical(
       result.get(edges[number]),
       if trees.roots[link.from] == trees.roots[link.to] {
-        some(link.disagreement(orientations).length())
+        some(link.residual(orientations))
       } else {
         none
       },
@@ -316,7 +316,7 @@ fn residuals_of(
     invariant every id, _ in residuals { edges[..number].has(id) }
 
     if trees.roots[link.from] == trees.roots[link.to] {
-      residuals[edges[number]] = link.disagreement(orientations).length()
+      residuals[edges[number]] = link.residual(orientations)
     }
   }
 

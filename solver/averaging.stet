@@ -2,60 +2,75 @@
 
 import vectors { Vec3 }
 import extra/space { Quat }
+import ./counts
 import ./forest { Forest }
 import ./joint
 import ./network { Network }
 import ./rotations { corrected, correction, renormalized }
+import ./start
+
+// The rounds that each of two first guesses gets before they're compared.
+const trial_rounds = 8
 
 // Returns orientations in which each root has the identity, and each other camera is at the
 // weighted average of its neighbours' estimates. Returns none if they don't settle in `max_rounds`.
 pub fn average(
   network: Network,
-  forest: Forest,
+  trees: Forest,
   tolerance: F64,
   max_rounds: Size,
 ) -> List<Quat<F64>>? {
-  proved require forest.fits(network)
+  proved require trees.fits(network)
+  claim never panics except [renormalized, counts.plus]
+  claim last settle(_, _, asked_tolerance, asked_rounds, _) returned is_settled
+    and identical(asked_tolerance, tolerance)
+    and asked_rounds == max_rounds
+    and is_settled == (result is not none)
+
+  claim if network.links.is_empty() and tolerance > 0.0 and max_rounds > 0 { result is not none }
+  claim if result is some(found) {
+    found.size == network.camera_count() and trees.fixes_roots(found)
+  }
+
+  var orientations = start.chain(network, trees)
+  if not start.is_safe(network, orientations) {
+    var rival = start.spread(network, forest.breadth_first(network))
+    _ = settle(network, trees, tolerance, trial_rounds, edit orientations)
+    _ = settle(network, trees, tolerance, trial_rounds, edit rival)
+    start.keep_better(network, trees, edit orientations, rival)
+  }
+
+  if settle(network, trees, tolerance, max_rounds, edit orientations) { orientations } else { none }
+}
+
+// Returns false if the orientations are still moving after `max_rounds`.
+fn settle(
+  network: Network,
+  forest: Forest,
+  tolerance: F64,
+  max_rounds: Size,
+  edit orientations: [Quat<F64>],
+) -> Bool {
+  proved require forest.fits(network), orientations.size == network.camera_count()
   claim never panics except [renormalized]
 
   // It only answers after a round that moves less than the tolerance, and only gives up after
   // `max_rounds` rounds that don't.
-  claim if result is not none { last run_round returned change and change < tolerance }
-  claim if result is none {
+  claim if result { last run_round returned change and change < tolerance }
+  claim if not result {
     run_round.calls.size == max_rounds
       and every run_round returned change { not (change < tolerance) }
   }
 
-  claim if network.links.is_empty() and tolerance > 0.0 and max_rounds > 0 { result is not none }
-  claim if result is some(found) {
-    found.size == network.camera_count() and fixes_roots(forest, found)
-  }
+  claim if network.links.is_empty() and tolerance > 0.0 and max_rounds > 0 { result }
+  claim if forest.fixes_roots(old orientations) { forest.fixes_roots(orientations) }
 
-  var orientations = chain(network, forest)
   scales = joint.scales(network, forest)
   for _ in 0..max_rounds {
-    if run_round(network, forest, scales, tolerance, edit orientations) < tolerance {
-      return orientations
-    }
+    if run_round(network, forest, scales, tolerance, edit orientations) < tolerance { return true }
   }
 
-  none
-}
-
-// Returns the orientations that the forest's links give, with the identity at each root.
-fn chain(network: Network, forest: Forest) -> List<Quat<F64>> {
-  proved require forest.fits(network)
-  claim never panics except [renormalized]
-  claim result.size == network.camera_count() and fixes_roots(forest, result)
-
-  var orientations = List.filled(network.camera_count(), Quat<F64>.identity())
-  for camera in forest.order {
-    branch = forest.branches[camera] else continue
-    orientations[camera] =
-      renormalized(orientations[branch.from].times(network.rotation_along(branch)))
-  }
-
-  orientations
+  false
 }
 
 // Returns an angle that no camera moved by more than.
@@ -69,7 +84,7 @@ fn run_round(
   proved require forest.fits(network), orientations.size == network.camera_count()
   claim never panics except [renormalized]
   claim if network.links.is_empty() and scales.is_empty() { result == 0.0 }
-  claim if fixes_roots(forest, old orientations) { fixes_roots(forest, orientations) }
+  claim if forest.fixes_roots(old orientations) { forest.fixes_roots(orientations) }
 
   // The joint steps do most of the work. The sweep then shows whether each camera is at its
   // neighbours' average, since it's accurate whatever the weights are.
@@ -94,7 +109,7 @@ fn correct_all(
 ) -> F64 {
   proved require forest.fits(network), orientations.size == network.camera_count()
   claim never panics except [renormalized]
-  claim if fixes_roots(forest, old orientations) { fixes_roots(forest, orientations) }
+  claim if forest.fixes_roots(old orientations) { forest.fixes_roots(orientations) }
 
   changes = joint.corrections(network, forest, orientations, scale, negligible) else return 0.0
   var largest = 0.0
@@ -113,7 +128,7 @@ fn sweep(network: Network, forest: Forest, edit orientations: [Quat<F64>]) -> F6
   proved require forest.fits(network), orientations.size == network.camera_count()
   claim never panics except [renormalized]
   claim if network.links.is_empty() { result == 0.0 }
-  claim if fixes_roots(forest, old orientations) { fixes_roots(forest, orientations) }
+  claim if forest.fixes_roots(old orientations) { forest.fixes_roots(orientations) }
 
   var largest = 0.0
   for camera in forest.order {
@@ -135,17 +150,11 @@ fn mean_correction(network: Network, orientations: [Quat<F64>], camera: Size) ->
   heaviest = network.heaviest_at(camera)
   var sum = Vec3<F64>.zero(), total_weight = 0.0
   for hop in network.exits[camera] {
-    estimate = orientations[hop.to].times(network.rotation_along(hop.reversed()))
+    estimate = network.estimate_back(hop, orientations)
     weight = network.links[hop.link].weight / heaviest
     sum += correction(orientations[camera], estimate) * weight
     total_weight += weight
   }
 
   sum / total_weight
-}
-
-pub spec fn fixes_roots(forest: Forest, orientations: [Quat<F64>]) -> Bool {
-  every camera in 0..min(orientations.size, forest.branches.size) {
-    if forest.branches[camera] is none { identical(orientations[camera], Quat<F64>.identity()) }
-  }
 }

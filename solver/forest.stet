@@ -2,6 +2,7 @@
 
 part proofs/forest
 
+import extra/space { Quat }
 import ./counts
 import ./network { Hop, Link, Network }
 
@@ -168,6 +169,13 @@ pub spec fn Forest.fits(self, network: Network) -> Bool {
     and every number, link in network.links {
       if @is_branch[number] { @hangs_by(link.from, number) or @hangs_by(link.to, number) }
     }
+}
+
+// Each root has the identity.
+pub spec fn Forest.fixes_roots(self, orientations: [Quat<F64>]) -> Bool {
+  every camera in 0..min(orientations.size, @branches.size) {
+    if @branches[camera] is none { identical(orientations[camera], Quat<F64>.identity()) }
+  }
 }
 
 pub spec fn Forest.hangs_by(self, camera: Int, link: Int) -> Bool {

@@ -49,11 +49,26 @@ pub fn Network.rotation_along(self, hop: Hop) -> Quat<F64> {
   if link.from == hop.from { link.rotation } else { link.rotation.inverse() }
 }
 
+// Returns the estimate that the camera at the end of a hop gives of the one at its start.
+pub fn Network.estimate_back(self, hop: Hop, orientations: [Quat<F64>]) -> Quat<F64> {
+  proved require hop.link < @links.size, hop.to < orientations.size
+  claim never panics
+
+  orientations[hop.to].times(@rotation_along(hop.reversed()))
+}
+
 pub fn Hop.reversed(self) -> Hop { Hop { link: @link, from: @to, to: @from } }
 
-// Returns the correction that this link asks of its `to` camera. Its length is the link's residual.
+// Returns the correction that this link asks of its `to` camera.
 pub fn Link.disagreement(self, orientations: [Quat<F64>]) -> Vec3<F64> {
   correction(orientations[@to], orientations[@from].times(@rotation))
+}
+
+pub fn Link.residual(self, orientations: [Quat<F64>]) -> F64 {
+  proved require @from < orientations.size, @to < orientations.size
+  claim never panics
+
+  @disagreement(orientations).length()
 }
 
 // Each link can be followed from both of its ends.

@@ -1,0 +1,103 @@
+// Two first guesses at the orientations, and the choice between what they lead to.
+//
+// Averaging only goes downhill. If a guess is out by over half a turn across some link, that link
+// pulls the wrong way around, and the cameras can settle with a whole turn wound into a cycle.
+
+import math { pi }
+import vectors { Vec3 }
+import extra/space { Quat }
+import ./forest { Forest }
+import ./network { Link, Network }
+import ./rotations { corrected, correction, renormalized }
+
+// Returns the orientations that the forest's links give. With the heaviest forest, no light link
+// can spoil them. But errors add up along it, however far it winds between two neighbours.
+pub fn chain(network: Network, forest: Forest) -> List<Quat<F64>> {
+  proved require forest.fits(network)
+  claim never panics except [renormalized]
+  claim result.size == network.camera_count() and forest.fixes_roots(result)
+
+  var orientations = List.filled(network.camera_count(), Quat<F64>.identity())
+  for camera in forest.order {
+    branch = forest.branches[camera] else continue
+    orientations[camera] =
+      renormalized(orientations[branch.from].times(network.rotation_along(branch)))
+  }
+
+  orientations
+}
+
+// Places each camera in the forest's order, at the plain average of its placed neighbours'
+// estimates. With a breadth-first forest, that keeps neighbours together as errors add up. But a
+// wrong link misleads it, however light that is.
+pub fn spread(network: Network, forest: Forest) -> List<Quat<F64>> {
+  proved require forest.fits(network)
+  claim never panics except [renormalized]
+  claim result.size == network.camera_count() and forest.fixes_roots(result)
+
+  var orientations = List.filled(network.camera_count(), Quat<F64>.identity())
+  var is_placed = List.filled(network.camera_count(), false)
+  for camera in forest.order {
+    is_placed[camera] = true
+    branch = forest.branches[camera] else continue
+    guess = orientations[branch.from].times(network.rotation_along(branch))
+    var sum = Vec3<F64>.zero(), count = 0.0
+    for hop in network.exits[camera] {
+      if not is_placed[hop.to] { continue }
+      sum += correction(guess, network.estimate_back(hop, orientations))
+      count += 1.0
+    }
+
+    orientations[camera] = corrected(guess, sum / count)
+  }
+
+  orientations
+}
+
+// Returns true if no link is anywhere near pulling the wrong way around.
+pub fn is_safe(network: Network, orientations: [Quat<F64>]) -> Bool {
+  proved require orientations.size == network.camera_count()
+  claim never panics
+  claim if network.links.is_empty() { result }
+
+  network.links.all(link => link.residual(orientations) < pi / 2.0)
+}
+
+// A link whose residuals differ by less than this has no say, so that a very heavy link's rounding
+// errors can't outweigh the light ones.
+const least_difference = 1e-6
+
+// Takes the rival's orientations for each part where they have the smaller weighted squared error.
+// Both have the identity at each root.
+pub fn keep_better(
+  network: Network,
+  forest: Forest,
+  edit orientations: [Quat<F64>],
+  rival: [Quat<F64>],
+) {
+  proved require forest.fits(network)
+  proved require orientations.size == network.camera_count(), rival.size == orientations.size
+  claim never panics
+  claim if forest.fixes_roots(old orientations) { forest.fixes_roots(orientations) }
+
+  disputed = network.links.filter(link => {
+    (link.residual(orientations) - link.residual(rival)).abs() >= least_difference
+  })
+
+  // Weights are taken relative to the heaviest, so that their sum can't overflow or vanish.
+  var heaviest = List.filled(network.camera_count(), 0.0), gains = copy heaviest
+  for link in disputed {
+    root = forest.roots[link.from]
+    heaviest[root] = max(heaviest[root], link.weight)
+  }
+
+  for link in disputed {
+    root = forest.roots[link.from]
+    gain = link.residual(orientations).powi(2) - link.residual(rival).powi(2)
+    gains[root] += gain * (link.weight / heaviest[root])
+  }
+
+  for camera, root in forest.roots {
+    if camera != root and gains[root] > 0.0 { orientations[camera] = rival[camera] }
+  }
+}

@@ -74,7 +74,7 @@ Of each solution, in the terms that [rules.stet](rules.stet) defines:
 - A cycle's error is the angle of the product of its edges' rotations.
 - An edge is flagged exactly when it's on a reported cycle whose error exceeds the threshold, and it's listed with exactly those cycles.
 - Each camera is in exactly one of `parts`, with just the cameras that unflagged edges connect it to. A part's fixed camera is its earliest, and gets exactly the identity.
-- Every camera gets an orientation from the averaging, which is given all the unflagged edges, with their own rotations and weights, and no flagged one. That its answer is the right average is only tested.
+- Just the cameras that are present get orientations. They come from the averaging, which is given each unflagged edge once, with its own rotation and weight, and no flagged one. That its answer is the right average is only tested.
 - An edge has a residual exactly when unflagged edges connect its cameras, and that's the angle between its rotation and the orientations that are returned.
 
 Of `solve` itself:

@@ -103,9 +103,7 @@ pub fn Graph.solve(self, options: Options = Options {}) -> Solution fails SolveE
   }
 
   claim if succeeds {
-    every id: CameraId {
-      if @has_camera(id) { result.orientations.has(id) }
-    }
+    every id: CameraId { result.orientations.has(id) == @has_camera(id) }
   }
 
   claim if succeeds {
@@ -208,6 +206,8 @@ fn Graph.unflagged_edges(self, outliers: Map<EdgeId, List<Size>>) -> List<EdgeId
     result.has(id) == (@edge(id) is not none and not outliers.has(id))
   }
 
+  claim are_distinct(result)
+
   @edges().filter(id => not outliers.has(id))
 }
 
@@ -274,6 +274,7 @@ fn Graph.numbered(self, cameras: [CameraId], edges: [EdgeId]) -> Network {
 fn by_id(cameras: [CameraId], orientations: [Rotation]) -> Map<CameraId, Rotation> {
   proved require are_distinct(cameras), orientations.size == cameras.size
   claim has_by_id(result, cameras, orientations)
+  claim every id, _ in result { cameras.has(id) }
 
   var map = Map<CameraId, Rotation>()
   for number, id in cameras { map[id] = orientations[number] }

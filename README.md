@@ -52,13 +52,15 @@ A `Graph` also has `remove_camera`, `remove_edge`, `has_camera`, `edge`, `camera
 | `parts` | The connected parts without the flagged edges, each with its fixed camera. Orientations in different parts can't be compared. |
 | `isolated_cameras()` | The cameras that are in parts of their own. |
 
-Every edge of a failing cycle is flagged, so one bad edge takes a few good ones with it. To get them back, remove the edges with large residuals and solve again, as [demo/main.stet](demo/main.stet) does. A bad edge that's on no cycle can't be detected.
+Every edge of a failing cycle is flagged, so one bad edge takes a few good ones with it. To get them back, remove the edges with large residuals and solve again, as [demo/main.stet](demo/main.stet) does. That only works where other edges still connect the bad one's cameras, since it has no residual otherwise.
+
+A bad edge that's on no cycle can't be detected. Bad edges that agree with each other, such as several matches of one false loop closure, may be flagged only in part, and the rest then bend the answer. To find those, remove the flagged edges and solve again until nothing is flagged.
 
 How near the orientations come to the truth depends on the noise and on the graph's shape, and small residuals don't show it. Along a chain, the error grows with the square root of the length: 100,000 cameras with 0.01° of noise on each edge drift by 2° or 3°, and every residual is zero.
 
 Where errors add up to half a turn or more, several answers can have each camera at its neighbours' average. `solve` tries two first guesses on such graphs, and keeps the one that fits better. That needn't be the best of all, so distrust an answer in which unflagged edges have large residuals.
 
-10,000 cameras with 100,000 edges among them at random take under a second. Long, thin graphs are the slowest, and their time grows with the square of their length: a loop of 10,000 video frames, each joined to the next five, takes about 3 seconds.
+10,000 cameras with 100,000 edges among them at random take under a second. Long, thin graphs are the slowest, and their time grows with the square of their length: a loop of 10,000 video frames, each joined to the next five, takes about 3 seconds, and one of 20,000 about 18. A chain of 10,000 with some of its edges measured several times can take 10. The time also grows with the square where every camera is joined only to the same two, and 40,000 of those take about 7 seconds.
 
 ## What's proved
 
@@ -80,17 +82,18 @@ Of each solution, in the terms that [rules.stet](rules.stet) defines:
 Of `solve` itself:
 
 - It always ends.
-- It refuses exactly the thresholds and tolerances that are invalid. Otherwise it fails only when `max_rounds` rounds in a row have each reported a move that isn't under the tolerance, and it answers only after one that is. That the rounds do settle is only tested, except on a graph with no edges.
+- It refuses exactly the thresholds and tolerances that are invalid. Otherwise it fails only when `max_rounds` rounds in a row have each reported a move that isn't under the tolerance, and it answers only after one that is. That a round reports its real move is only tested, and so is that the rounds do settle, except on a graph with no edges.
 - Short of running out of memory, it can panic in just two places, which are checked as it runs: if a 64-bit counter overflows, or if an orientation can't be scaled back to unit length, as after a NaN.
 
 The proofs take the libraries as they are. They say which of extra/space's products and angles are worked out, and not that those are geometrically right.
 
 ## What's only tested
 
-- The orientations are the ones that plain neighbour averaging reaches, and no small turn of a camera fits the edges better.
+- On small graphs, the orientations are the ones that plain neighbour averaging reaches, and no small turn of a camera fits the edges better.
 - In graphs of nine cameras, each camera and each set of cameras, the fixed one included, is at its neighbours' average, with weights up to 10^255 apart. A loop's error is shared by one over each weight.
 - On surveys in rows and spirals whose edges drift by whole turns, the answer fits the edges at least as well as the truth does.
 - The averaging settles in a few rounds on strips, grids and loops, and no rotations or weights that `add_edge` accepts lead to a NaN.
+- Each edge's quaternion is stored at unit length.
 - Cycles are short, and their errors match a product of matrices.
 - A single wrong edge on any cycle is flagged.
 - A removed id is never given out again, and edges, orientations, residuals and parts are listed in order.

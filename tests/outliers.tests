@@ -123,3 +123,17 @@ test "a wrong edge is flagged, even on a long loop of very short quaternions" {
   wrong = graph.add_edge(cameras[count - 1], cameras[0], about_z(1.0))
   expect graph.solve().outliers.has(wrong)
 }
+
+test "wrong edges that agree with each other are found by removing what's flagged and solving again" {
+  var scene = Scene(300, seed: 1)
+  scene.measure_strip(reach: 5, error: 0.0)
+  for k in 0..5 { scene.measure_route([295 + k, k], drift: 1.0, weight: 1.0) }
+
+  var solution = scene.graph.solve()
+  while not solution.outliers.is_empty() {
+    for edge, _ in solution.outliers { scene.graph.remove_edge(edge) }
+    solution = scene.graph.solve()
+  }
+
+  expect solution.residuals.size > 1000 and solution.residuals.all((_, angle) => angle < 1e-9)
+}

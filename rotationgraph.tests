@@ -1,5 +1,3 @@
-import arrays
-
 const identity: Rotation = Quat.identity()
 
 test "removing a camera removes its edges, and the other ids stay valid" {
@@ -57,7 +55,8 @@ test "a quaternion of any length is stored as the same rotation at unit length, 
   a = graph.add_camera()
   b = graph.add_camera()
   for exponent in -320..=300 {
-    given = Quat { parts: arrays.map(parts, part => F64(part) * 10.0.pow(F64(exponent))) }
+    var given = identity
+    for i, part in parts { given.parts[i] = F64(part) * 10.0.pow(F64(exponent)) }
     id = graph.add_edge(a, b, given) catch :invalid_rotation {
       expect exponent.abs() > 150
       continue

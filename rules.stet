@@ -3,12 +3,8 @@
 part of rotationgraph
 
 // Each flagged edge is reported with at least one cycle, and those are exactly the cycles through
-// it that exceed the threshold.
-spec fn reports_failing_cycles(
-  outliers: Map<EdgeId, List<Size>>,
-  cycles: [Cycle],
-  threshold: F64,
-) -> Bool {
+// it that exceed their limits.
+spec fn reports_failing_cycles(outliers: Map<EdgeId, List<Size>>, cycles: [Cycle]) -> Bool {
   (every edge: EdgeId {
     if outliers.get(edge) is some(positions) { positions.size > 0 }
   })
@@ -16,10 +12,14 @@ spec fn reports_failing_cycles(
       every position: Size {
         blames(outliers, edge, position)
           == (position < cycles.size
-            and cycles[position].error > threshold
+            and cycles[position].error > cycles[position].limit
             and passes_along(cycles[position].steps, edge))
       }
     }
+}
+
+spec fn has_limit(cycle: Cycle, options: Options) -> Bool {
+  identical(cycle.limit, max(options.threshold, options.drift * F64(cycle.steps.size).sqrt()))
 }
 
 spec fn blames(outliers: Map<EdgeId, List<Size>>, edge: EdgeId, position: Size) -> Bool {

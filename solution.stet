@@ -11,21 +11,24 @@ import ./solver/rotations
 
 // Angles are in radians.
 pub data Options {
-  // A cycle fails if its error is more than this. No cycle fails at infinity.
+  // A cycle fails if its error is more than this, unless `drift` allows it. None fails at infinity.
   threshold: F64 = 5.0.to_radians(),
   // Averaging ends once a round moves every camera by less than this.
   tolerance: F64 = 1e-9,
   // Solving fails if that takes more rounds than this.
   max_rounds: Size = 1000,
+  // A cycle of n edges also passes if its error is at most this times the square root of n.
+  drift: F64 = 0.0,
 }
 
-pub type SolveError = invalid_threshold | invalid_tolerance | not_converged
+pub type SolveError = invalid_threshold | invalid_tolerance | invalid_drift | not_converged
 
 SolveError is Shown {
   fn text(self) -> Text {
     match self {
       :invalid_threshold => "the threshold has to be an angle of zero or more"
       :invalid_tolerance => "the tolerance has to be an angle above zero"
+      :invalid_drift => "the drift has to be an angle of zero or more"
       :not_converged => "the orientations didn't settle within the tolerance in max_rounds rounds"
     }
   }
@@ -35,7 +38,8 @@ SolveError is Shown {
 pub data Step { edge: EdgeId, from: CameraId, to: CameraId }
 
 // A closed walk. `error` is the angle, from 0 to pi, of the rotation that its steps compose to.
-pub data Cycle { steps: List<Step>, error: F64 }
+// It fails if that's more than `limit`.
+pub data Cycle { steps: List<Step>, error: F64, limit: F64 }
 
 // Cameras that are connected to each other. `cameras` begins with `fixed`, the earliest added.
 pub data Part { fixed: CameraId, cameras: List<CameraId> }
@@ -72,14 +76,16 @@ pub fn Graph.solve(self, options: Options = Options {}) -> Solution fails SolveE
   // It only fails for an invalid option, or because the averaging ran out of rounds.
   claim (fails :invalid_threshold) == not (options.threshold >= 0.0)
   claim (fails :invalid_tolerance) == (options.threshold >= 0.0 and not (options.tolerance > 0.0))
+  claim (fails :invalid_drift)
+    == (options.threshold >= 0.0 and options.tolerance > 0.0 and not (options.drift >= 0.0))
   claim if fails :not_converged {
     last averaging.average(_, _, tolerance, max_rounds) returned none
       and identical(tolerance, options.tolerance)
       and max_rounds == options.max_rounds
   }
 
-  claim if options.threshold >= 0.0 and options.tolerance > 0.0 and options.max_rounds > 0 {
-    if @edges().is_empty() { succeeds }
+  claim if options.threshold >= 0.0 and options.tolerance > 0.0 and options.drift >= 0.0 {
+    if options.max_rounds > 0 and @edges().is_empty() { succeeds }
   }
 
   claim if succeeds {
@@ -99,8 +105,10 @@ pub fn Graph.solve(self, options: Options = Options {}) -> Solution fails SolveE
   }
 
   claim if succeeds {
-    reports_failing_cycles(result.outliers, result.cycles, options.threshold)
+    every cycle in result.cycles { has_limit(cycle, options) }
   }
+
+  claim if succeeds { reports_failing_cycles(result.outliers, result.cycles) }
 
   claim if succeeds {
     every id: CameraId { result.orientations.has(id) == @has_camera(id) }
@@ -143,12 +151,13 @@ pub fn Graph.solve(self, options: Options = Options {}) -> Solution fails SolveE
 
   if not (options.threshold >= 0.0) { fail :invalid_threshold }
   if not (options.tolerance > 0.0) { fail :invalid_tolerance }
+  if not (options.drift >= 0.0) { fail :invalid_drift }
 
   cameras = @cameras()
   edges = @edges()
   measured = @numbered(cameras, edges)
-  cycles = @cycles_of(measured, cameras, edges, options.threshold)
-  outliers = find_outliers(cycles, options.threshold)
+  cycles = @cycles_of(measured, cameras, edges, options)
+  outliers = find_outliers(cycles)
 
   kept_edges = @unflagged_edges(outliers)
   kept = @numbered(cameras, kept_edges)
@@ -171,7 +180,7 @@ fn Graph.cycles_of(
   network: Network,
   cameras: [CameraId],
   edges: [EdgeId],
-  threshold: F64,
+  options: Options,
 ) -> List<Cycle> {
   proved require are_distinct(cameras), are_distinct(edges)
   proved require @is_numbered(network.links, cameras, edges)
@@ -180,13 +189,13 @@ fn Graph.cycles_of(
   claim terminates
   claim every camera in cameras { @has_share_of(result, cameras, edges, camera) }
   claim are_independent(result)
-  claim every cycle in result { @has_closed_walk(cycle.steps) }
+  claim every cycle in result { @has_closed_walk(cycle.steps) and has_limit(cycle, options) }
   claim every cycle in result {
     identical(cycle.error, @composed(cycle.steps).to_rotation_vector().length())
   }
 
   trees = forest.breadth_first(network)
-  walks = basis.walk_cycles(network, trees, threshold)
+  walks = basis.walk_cycles(network, trees, options.threshold, options.drift)
   cycles = walks.map(walk => cycle_of(walk, cameras, edges))
   prove every position, walk in walks {
     identical(@composed(cycles[position].steps), basis.composed(network.links, walk.hops))
@@ -211,14 +220,14 @@ fn Graph.unflagged_edges(self, outliers: Map<EdgeId, List<Size>>) -> List<EdgeId
   @edges().filter(id => not outliers.has(id))
 }
 
-fn find_outliers(cycles: [Cycle], threshold: F64) -> Map<EdgeId, List<Size>> {
-  claim reports_failing_cycles(result, cycles, threshold)
+fn find_outliers(cycles: [Cycle]) -> Map<EdgeId, List<Size>> {
+  claim reports_failing_cycles(result, cycles)
 
   var outliers = Map<EdgeId, List<Size>>()
   for position, cycle in cycles {
-    invariant reports_failing_cycles(outliers, cycles[..position], threshold)
+    invariant reports_failing_cycles(outliers, cycles[..position])
 
-    if cycle.error > threshold {
+    if cycle.error > cycle.limit {
       spec before = outliers
       for done, step in cycle.steps {
         invariant every edge: EdgeId {
@@ -288,7 +297,7 @@ fn cycle_of(walk: Walk, cameras: [CameraId], edges: [EdgeId]) -> Cycle {
     to: cameras[hop.to],
   })
 
-  Cycle { steps, error: walk.error }
+  Cycle { steps, error: walk.error, limit: walk.limit }
 }
 
 // Measures each link whose cameras are in one tree.

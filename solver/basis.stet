@@ -16,11 +16,11 @@ import ./paths { Filter, PathFinder }
 // The extra hops that it takes to go around a link of a square grid.
 const max_detour = 2
 
-// A closed walk, and the angle of the rotation that its links compose to.
-pub data Walk { hops: List<Hop>, error: F64 }
+// A closed walk, the angle of the rotation that its links compose to, and the most that may be.
+pub data Walk { hops: List<Hop>, error: F64, limit: F64 }
 
 // A breadth-first forest keeps the cycles short.
-pub fn walk_cycles(network: Network, trees: Forest, threshold: F64) -> List<Walk> {
+pub fn walk_cycles(network: Network, trees: Forest, threshold: F64, drift: F64) -> List<Walk> {
   proved require trees.spans(network)
   claim never panics except [counts.plus]
   claim terminates
@@ -28,6 +28,10 @@ pub fn walk_cycles(network: Network, trees: Forest, threshold: F64) -> List<Walk
   claim have_own_links(result)
   claim every walk in result {
     identical(walk.error, composed(network.links, walk.hops).to_rotation_vector().length())
+  }
+
+  claim every walk in result {
+    identical(walk.limit, max(threshold, drift * F64(walk.hops.size).sqrt()))
   }
 
   claim every root: Size {
@@ -63,11 +67,14 @@ pub fn walk_cycles(network: Network, trees: Forest, threshold: F64) -> List<Walk
     var hops = way_back(edit finder, chord, suspicion)
     hops.insert(0, chord)
     error = closing_error(network, hops)
+
+    // Independent errors add up as the square root of their number.
+    limit = max(threshold, drift * F64(hops.size).sqrt())
     for hop in hops {
-      suspicion[hop.link] = if error > threshold { counts.plus(suspicion[hop.link], 1) } else { 0 }
+      suspicion[hop.link] = if error > limit { counts.plus(suspicion[hop.link], 1) } else { 0 }
     }
 
-    walks.push(Walk { hops, error })
+    walks.push(Walk { hops, error, limit })
     finder.open(chord)
   }
 

@@ -14,6 +14,10 @@ pub fn angle_between(a: Rotation, b: Rotation) -> F64 {
   2.0 * vec3(x, y, z).length().atan2(w.abs())
 }
 
+pub fn is_degrees(angle: F64?, degrees: F64) -> Bool {
+  angle is some(radians) and (radians.to_degrees() - degrees).abs() < 1e-6
+}
+
 pub data Scene { graph: Graph, cameras: List<CameraId>, truth: List<Rotation>, rng: random.Rng }
 
 // Returns cameras that point every way, and no edges.
@@ -34,6 +38,11 @@ pub fn Scene.measure(
 ) -> ignorable EdgeId {
   rotation = @true_rotation(from, to).times(random_turn(edit @rng, error))
   @graph.add_edge(@cameras[from], @cameras[to], rotation, weight)
+}
+
+// Adds an edge that turns about the z axis, whatever the truth is.
+pub fn Scene.turn(edit self, from: Size, to: Size, degrees: F64) -> ignorable EdgeId {
+  @graph.add_edge(@cameras[from], @cameras[to], about_z(degrees.to_radians()))
 }
 
 // Joins each camera of `route` to the next, by edges that all overturn by the angle `drift` about

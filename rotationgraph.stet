@@ -15,7 +15,14 @@ pub type CameraId = Id<CameraEntry>
 pub type EdgeId = Id<EdgeEntry>
 
 // A measurement, which says that the orientation of `to` is that of `from` times `rotation`.
-pub data Edge { from: CameraId, to: CameraId, rotation: Rotation, weight: F64 }
+// A trusted edge is never flagged.
+pub data Edge {
+  from: CameraId,
+  to: CameraId,
+  rotation: Rotation,
+  weight: F64,
+  is_trusted: Bool = false,
+}
 
 // A removal reorders an IdMap, so each entry has a serial number that says when it was added.
 pub type CameraEntry { serial: Int }
@@ -99,6 +106,8 @@ pub fn Graph.has_camera(self, id: CameraId) -> Bool { @camera_entries.has(id) }
 // Returns none if the edge has been removed.
 pub fn Graph.edge(self, id: EdgeId) -> Edge? { @edge_entries.get(id)?.edge }
 
+fn Graph.trusts(self, id: EdgeId) -> Bool { @edge(id) is some(edge) and edge.is_trusted }
+
 // Returns the cameras in the order that they were added.
 pub fn Graph.cameras(self) -> List<CameraId> {
   claim every id: CameraId { result.has(id) == @has_camera(id) }
@@ -133,13 +142,15 @@ pub fn Graph.add_camera(edit self) -> CameraId {
 }
 
 // Adds the measurement that the orientation of `to` is that of `from` times `rotation`, which is
-// scaled to unit length. An edge with twice the weight counts as much as two edges.
+// scaled to unit length. An edge with twice the weight counts as much as two edges. A trusted
+// edge counts in cycles and averaging like any other, but is never flagged.
 pub fn Graph.add_edge(
   edit self,
   from: CameraId,
   to: CameraId,
   rotation: Rotation,
   weight: F64 = 1.0,
+  is_trusted: Bool = false,
 ) -> ignorable EdgeId fails EdgeError {
   claim succeeds
     == (@has_camera(from)
@@ -156,6 +167,7 @@ pub fn Graph.add_edge(
       and edge.to == to
       and identical(some(edge.rotation), rotation.normalize()?.normalize())
       and identical(edge.weight, weight)
+      and edge.is_trusted == is_trusted
   }
 
   claim if succeeds {
@@ -175,7 +187,7 @@ pub fn Graph.add_edge(
   @next_serial += 1
   id = @edge_entries.add(EdgeEntry {
     serial: @next_serial,
-    edge: Edge { from, to, rotation: unit, weight },
+    edge: Edge { from, to, rotation: unit, weight, is_trusted },
   })
 
   @leaving.put(from, id)

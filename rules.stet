@@ -3,8 +3,12 @@
 part of rotationgraph
 
 // Each flagged edge is reported with at least one cycle, and those are exactly the cycles through
-// it that exceed their limits.
-spec fn reports_failing_cycles(outliers: Map<EdgeId, List<Size>>, cycles: [Cycle]) -> Bool {
+// it that exceed their limits. A trusted edge is reported with none.
+spec fn Graph.reports_failing_cycles(
+  self,
+  outliers: Map<EdgeId, List<Size>>,
+  cycles: [Cycle],
+) -> Bool {
   (every edge: EdgeId {
     if outliers.get(edge) is some(positions) { positions.size > 0 }
   })
@@ -13,7 +17,8 @@ spec fn reports_failing_cycles(outliers: Map<EdgeId, List<Size>>, cycles: [Cycle
         blames(outliers, edge, position)
           == (position < cycles.size
             and cycles[position].error > cycles[position].limit
-            and passes_along(cycles[position].steps, edge))
+            and passes_along(cycles[position].steps, edge)
+            and not @trusts(edge))
       }
     }
 }

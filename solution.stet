@@ -68,7 +68,7 @@ pub fn Solution.isolated_cameras(self) -> List<CameraId> {
   @parts.filter(part => part.cameras.size == 1).map(part => part.fixed)
 }
 
-// Flags the edges on cycles that don't close, and averages the rest into orientations.
+// Flags the untrusted edges on cycles that don't close, and averages the rest into orientations.
 pub fn Graph.solve(self, options: Options = Options {}) -> Solution fails SolveError {
   claim terminates
   claim never panics except [counts.plus, rotations.renormalized]
@@ -108,7 +108,12 @@ pub fn Graph.solve(self, options: Options = Options {}) -> Solution fails SolveE
     every cycle in result.cycles { has_limit(cycle, options) }
   }
 
-  claim if succeeds { reports_failing_cycles(result.outliers, result.cycles) }
+  claim if succeeds { @reports_failing_cycles(result.outliers, result.cycles) }
+  claim if succeeds {
+    every id: EdgeId {
+      if @edge(id) is some(edge) and edge.is_trusted { not result.outliers.has(id) }
+    }
+  }
 
   claim if succeeds {
     every id: CameraId { result.orientations.has(id) == @has_camera(id) }
@@ -157,7 +162,7 @@ pub fn Graph.solve(self, options: Options = Options {}) -> Solution fails SolveE
   edges = @edges()
   measured = @numbered(cameras, edges)
   cycles = @cycles_of(measured, cameras, edges, options)
-  outliers = find_outliers(cycles)
+  outliers = @find_outliers(cycles)
 
   kept_edges = @unflagged_edges(outliers)
   kept = @numbered(cameras, kept_edges)
@@ -220,12 +225,12 @@ fn Graph.unflagged_edges(self, outliers: Map<EdgeId, List<Size>>) -> List<EdgeId
   @edges().filter(id => not outliers.has(id))
 }
 
-fn find_outliers(cycles: [Cycle]) -> Map<EdgeId, List<Size>> {
-  claim reports_failing_cycles(result, cycles)
+fn Graph.find_outliers(self, cycles: [Cycle]) -> Map<EdgeId, List<Size>> {
+  claim @reports_failing_cycles(result, cycles)
 
   var outliers = Map<EdgeId, List<Size>>()
   for position, cycle in cycles {
-    invariant reports_failing_cycles(outliers, cycles[..position])
+    invariant @reports_failing_cycles(outliers, cycles[..position])
 
     if cycle.error > cycle.limit {
       spec before = outliers
@@ -238,11 +243,13 @@ fn find_outliers(cycles: [Cycle]) -> Map<EdgeId, List<Size>> {
           every other: Size {
             blames(outliers, edge, other)
               == (blames(before, edge, other)
-                or (other == position and passes_along(cycle.steps[..done], edge)))
+                or (other == position
+                  and passes_along(cycle.steps[..done], edge)
+                  and not @trusts(edge)))
           }
         }
 
-        outliers.get_or_insert(step.edge, []).push(position)
+        if not @trusts(step.edge) { outliers.get_or_insert(step.edge, []).push(position) }
       }
     }
   }

@@ -1,7 +1,7 @@
 // Helpers that build graphs whose true orientations are known.
 
 import random
-import rotationgraph { CameraId, EdgeId, Graph, Rotation }
+import rotationgraph { CameraId, EdgeId, Graph, Rotation, Solution }
 import vectors { vec3 }
 import extra/space { Quat }
 
@@ -35,14 +35,26 @@ pub fn Scene.measure(
   to: Size,
   error: F64 = 0.0,
   weight: F64 = 1.0,
+  is_trusted: Bool = false,
 ) -> ignorable EdgeId {
   rotation = @true_rotation(from, to).times(random_turn(edit @rng, error))
-  @graph.add_edge(@cameras[from], @cameras[to], rotation, weight)
+  @graph.add_edge(@cameras[from], @cameras[to], rotation, weight, is_trusted)
 }
 
 // Adds an edge that turns about the z axis, whatever the truth is.
-pub fn Scene.turn(edit self, from: Size, to: Size, degrees: F64) -> ignorable EdgeId {
-  @graph.add_edge(@cameras[from], @cameras[to], about_z(degrees.to_radians()))
+pub fn Scene.turn(
+  edit self,
+  from: Size,
+  to: Size,
+  degrees: F64,
+  is_trusted: Bool = false,
+) -> ignorable EdgeId {
+  @graph.add_edge(
+    @cameras[from],
+    @cameras[to],
+    about_z(degrees.to_radians()),
+    is_trusted: is_trusted,
+  )
 }
 
 // Joins each camera of `route` to the next, by edges that all overturn by the angle `drift` about
@@ -53,6 +65,16 @@ pub fn Scene.measure_route(edit self, route: [Size], drift: F64, weight: F64) {
     rotation = @truth[from].inverse().times(about_z(drift)).times(@truth[to])
     @graph.add_edge(@cameras[from], @cameras[to], rotation, weight)
   }
+}
+
+// Returns true if the first cameras are turned about the z axis by these angles.
+pub fn Scene.faces(self, solution: Solution, degrees: [F64]) -> Bool {
+  for number, expected in degrees {
+    found = solution.orientations.get(@cameras[number]) else return false
+    if not is_degrees(angle_between(found, about_z(expected.to_radians())), 0.0) { return false }
+  }
+
+  true
 }
 
 pub fn Scene.true_rotation(self, from: Size, to: Size) -> Rotation {

@@ -23,6 +23,13 @@ spec fn Graph.reports_failing_cycles(
     }
 }
 
+// The cycle is a closed walk, and has the right error and limit.
+spec fn Graph.is_measured(self, cycle: Cycle, options: Options) -> Bool {
+  @has_closed_walk(cycle.steps)
+    and identical(cycle.error, @composed(cycle.steps).to_rotation_vector().length())
+    and has_limit(cycle, options)
+}
+
 spec fn has_limit(cycle: Cycle, options: Options) -> Bool {
   identical(cycle.limit, max(options.threshold, options.drift * F64(cycle.steps.size).sqrt()))
 }

@@ -19,6 +19,8 @@ pub data Options {
   max_rounds: Size = 1000,
   // A cycle of n edges also passes if its error is at most this times the square root of n.
   drift: F64 = 0.0,
+  // Whether to go on and check the unflagged edges again, until no more are flagged.
+  sift: Bool = false,
 }
 
 pub type SolveError = invalid_threshold | invalid_tolerance | invalid_drift | not_converged
@@ -53,10 +55,20 @@ pub data Solution {
   residuals: Map<EdgeId, F64>,
   // A cycle basis of the whole graph, flagged edges included.
   cycles: List<Cycle>,
-  // Each flagged edge, with the positions in `cycles` of the failing cycles that it lies on.
+  // The cycles that flagged something when sifting checked the unflagged edges again.
+  later_cycles: List<Cycle> = [],
+  // Each flagged edge, with the positions of the failing cycles that it lies on, for `cycle_at`.
   outliers: Map<EdgeId, List<Size>>,
   // The parts that remain once the flagged edges are left out.
   parts: List<Part>,
+}
+
+// Returns the cycle at a position that `outliers` gives. The later cycles follow the basis.
+pub fn Solution.cycle_at(self, position: Size) -> read Cycle {
+  require position < @cycles.size + @later_cycles.size
+  claim identical(result, (@cycles + @later_cycles)[position])
+
+  if position < @cycles.size { @cycles[position] } else { @later_cycles[position - @cycles.size] }
 }
 
 // Returns the cameras that are in parts of their own, whose orientations therefore say nothing.
@@ -108,7 +120,15 @@ pub fn Graph.solve(self, options: Options = Options {}) -> Solution fails SolveE
     every cycle in result.cycles { has_limit(cycle, options) }
   }
 
-  claim if succeeds { @reports_failing_cycles(result.outliers, result.cycles) }
+  claim if succeeds {
+    every cycle in result.later_cycles { @is_measured(cycle, options) and @flags_an_edge(cycle) }
+  }
+
+  claim if succeeds and not options.sift { result.later_cycles.is_empty() }
+  claim if succeeds {
+    @reports_failing_cycles(result.outliers, result.cycles + result.later_cycles)
+  }
+
   claim if succeeds {
     every id: EdgeId {
       if @edge(id) is some(edge) and edge.is_trusted { not result.outliers.has(id) }
@@ -162,7 +182,13 @@ pub fn Graph.solve(self, options: Options = Options {}) -> Solution fails SolveE
   edges = @edges()
   measured = @numbered(cameras, edges)
   cycles = @cycles_of(measured, cameras, edges, options)
-  outliers = @find_outliers(cycles)
+  var outliers = @find_outliers(cycles), later_cycles = List<Cycle>()
+
+  // With nothing flagged, another check would only repeat the first.
+  if options.sift and not outliers.is_empty() {
+    later_cycles = @check_again(cameras, outliers, options)
+    outliers = @find_outliers(cycles + later_cycles)
+  }
 
   kept_edges = @unflagged_edges(outliers)
   kept = @numbered(cameras, kept_edges)
@@ -175,6 +201,7 @@ pub fn Graph.solve(self, options: Options = Options {}) -> Solution fails SolveE
     orientations: by_id(cameras, orientations),
     residuals: residuals_of(measured, edges, trees, orientations),
     cycles,
+    later_cycles,
     outliers,
     parts: @parts_of(trees, cameras),
   }

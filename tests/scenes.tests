@@ -77,6 +77,16 @@ pub fn Scene.faces(self, solution: Solution, degrees: [F64]) -> Bool {
   true
 }
 
+// Joins a video's last five frames to its first five, by edges that all claim that its end is
+// turned by the same angle from where it is.
+pub fn Scene.close_falsely(edit self, degrees: F64) -> List<EdgeId> {
+  for k in 0..5 {
+    @measure_route([@cameras.size - 5 + k, k], drift: degrees.to_radians(), weight: 1.0)
+  }
+
+  copy @graph.edges().last_items(5)
+}
+
 pub fn Scene.true_rotation(self, from: Size, to: Size) -> Rotation {
   @truth[from].inverse().times(@truth[to])
 }

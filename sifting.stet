@@ -1,0 +1,38 @@
+// Sifting, which goes on from the flagging that the basis gives.
+
+part of rotationgraph
+
+// Checks the edges that aren't among `outliers` by a basis of their own, and so on until a check
+// flags nothing. Returns the cycles that flagged something.
+fn Graph.check_again(
+  self,
+  cameras: [CameraId],
+  outliers: Map<EdgeId, List<Size>>,
+  options: Options,
+) -> List<Cycle> {
+  proved require are_distinct(cameras)
+  proved require every id: CameraId {
+    if @has_camera(id) { cameras.has(id) }
+  }
+
+  claim never panics except [counts.plus]
+  claim terminates
+  claim every cycle in result { @is_measured(cycle, options) and @flags_an_edge(cycle) }
+
+  var found = List<Cycle>(), kept = @unflagged_edges(outliers)
+  loop {
+    decreases kept.size
+
+    var cycles = @cycles_of(@numbered(cameras, kept), cameras, kept, options)
+    cycles.retain(cycle => @flags_an_edge(cycle))
+    flagged = @find_outliers(cycles)
+    checked_count = kept.size
+    kept.retain(id => not flagged.has(id))
+    if kept.size == checked_count { return found }
+    found.append(cycles)
+  }
+}
+
+fn Graph.flags_an_edge(self, cycle: Cycle) -> Bool {
+  cycle.error > cycle.limit and cycle.steps.any(step => not @trusts(step.edge))
+}

@@ -3,11 +3,12 @@
 part of rotationgraph
 
 // Each flagged edge is reported with at least one cycle, and those are exactly the cycles through
-// it that exceed their limits. A trusted edge is reported with none.
+// it that exceed their limits. A trusted or cleared edge is reported with none.
 spec fn Graph.reports_failing_cycles(
   self,
   outliers: Map<EdgeId, List<Size>>,
   cycles: [Cycle],
+  cleared: [EdgeId],
 ) -> Bool {
   (every edge: EdgeId {
     if outliers.get(edge) is some(positions) { positions.size > 0 }
@@ -18,7 +19,8 @@ spec fn Graph.reports_failing_cycles(
           == (position < cycles.size
             and cycles[position].error > cycles[position].limit
             and passes_along(cycles[position].steps, edge)
-            and not @trusts(edge))
+            and not @trusts(edge)
+            and not cleared.has(edge))
       }
     }
 }

@@ -36,3 +36,34 @@ fn Graph.check_again(
 fn Graph.flags_an_edge(self, cycle: Cycle) -> Bool {
   cycle.error > cycle.limit and cycle.steps.any(step => not @trusts(step.edge))
 }
+
+// Returns the flagged edges that a pass clears. `trees` and `orientations` are what the unflagged
+// edges give, and `measured` has every edge.
+fn edges_to_clear(
+  outliers: Map<EdgeId, List<Size>>,
+  measured: Network,
+  edges: [EdgeId],
+  trees: Forest,
+  orientations: [Rotation],
+  threshold: F64,
+) -> Set<EdgeId> {
+  proved require edges.size == measured.links.size
+  proved require trees.roots.size == measured.camera_count(), orientations.size == trees.roots.size
+  claim never panics
+  claim every id in result { outliers.has(id) and edges.has(id) }
+  claim every number, link in measured.links {
+    if outliers.has(edges[number]) and trees.roots[link.from] == trees.roots[link.to] {
+      if link.residual(orientations) <= threshold { result.has(edges[number]) }
+    }
+  }
+
+  var found = Set<EdgeId>()
+  for number, link in measured.links {
+    if not outliers.has(edges[number]) { continue }
+    if trees.roots[link.from] == trees.roots[link.to] and link.residual(orientations) <= threshold {
+      found.add(edges[number])
+    }
+  }
+
+  found
+}

@@ -15,11 +15,12 @@ pub data Options {
   threshold: F64 = 5.0.to_radians(),
   // Averaging ends once a round moves every camera by less than this.
   tolerance: F64 = 1e-9,
-  // Solving fails if that takes more rounds than this.
+  // Solving fails if any one averaging takes more rounds than this.
   max_rounds: Size = 1000,
   // A cycle of n edges also passes if its error is at most this times the square root of n.
   drift: F64 = 0.0,
-  // Whether to go on and check the unflagged edges again, until no more are flagged.
+  // Whether to check the unflagged edges again until no more are flagged, and then clear the
+  // flagged edges that agree with the rest.
   sift: Bool = false,
 }
 
@@ -59,6 +60,8 @@ pub data Solution {
   later_cycles: List<Cycle> = [],
   // Each flagged edge, with the positions of the failing cycles that it lies on, for `cycle_at`.
   outliers: Map<EdgeId, List<Size>>,
+  // The edges that were flagged until sifting cleared them, in the order that they were added.
+  cleared: List<EdgeId> = [],
   // The parts that remain once the flagged edges are left out.
   parts: List<Part>,
 }
@@ -124,14 +127,24 @@ pub fn Graph.solve(self, options: Options = Options {}) -> Solution fails SolveE
     every cycle in result.later_cycles { @is_measured(cycle, options) and @flags_an_edge(cycle) }
   }
 
-  claim if succeeds and not options.sift { result.later_cycles.is_empty() }
+  claim if succeeds and not options.sift {
+    result.later_cycles.is_empty() and result.cleared.is_empty()
+  }
+
   claim if succeeds {
-    @reports_failing_cycles(result.outliers, result.cycles + result.later_cycles)
+    @reports_failing_cycles(result.outliers, result.cycles + result.later_cycles, result.cleared)
   }
 
   claim if succeeds {
     every id: EdgeId {
       if @edge(id) is some(edge) and edge.is_trusted { not result.outliers.has(id) }
+    }
+  }
+
+  // Sifting leaves no edge flagged that agrees with the answer.
+  claim if succeeds and options.sift {
+    every id, _ in result.outliers {
+      if result.residuals.get(id) is some(angle) { not (angle <= options.threshold) }
     }
   }
 
@@ -190,20 +203,36 @@ pub fn Graph.solve(self, options: Options = Options {}) -> Solution fails SolveE
     outliers = @find_outliers(cycles + later_cycles)
   }
 
-  kept_edges = @unflagged_edges(outliers)
-  kept = @numbered(cameras, kept_edges)
-  trees = forest.heaviest(kept)
-  proof trees_are_parts(self, kept, cameras, kept_edges, trees)
-  orientations =
-    averaging.average(kept, trees, options.tolerance, options.max_rounds) else fail :not_converged
+  // Without sifting, this only runs once.
+  var cleared = Set<EdgeId>()
+  loop {
+    decreases outliers.size
 
-  Solution {
-    orientations: by_id(cameras, orientations),
-    residuals: residuals_of(measured, edges, trees, orientations),
-    cycles,
-    later_cycles,
-    outliers,
-    parts: @parts_of(trees, cameras),
+    kept_edges = @unflagged_edges(outliers)
+    kept = @numbered(cameras, kept_edges)
+    trees = forest.heaviest(kept)
+    proof trees_are_parts(self, kept, cameras, kept_edges, trees)
+    orientations =
+      averaging.average(kept, trees, options.tolerance, options.max_rounds) else fail :not_converged
+
+    if options.sift {
+      found = edges_to_clear(outliers, measured, edges, trees, orientations, options.threshold)
+      if not found.is_empty() {
+        outliers.retain((id, _) => not found.has(id))
+        cleared.add_all(found)
+        continue
+      }
+    }
+
+    return Solution {
+      orientations: by_id(cameras, orientations),
+      residuals: residuals_of(measured, edges, trees, orientations),
+      cycles,
+      later_cycles,
+      outliers,
+      cleared: edges.filter(id => cleared.has(id)),
+      parts: @parts_of(trees, cameras),
+    }
   }
 }
 
@@ -253,11 +282,11 @@ fn Graph.unflagged_edges(self, outliers: Map<EdgeId, List<Size>>) -> List<EdgeId
 }
 
 fn Graph.find_outliers(self, cycles: [Cycle]) -> Map<EdgeId, List<Size>> {
-  claim @reports_failing_cycles(result, cycles)
+  claim @reports_failing_cycles(result, cycles, [])
 
   var outliers = Map<EdgeId, List<Size>>()
   for position, cycle in cycles {
-    invariant @reports_failing_cycles(outliers, cycles[..position])
+    invariant @reports_failing_cycles(outliers, cycles[..position], [])
 
     if cycle.error > cycle.limit {
       spec before = outliers

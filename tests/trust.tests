@@ -15,7 +15,7 @@ test "a failing cycle's blame falls on its untrusted edge" {
   scene.turn(1, 2, 30.0, is_trusted: true)
   wrong = scene.turn(0, 2, 100.0)
 
-  solution = scene.graph.solve()
+  solution = scene.graph.solve(Options { sift: each(false, true) })
   expect solution.outliers.keys() == [wrong] and is_degrees(solution.residuals.get(wrong), 40.0)
   expect scene.faces(solution, [0.0, 30.0, 60.0])
 }
@@ -26,7 +26,7 @@ test "a failing cycle of trusted edges is reported, and they share its error" {
   scene.turn(1, 2, 30.0, is_trusted: true)
   scene.turn(0, 2, 100.0, is_trusted: true)
 
-  solution = scene.graph.solve()
+  solution = scene.graph.solve(Options { sift: each(false, true) })
   expect solution.cycles is [cycle] and is_degrees(cycle.error, 40.0)
   expect solution.outliers.is_empty() and solution.residuals.size == 3
   expect solution.residuals.all((_, angle) => is_degrees(angle, 40.0 / 3.0))

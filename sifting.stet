@@ -57,12 +57,17 @@ fn edges_to_clear(
     }
   }
 
+  is_supporter = joins.find_supporters(measured, trees, orientations, threshold)
   var found = Set<EdgeId>()
   for number, link in measured.links {
     if not outliers.has(edges[number]) { continue }
-    if trees.roots[link.from] == trees.roots[link.to] and link.residual(orientations) <= threshold {
-      found.add(edges[number])
+    agrees = if trees.roots[link.from] == trees.roots[link.to] {
+      link.residual(orientations) <= threshold
+    } else {
+      is_supporter[number]
     }
+
+    if agrees { found.add(edges[number]) }
   }
 
   found

@@ -6,6 +6,7 @@ import ./solver/averaging
 import ./solver/basis { Walk }
 import ./solver/counts
 import ./solver/forest { Forest }
+import ./solver/joins
 import ./solver/network { Hop, Link, Network }
 import ./solver/rotations
 

@@ -1,0 +1,187 @@
+// Compares sifting with a slow version that follows the rules word for word. That one gets its
+// bases and averages from plain solves of copies of the graph, and shares no other code.
+
+import rotationgraph { CameraId, Cycle, Edge, EdgeId, Graph, Options, Rotation, Solution }
+import ./scenes { Scene, about_z, angle_between }
+
+fn edge_of(graph: Graph, id: EdgeId) -> Edge { graph.edge(id) else panic("the edge is present") }
+
+fn without(take graph: Graph, edges: [EdgeId]) -> Graph {
+  for edge in edges { graph.remove_edge(edge) }
+  graph
+}
+
+fn edges_flagged_by(graph: Graph, cycle: Cycle, options: Options) -> List<EdgeId> {
+  limit = max(options.threshold, options.drift * F64(cycle.steps.size).sqrt())
+  expect cycle.limit == limit
+  if cycle.error <= limit { return [] }
+  cycle.steps.map(step => step.edge).filter(id => not edge_of(graph, id).is_trusted)
+}
+
+// Only the cycles are wanted, so the averaging is told to stop at once.
+fn basis_of(graph: Graph, options: Options) -> List<Cycle> {
+  graph.solve(Options { ..options, sift: false, tolerance: F64.infinity(), max_rounds: 1 }).cycles
+}
+
+fn orientation_of(state: Solution, camera: CameraId) -> Rotation {
+  state.orientations.get(camera) else panic("every camera is oriented")
+}
+
+fn part_of(state: Solution, camera: CameraId) -> Int {
+  state.parts.find_where(part => part.cameras.has(camera)) else panic("every camera is in a part")
+}
+
+fn residual_of(state: Solution, edge: Edge) -> F64? {
+  if part_of(state, edge.from) != part_of(state, edge.to) { return none }
+  estimate = orientation_of(state, edge.from).times(edge.rotation)
+  angle_between(estimate, orientation_of(state, edge.to))
+}
+
+// Returns where the edge puts part b's frame in part a's, or none if it isn't between them.
+fn placement(state: Solution, edge: Edge, a: Int, b: Int) -> Rotation? {
+  (from, to) = (orientation_of(state, edge.from), orientation_of(state, edge.to))
+  parts = (part_of(state, edge.from), part_of(state, edge.to))
+  if parts == (a, b) { return from.times(edge.rotation).times(to.inverse()) }
+  if parts == (b, a) {
+    return to.times(edge.rotation.inverse()).times(from.inverse())
+  }
+
+  none
+}
+
+data Proposal { a: Int, b: Int, position: Int, supporters: List<EdgeId> }
+
+fn proposal_between(graph: Graph, state: Solution, a: Int, b: Int, threshold: F64) -> Proposal? {
+  edges = graph.edges()
+  between =
+    edges.filter_map(id => placement(state, edge_of(graph, id), a, b).map(says => (id, says)))
+  proposals = between.map(((id, says)) => Proposal {
+    a,
+    b,
+    position: edges.find(id) else panic("the edge is listed"),
+    supporters: between
+      .filter(((other, also)) => other == id or angle_between(says, also) <= threshold)
+      .map(((other, _)) => other),
+  })
+
+  best = try proposals.min_by(proposal => (-proposal.supporters.size, proposal.position))
+  rivals = proposals.filter(proposal => not best.supporters.has(edges[proposal.position]))
+  count = best.supporters.size
+  if count >= 2 and rivals.all(rival => count > rival.supporters.size) { best } else { none }
+}
+
+fn cleared_in_pass(
+  graph: Graph,
+  state: Solution,
+  flagged: [EdgeId],
+  threshold: F64,
+) -> List<EdgeId> {
+  var cleared = flagged.filter(
+    id => residual_of(state, edge_of(graph, id)) is some(angle) and angle <= threshold
+  )
+  var proposals = List<Proposal>()
+  for b in 0..state.parts.size {
+    for a in 0..b {
+      if proposal_between(graph, state, a, b, threshold) is some(found) { proposals.push(found) }
+    }
+  }
+
+  var labels = List.filled_by(state.parts.size, part => part)
+  for join in proposals.sorted_by(proposal => (-proposal.supporters.size, proposal.position)) {
+    (kept, merged) = (labels[join.a], labels[join.b])
+    if kept == merged { continue }
+    labels = labels.map(label => if label == merged { kept } else { label })
+    cleared.extend(join.supporters)
+  }
+
+  cleared
+}
+
+fn sift_slowly(graph: Graph, options: Options) -> Solution {
+  cycles = basis_of(graph, options)
+  var flagged = cycles.flat_map(cycle => edges_flagged_by(graph, cycle, options))
+  var later_cycles = List<Cycle>()
+  loop {
+    flagging = basis_of(without(graph, flagged), options)
+      .filter(cycle => not edges_flagged_by(graph, cycle, options).is_empty())
+    if flagging.is_empty() { break }
+    flagged.extend(flagging.flat_map(cycle => edges_flagged_by(graph, cycle, options)))
+    later_cycles.extend(flagging)
+  }
+
+  ever_flagged = copy flagged
+  averaging = Options { ..options, sift: false, threshold: F64.infinity() }
+  var state = without(graph, flagged).solve(averaging)
+  loop {
+    cleared = cleared_in_pass(graph, state, flagged, options.threshold)
+    if cleared.is_empty() { break }
+    flagged.retain(id => not cleared.has(id))
+    state = without(graph, flagged).solve(averaging)
+  }
+
+  var outliers = Map<EdgeId, List<Size>>(), residuals = Map<EdgeId, F64>()
+  for position, cycle in cycles + later_cycles {
+    for id in edges_flagged_by(graph, cycle, options) {
+      if flagged.has(id) { outliers.get_or_insert(id, []).push(position) }
+    }
+  }
+
+  for id in graph.edges() {
+    if residual_of(state, edge_of(graph, id)) is some(angle) { residuals[id] = angle }
+  }
+
+  cleared = graph.edges().filter(id => ever_flagged.has(id) and not flagged.has(id))
+  Solution { ..state, residuals, cycles, later_cycles, outliers, cleared }
+}
+
+// Wrong edges are out in only a few ways, so they often agree. The noise is near the threshold, so
+// an edge's supporters often don't support each other.
+fn disputed_graph(seed: Int) -> Graph {
+  var scene = Scene(10, seed)
+  count = 2 + scene.rng.below(9)
+  (wrong_share, trusted_share) = (0.7 * scene.rng.float(), 0.4 * scene.rng.float() - 0.2)
+  noise = 0.1 * scene.rng.float()
+  for _ in 0..scene.rng.below(50) {
+    from = scene.rng.below(count)
+    to = (from + 1 + scene.rng.below(count - 1)) % count
+    mistake = if scene.rng.chance(wrong_share) { F64(scene.rng.below(5) - 2) * 0.7 } else { 0.0 }
+    rotation = scene.truth[from].inverse()
+      .times(about_z(mistake + noise * (scene.rng.float() - 0.5)))
+      .times(scene.truth[to])
+    scene.graph.add_edge(
+      scene.cameras[from],
+      scene.cameras[to],
+      rotation,
+      weight: 0.1 + scene.rng.float(),
+      is_trusted: scene.rng.float() < trusted_share,
+    )
+  }
+
+  // A removal puts the graph's own storage out of order.
+  if scene.graph.edges().first() is some(first) { scene.graph.remove_edge(first) }
+  scene.graph
+}
+
+fn expect_same_answers(graph: Graph, options: Options) {
+  expected = sift_slowly(graph, options) catch :not_converged {
+    expect graph.solve(options) fails :not_converged
+    return
+  }
+
+  found = graph.solve(options)
+  expect found == Solution { ..expected, residuals: found.residuals }
+  expect found.residuals.keys() == expected.residuals.keys()
+  for id, angle in found.residuals {
+    expect expected.residuals.get(id) is some(other) and (angle - other).abs() < 1e-12
+    if found.outliers.has(id) { expect angle > options.threshold }
+  }
+}
+
+test "sifting follows its rules" (seed: u32, has_drift: Bool) {
+  drift = if has_drift { 3.0.to_radians() } else { 0.0 }
+  expect_same_answers(disputed_graph(seed), Options { sift: true, drift })
+}
+
+test "each averaging gets max_rounds, and any that runs out fails the solve" (seed: u32) {
+  expect_same_answers(disputed_graph(seed), Options { sift: true, max_rounds: 1 + seed % 5 })
+}

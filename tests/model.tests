@@ -1,6 +1,7 @@
 // Compares sifting with a slow version that follows the rules word for word. That one gets its
 // bases and averages from plain solves of copies of the graph, and shares no other code.
 
+import math { tau }
 import rotationgraph { CameraId, Cycle, Edge, EdgeId, Graph, Options, Rotation, Solution }
 import ./scenes { Scene, about_z, angle_between }
 
@@ -145,8 +146,9 @@ fn disputed_graph(seed: Int) -> Graph {
     from = scene.rng.below(count)
     to = (from + 1 + scene.rng.below(count - 1)) % count
     mistake = if scene.rng.chance(wrong_share) { F64(scene.rng.below(5) - 2) * 0.7 } else { 0.0 }
+    whole_turns = tau * F64(scene.rng.below(2))  // This only changes the quaternion's sign.
     rotation = scene.truth[from].inverse()
-      .times(about_z(mistake + noise * (scene.rng.float() - 0.5)))
+      .times(about_z(mistake + whole_turns + noise * (scene.rng.float() - 0.5)))
       .times(scene.truth[to])
     scene.graph.add_edge(
       scene.cameras[from],

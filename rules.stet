@@ -25,6 +25,13 @@ spec fn Graph.reports_failing_cycles(
     }
 }
 
+// The edge is untrusted, and one of these cycles through it exceeds its limit.
+spec fn Graph.is_implicated(self, edge: EdgeId, cycles: [Cycle]) -> Bool {
+  not (@edge(edge) is some(found) and found.is_trusted) and any cycle in cycles {
+    cycle.error > cycle.limit and passes_along(cycle.steps, edge)
+  }
+}
+
 // The cycle is a closed walk, and has the right error and limit.
 spec fn Graph.is_measured(self, cycle: Cycle, options: Options) -> Bool {
   @has_closed_walk(cycle.steps)

@@ -47,19 +47,22 @@ fn edges_to_clear(
   orientations: [Rotation],
   threshold: F64,
 ) -> Set<EdgeId> {
-  proved require edges.size == measured.links.size
+  proved require are_distinct(edges), edges.size == measured.links.size
   proved require trees.roots.size == measured.camera_count(), orientations.size == trees.roots.size
+  proved require every root in trees.roots { root < trees.roots.size }
   claim never panics
   claim every id in result { outliers.has(id) and edges.has(id) }
   claim every number, link in measured.links {
     if outliers.has(edges[number]) and trees.roots[link.from] == trees.roots[link.to] {
-      if link.residual(orientations) <= threshold { result.has(edges[number]) }
+      result.has(edges[number]) == (link.residual(orientations) <= threshold)
     }
   }
 
   is_supporter = joins.find_supporters(measured, trees, orientations, threshold)
   var found = Set<EdgeId>()
   for number, link in measured.links {
+    invariant every id in found { edges[..number].has(id) }
+
     if not outliers.has(edges[number]) { continue }
     agrees = if trees.roots[link.from] == trees.roots[link.to] {
       link.residual(orientations) <= threshold
@@ -71,4 +74,18 @@ fn edges_to_clear(
   }
 
   found
+}
+
+// Moves these flagged edges from `outliers` to `cleared`.
+fn clear(edges: Set<EdgeId>, edit outliers: Map<EdgeId, List<Size>>, edit cleared: Set<EdgeId>) {
+  proved require not edges.is_empty(), every id in edges { outliers.has(id) }
+  claim outliers.size < old outliers.size
+  claim every id: EdgeId {
+    identical(outliers.get(id), if edges.has(id) { none } else { (old outliers).get(id) })
+  }
+
+  claim every id: EdgeId { cleared.has(id) == ((old cleared).has(id) or edges.has(id)) }
+
+  outliers.retain((id, _) => not edges.has(id))
+  cleared.add_all(edges)
 }

@@ -136,10 +136,17 @@ pub fn Graph.solve(self, options: Options = Options {}) -> Solution fails SolveE
     @reports_failing_cycles(result.outliers, result.cycles + result.later_cycles, result.cleared)
   }
 
+  // An edge is flagged or listed as cleared just when it's untrusted and a reported cycle through
+  // it exceeds its limit.
   claim if succeeds {
     every id: EdgeId {
-      if @edge(id) is some(edge) and edge.is_trusted { not result.outliers.has(id) }
+      (result.outliers.has(id) or result.cleared.has(id))
+        == @is_implicated(id, result.cycles + result.later_cycles)
     }
+  }
+
+  claim if succeeds {
+    result.cleared == @edges().filter(id => result.cleared.has(id))
   }
 
   // Sifting leaves no edge flagged that agrees with the answer.
@@ -206,7 +213,15 @@ pub fn Graph.solve(self, options: Options = Options {}) -> Solution fails SolveE
 
   // Without sifting, this only runs once.
   var cleared = Set<EdgeId>()
+  spec ever_flagged = outliers
+  prove @reports_failing_cycles(ever_flagged, cycles + later_cycles, [])
+  proof flags_the_implicated(self, ever_flagged, cycles + later_cycles)
   loop {
+    invariant every id: EdgeId {
+      identical(outliers.get(id), if cleared.has(id) { none } else { ever_flagged.get(id) })
+    }
+
+    invariant every id in cleared { options.sift and ever_flagged.has(id) and edges.has(id) }
     decreases outliers.size
 
     kept_edges = @unflagged_edges(outliers)
@@ -219,8 +234,7 @@ pub fn Graph.solve(self, options: Options = Options {}) -> Solution fails SolveE
     if options.sift {
       found = edges_to_clear(outliers, measured, edges, trees, orientations, options.threshold)
       if not found.is_empty() {
-        outliers.retain((id, _) => not found.has(id))
-        cleared.add_all(found)
+        clear(found, edit outliers, edit cleared)
         continue
       }
     }

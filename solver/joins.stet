@@ -20,6 +20,7 @@ pub fn find_supporters(
   threshold: F64,
 ) -> List<Bool> {
   proved require trees.roots.size == network.camera_count(), orientations.size == trees.roots.size
+  proved require every root in trees.roots { root < trees.roots.size }
   claim never panics
   claim terminates
   claim result.size == network.links.size
@@ -29,6 +30,8 @@ pub fn find_supporters(
   reach = 2.0 * (threshold / 4.0).sin()
   var joins = List<Join>()
   for roots, votes in gather_votes(network, trees, orientations) {
+    invariant every join in joins { join.is_within(network) }
+
     winner = votes[find_winner(votes, reach) else continue]
     supporters = votes.filter(vote => vote.supports(winner, reach)).map(vote => vote.link)
     joins.push(Join { roots, link: winner.link, supporters })
@@ -39,6 +42,8 @@ pub fn find_supporters(
   var parents = List<Size>.filled_by(network.camera_count(), camera => camera)
   var is_supporter = List.filled(network.links.size, false)
   for join in joins {
+    invariant lead_down(parents)
+
     (a, b) = (find_top(edit parents, join.roots.0), find_top(edit parents, join.roots.1))
     if a == b { continue }
     parents[max(a, b)] = min(a, b)
@@ -54,6 +59,14 @@ fn gather_votes(
   trees: Forest,
   orientations: [Quat<F64>],
 ) -> Map<(Size, Size), List<Vote>> {
+  proved require trees.roots.size == network.camera_count(), orientations.size == trees.roots.size
+  proved require every root in trees.roots { root < trees.roots.size }
+  claim never panics
+  claim every roots, between in result {
+    roots.0 < roots.1 < network.camera_count()
+      and every vote in between { vote.link < network.links.size }
+  }
+
   var votes = Map<(Size, Size), List<Vote>>()
   for number, link in network.links {
     (from, to) = (trees.roots[link.from], trees.roots[link.to])
@@ -69,6 +82,12 @@ fn gather_votes(
 // Returns the position of the first vote with most supporters, if it has at least two, and more
 // than each vote that doesn't support it.
 fn find_winner(votes: [Vote], reach: F64) -> Size? {
+  claim never panics
+  claim if result is some(position) { wins(votes, position, reach) }
+  claim if result is none {
+    every position in 0..votes.size { not wins(votes, position, reach) }
+  }
+
   supporter_counts = votes.map(vote => votes.count(other => other.supports(vote, reach)))
   best = try supporter_counts.find_max_by(count => count)
   if supporter_counts[best] < 2 { return none }
@@ -96,11 +115,45 @@ fn Vote.supports(self, other: Vote, reach: F64) -> Bool {
 // Returns the lowest root that joins have connected this one to, and shortens the way there. The
 // graph package's UnionFind would put a limit on the number of cameras.
 fn find_top(edit parents: [Size], root: Size) -> Size {
+  proved require root < parents.size, lead_down(parents)
+  claim never panics
+  claim terminates
+  claim result <= root and lead_down(parents)
+
   var top = root
   while parents[top] != top {
+    invariant top <= root and lead_down(parents)
+    decreases top
+
     parents[top] = parents[parents[top]]
     top = parents[top]
   }
 
   top
+}
+
+spec fn supporter_count(votes: [Vote], vote: Vote, reach: F64) -> Int {
+  votes.count(other => other.supports(vote, reach))
+}
+
+// The vote has at least two supporters. No vote has more, and any that has as many comes later and
+// supports it.
+spec fn wins(votes: [Vote], position: Int, reach: F64) -> Bool {
+  votes.get(position) is some(winner)
+    and supporter_count(votes, winner, reach) >= 2
+    and every other, vote in votes {
+      supporter_count(votes, vote, reach) < supporter_count(votes, winner, reach)
+        or (supporter_count(votes, vote, reach) == supporter_count(votes, winner, reach)
+          and other >= position
+          and vote.supports(winner, reach))
+    }
+}
+
+spec fn Join.is_within(self, network: Network) -> Bool {
+  @roots.0 < @roots.1 < network.camera_count()
+    and every link in @supporters { link < network.links.size }
+}
+
+spec fn lead_down(parents: [Size]) -> Bool {
+  every root, parent in parents { parent <= root }
 }

@@ -59,3 +59,12 @@ test "a join is skipped if stronger or earlier ones have connected its parts" {
   expect solution.cleared == ab + if is_last_stronger { ac } else { bc }
   expect scene.faces(solution, [0.0, 30.0, if is_last_stronger { 100.0 } else { 60.0 }])
 }
+
+test "wrong edges that agree outvote fewer good ones" {
+  var scene = Scene(2, seed: 1)
+  good = turns(edit scene, 0, 1, [10.0, 10.0])
+  turns(edit scene, 0, 1, [50.0, 50.0, 50.0])
+
+  solution = scene.graph.solve(sifting)
+  expect Set.of(solution.outliers.keys()) == Set.of(good) and scene.faces(solution, [0.0, 50.0])
+}

@@ -61,3 +61,8 @@ test "an infinite drift passes every cycle, as an infinite threshold does" (
   expect scene.graph.solve(Options { drift: F64.infinity() })
     == scene.graph.solve(Options { threshold: F64.infinity() })
 }
+
+test "sifting can't get a long loop back, so it needs a drift too" {
+  expect loop_of_100().solve(Options { sift: true }).parts.size == 100
+  expect loop_of_100().solve(Options { sift: true, drift: 1.0.to_radians() }).parts.size == 1
+}

@@ -1,7 +1,7 @@
 // Six cameras stand in a ring, 60 degrees apart, and each pair has been measured with a little
 // noise. One pair was mismatched, so its measurement is 40 degrees out.
 
-import rotationgraph { CameraId, Graph, Options, Rotation, Solution }
+import rotationgraph { CameraId, EdgeId, Graph, Options, Rotation, Solution }
 import vectors { vec3 }
 import extra/space { Quat }
 
@@ -18,23 +18,27 @@ fn name_of(camera: CameraId, names: Map<CameraId, Text>) -> Text {
   names.get(camera) else panic("every camera has a name")
 }
 
+fn edge_name(graph: Graph, id: EdgeId, names: Map<CameraId, Text>) -> Text {
+  edge = graph.edge(id) else panic("a reported edge is in the graph")
+  "{name_of(edge.from, names)}-{name_of(edge.to, names)}"
+}
+
 fn print_report(graph: Graph, solution: Solution, names: Map<CameraId, Text>) {
   for camera, orientation in solution.orientations {
     Console.print("  {name_of(camera, names)} faces {degrees(orientation.to_rotation_vector().z)}")
   }
 
   for id, positions in solution.outliers {
-    edge = graph.edge(id) else panic("a flagged edge is in the graph")
     residual = solution.residuals.get(id).map(angle => degrees(angle)) else "unknown"
-    Console.print(
-      "  {name_of(edge.from, names)}-{name_of(edge.to, names)} is flagged, with a residual of {residual}"
-    )
+    Console.print("  {edge_name(graph, id, names)} is flagged, with a residual of {residual}")
     for position in positions {
-      cycle = solution.cycles[position]
+      cycle = solution.cycle_at(position)
       route = cycle.steps.map(step => name_of(step.from, names)).join("-")
       Console.print("    the cycle {route} is out by {degrees(cycle.error)}")
     }
   }
+
+  for id in solution.cleared { Console.print("  {edge_name(graph, id, names)} is cleared") }
 }
 
 fn main() {
@@ -49,15 +53,10 @@ fn main() {
     }
   }
 
-  Console.print("With every measurement:")
-  solution = graph.solve(options)
-  print_report(graph, solution, names)
-
-  // All the edges of a failing cycle are flagged, and their residuals show which is to blame.
-  for edge, residual in solution.residuals {
-    if residual > options.threshold { graph.remove_edge(edge) }
-  }
-
-  Console.print("Without the one to blame:")
+  Console.print("A plain solve:")
   print_report(graph, graph.solve(options), names)
+
+  // That flags all the edges of a failing cycle. Sifting clears those that aren't to blame.
+  Console.print("With sifting:")
+  print_report(graph, graph.solve(Options { ..options, sift: true }), names)
 }

@@ -1,7 +1,7 @@
 import system { FakeLog, FakeStdout }
 
 const report = """
-  With every measurement:
+  A plain solve:
     A faces 0.0°
     B faces 60.2°
     C faces 120.0°
@@ -14,13 +14,17 @@ const report = """
       the cycle C-E-B is out by 39.2°
     B-C is flagged, with a residual of 0.3°
       the cycle C-E-B is out by 39.2°
-  Without the one to blame:
+  With sifting:
     A faces 0.0°
     B faces 60.1°
     C faces 120.0°
     D faces 180.0°
     E faces -119.8°
     F faces -59.9°
+    C-E is flagged, with a residual of 39.7°
+      the cycle C-E-B is out by 39.2°
+    B-C is cleared
+    B-E is cleared
 
   """
 

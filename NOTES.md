@@ -1,7 +1,8 @@
 # Notes
 
 ## Open questions
-None.
+- **Should a join be undone if more edges later speak against it?** A cleared edge is unflagged for good, so it isn't. Two wrong edges that agree by chance can then join a camera to a part before its good edges reach that part, and those stay flagged. Among 10,000 cameras with 100,000 edges, 30% of them wrong, that happened in 3 of 30 trials. Each time, two wrong edges were cleared and one camera was 23° to 125° out, against 8 to 17 good edges.
+- **Should clearing allow for drift?** It goes by the threshold alone. A good loop closure that shares a failing cycle with a wrong one stays flagged if honest drift leaves its residual over the threshold. That happened in 1 of 300 runs of a robot with 2,000 poses and a drift of twice its noise.
 
 ## Rules that must always hold
 1. Every edge joins two different cameras that are in the graph. Removing a camera removes its edges, and no others.
@@ -12,7 +13,7 @@ None.
 6. The first camera of each part has the identity orientation.
 7. Orientations that haven't settled are never returned: each camera agrees with the weighted average of its neighbours' estimates, and so does each group of cameras taken as a whole, however far apart the weights are.
 8. After sifting, no flagged edge has a residual within the threshold.
-9. Drift, trusted edges and sifting are off unless asked for, and then change no answer and cost no time.
+9. Drift, trusted edges and sifting are off unless asked for. While they're off, they change no answer and don't slow a solve.
 
 ## Other rules
 - A part's first camera is the earliest added of those that remain.
@@ -33,5 +34,6 @@ None.
   - The edge with most supporters there, the earliest on a tie, joins the parts if it has at least two, and more than each edge there that doesn't support it. Its supporters are cleared.
   - Joins go in order of most supporters, then earliest edge. One is skipped if earlier ones in the pass have connected its parts.
 - An edge between two parts has no residual.
+- Cycles are numbered through the basis, and then on through the later ones.
 - `max_rounds` applies to each averaging separately, and `solve` fails if any of them runs out.
 - If the heaviest edges alone leave some edge a quarter turn out or more, two first guesses get up to 8 rounds each, which don't count toward `max_rounds`. Each part goes on from the one with the smaller weighted squared error.

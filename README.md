@@ -1,6 +1,6 @@
 # rotationgraph
 
-Estimates the orientations of cameras from noisy measurements of how pairs of them are rotated relative to each other. It first composes the measurements around a basis of the graph's cycles, and leaves out the edges of any cycle that doesn't come back to no rotation. It then averages the rest.
+Estimates the orientations of cameras from noisy measurements of how pairs of them are rotated relative to each other. It first composes the measurements around a basis of the graph's cycles, and leaves out the edges of any cycle that doesn't come back to no rotation. It then averages the rest. If asked to sift, it also catches wrong edges that agree with each other, and gets the good ones back.
 
 ## Using it
 
@@ -39,28 +39,58 @@ A `Graph` also has `remove_camera`, `remove_edge`, `has_camera`, `edge`, `camera
 
 | `Options` | Default | Meaning |
 |-|-|-|
-| `threshold` | 5° | A cycle fails if its error is more than this. Set it above the noise that your longest loop gathers, or to infinity to flag nothing. |
+| `threshold` | 5° | A cycle fails if its error is more than this, unless `drift` allows it. Set it above the noise that a short cycle gathers, or to infinity to flag nothing. |
 | `tolerance` | 1e-9 | Averaging ends once a round moves every camera by less than this. |
-| `max_rounds` | 1000 | `solve` fails with `:not_converged` after this many. Ordinary graphs take fewer than 30. One whose errors add up to whole turns can take thousands, or need a looser `tolerance`. |
+| `max_rounds` | 1000 | `solve` fails with `:not_converged` if any one averaging takes more than this many. Ordinary graphs take fewer than 30. One whose errors add up to whole turns can take thousands, or need a looser `tolerance`. |
+| `drift` | 0 | A cycle of n edges has a limit, which is the larger of `threshold` and `drift` × √n. It fails if its error is more than that. |
+| `sift` | false | Checks the unflagged edges again, and then clears the flagged ones that agree with the rest. |
 
 | `Solution` | What it has |
 |-|-|
 | `orientations` | One for each camera. |
 | `residuals` | The angle between each edge and the orientations. A flagged edge has none if its cameras end up in different parts. |
-| `cycles` | The basis, with each cycle's steps and error. |
-| `outliers` | Each flagged edge, with the positions in `cycles` of the failing cycles that it's on. |
+| `cycles` | The basis, with each cycle's steps, error and limit. Sifting doesn't change it. |
+| `later_cycles` | The cycles that flagged something in sifting's later checks. |
+| `outliers` | Each edge that ends up flagged, with the positions of the failing cycles that it's on. |
+| `cycle_at(position)` | The cycle at such a position. They count through `cycles`, and on through `later_cycles`. |
+| `cleared` | The edges that sifting cleared, in the order that they were added. |
 | `parts` | The connected parts without the flagged edges, each with its fixed camera. Orientations in different parts can't be compared. |
 | `isolated_cameras()` | The cameras that are in parts of their own. |
 
-Every edge of a failing cycle is flagged, so one bad edge takes a few good ones with it. To get them back, remove the edges with large residuals and solve again, as [demo/main.stet](demo/main.stet) does. That only works where other edges still connect the bad one's cameras, since it has no residual otherwise.
+### Wrong edges
 
-A bad edge that's on no cycle can't be detected. Bad edges that agree with each other, such as several matches of one false loop closure, may be flagged only in part, and the rest then bend the answer. To find those, remove the flagged edges and solve again until nothing is flagged.
+A plain solve flags every edge of a failing cycle, so one bad edge takes a few good ones with it. And bad edges that agree with each other, such as several matches of one false loop closure, may be flagged only in part, so that the rest bend the answer. For both, solve with `Options { sift: true }`, as [demo/main.stet](demo/main.stet) does.
+
+Sifting first checks the unflagged edges by a basis of their own, until a check flags nothing. It then clears flagged edges in passes, until a pass clears none:
+
+- An edge whose residual is at most the threshold is cleared.
+- An edge between two parts says how one sits in the other, and its supporters are the edges between them that say the same to within the threshold, itself included. The one with most supporters joins the parts, if it has at least two, and more than each edge there that doesn't support it. Its supporters are cleared. Weights have no say in this.
+
+If you know that an edge is right, as with odometry, add it with `is_trusted: true`. It counts in cycles and averaging like any other, but is never flagged, so the blame falls on the rest of its cycles. A wrong one bends the answer, and can get good edges flagged.
+
+Some input can't settle who is wrong, and then the rules above decide:
+
+- In a tie, or on a lone loop that fails, the untrusted edges all stay flagged, and the graph may stay in pieces.
+- If more wrong edges agree than there are good ones against them, the wrong ones win.
+- Only the edges between two parts vote on them, and a cleared edge stays cleared. So two wrong edges that agree by chance can place a camera before its good edges get a say. Among 10,000 cameras with 100,000 edges at random, 30% of them wrong, that happened to one camera in 3 of 30 trials. Distrust a camera that has many more flagged edges than the rest.
+- Clearing grows from what flagging left, and stalls if that's too little. With 40% of those edges wrong, or with 30% in a graph ten times the size, most cameras stayed apart. So look at `parts`.
+- A bad edge that's on no cycle can't be detected.
+
+### Choosing a drift
+
+Honest noise adds up around a cycle, to about one edge's noise times the square root of the number of edges. So set `drift` to two or three times the root mean square error of a good edge. With 0.3° of noise, a loop of 500 is out by about 7°, and a drift of 0.6° gives it a limit of 13°. A higher drift lets larger mistakes through on long loops. A steady bias grows faster than noise does, so allow for what it gathers on your longest loop.
+
+Long loops need a drift even when sifting, and more so. Each later check has fewer edges to close its cycles by, so they get longer, and without a drift they fail from noise alone. Clearing may not undo that: a loop that's flagged whole falls into pieces with just one edge between each two, which can't join them, and a closure across a long trusted stretch can have a residual over the threshold.
+
+### Accuracy and speed
 
 How near the orientations come to the truth depends on the noise and on the graph's shape, and small residuals don't show it. Along a chain, the error grows with the square root of the length: 100,000 cameras with 0.01° of noise on each edge drift by 2° or 3°, and every residual is zero.
 
 Where errors add up to half a turn or more, several answers can have each camera at its neighbours' average. `solve` tries two first guesses on such graphs, and keeps the one that fits better. That needn't be the best of all, so distrust an answer in which unflagged edges have large residuals.
 
 10,000 cameras with 100,000 edges among them at random take under a second. Long, thin graphs are the slowest, and their time grows with the square of their length: a loop of 10,000 video frames, each joined to the next five, takes about 3 seconds, and one of 20,000 about 18. A chain of 10,000 with some of its edges measured several times can take 10. The time also grows with the square where every camera is joined only to the same two, and 40,000 of those take about 7 seconds.
+
+Sifting walks a basis for each check, and averages once for each pass. Those 10,000 cameras take about 2 seconds with 30% of their edges wrong. A vote takes time with the square of the number of edges between its two parts, and one among 50,000 takes about 3 seconds.
 
 ## What's proved
 
@@ -73,16 +103,24 @@ Of a graph:
 Of each solution, in the terms that [rules.stet](rules.stet) defines:
 
 - Each connected part of the whole graph gets edges − cameras + 1 cycles. Each is a closed walk over edges that are present, and they're independent: each crosses one edge just once that no earlier cycle has.
-- A cycle's error is the angle of the product of its edges' rotations.
-- An edge is flagged exactly when it's on a reported cycle whose error exceeds the threshold, and it's listed with exactly those cycles.
+- Each later cycle is also a closed walk over edges that are present. It exceeds its limit, and has an untrusted edge.
+- A cycle's error is the angle of the product of its edges' rotations, and its limit is the larger of the threshold and drift × √n.
+- An edge is flagged exactly when it's untrusted, isn't listed as cleared, and is on a reported cycle whose error exceeds its limit. It's listed with exactly those cycles.
+- Each cleared edge is untrusted and on such a cycle, and they're listed in the order of `edges()`. Without sifting, there are no cleared edges and no later cycles.
+- After sifting, no flagged edge has a residual within the threshold.
 - Each camera is in exactly one of `parts`, with just the cameras that unflagged edges connect it to. A part's fixed camera is its earliest, and gets exactly the identity.
 - Just the cameras that are present get orientations. They come from the averaging, which is given each unflagged edge once, with its own rotation and weight, and no flagged one. That its answer is the right average is only tested.
 - An edge has a residual exactly when unflagged edges connect its cameras, and that's the angle between its rotation and the orientations that are returned.
 
+Of each pass of sifting:
+
+- Within a part, it clears exactly the flagged edges whose residuals are at most the threshold.
+- Given the votes between two parts and which support which, it picks the winner that the rules do, or none if they pick none. Working out those votes, and which joins are then made, is only tested.
+
 Of `solve` itself:
 
-- It always ends.
-- It refuses exactly the thresholds and tolerances that are invalid. Otherwise it fails only when `max_rounds` rounds in a row have each reported a move that isn't under the tolerance, and it answers only after one that is. That a round reports its real move is only tested, and so is that the rounds do settle, except on a graph with no edges.
+- It always ends, with or without sifting.
+- It refuses exactly the thresholds, tolerances and drifts that are invalid. Otherwise it fails only when `max_rounds` rounds in a row have each reported a move that isn't under the tolerance, and it answers only after one that is. That a round reports its real move is only tested, and so is that the rounds do settle, except on a graph with no edges.
 - Short of running out of memory, it can panic in just two places, which are checked as it runs: if a 64-bit counter overflows, or if an orientation can't be scaled back to unit length, as after a NaN.
 
 The proofs take the libraries as they are. They say which of extra/space's products and angles are worked out, and not that those are geometrically right.
@@ -95,6 +133,9 @@ The proofs take the libraries as they are. They say which of extra/space's produ
 - The averaging settles in a few rounds on strips, grids and loops, and no rotations or weights that `add_edge` accepts lead to a NaN.
 - Each edge's quaternion is stored at unit length.
 - Cycles are short, and their errors match a product of matrices.
-- A single wrong edge on any cycle is flagged.
+- A single wrong edge on any cycle is flagged, if no edge is trusted and there's no drift.
+- On graphs of up to ten cameras, sifting gives the same answer as a slow version that follows its rules word for word. That covers its later checks, its votes and the order of its joins, and that it leaves the basis alone.
+- Trusting an edge changes neither the basis nor how it's averaged.
+- Sifting finds the wrong edges in one video with a false loop closure, one set of 500 photos, one robot's run of 2,000 poses, and one collection of 10,000 cameras.
 - A removed id is never given out again, and edges, orientations, residuals and parts are listed in order.
 - Five graphs of 3,000 to 100,000 cameras settle, have all their wrong edges flagged, and come out about as near the truth as their noise allows.

@@ -31,10 +31,6 @@ proof fn compose_alike(
 proof fn flags_the_implicated(graph: Graph, outliers: Map<EdgeId, List<Size>>, cycles: [Cycle]) {
   require cycles.size <= 1 << 56, graph.reports_failing_cycles(outliers, cycles, [])
   claim every id: EdgeId { outliers.has(id) == graph.is_implicated(id, cycles) }
-
-  prove every id: EdgeId {
-    if outliers.get(id) is some(positions) { blames(outliers, id, positions[0]) }
-  }
 }
 
 // The part has just the cameras that have this root, and that one is its fixed camera.

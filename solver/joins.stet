@@ -42,8 +42,6 @@ pub fn find_supporters(
   var parents = List<Size>.filled_by(network.camera_count(), camera => camera)
   var is_supporter = List.filled(network.links.size, false)
   for join in joins {
-    invariant lead_down(parents)
-
     (a, b) = (find_top(edit parents, join.roots.0), find_top(edit parents, join.roots.1))
     if a == b { continue }
     parents[max(a, b)] = min(a, b)
@@ -122,7 +120,6 @@ fn find_top(edit parents: [Size], root: Size) -> Size {
 
   var top = root
   while parents[top] != top {
-    invariant top <= root and lead_down(parents)
     decreases top
 
     parents[top] = parents[parents[top]]

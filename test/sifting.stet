@@ -113,6 +113,15 @@ fn sifts_robot(seed: Int) -> Bool {
   outcome.part_count == 1 and outcome.missed == 0 and outcome.good_flagged == 0
 }
 
+// With no trust and no drift, honest noise would break this run into hundreds of parts.
+fn keeps_clean_run(seed: Int) -> Bool {
+  var survey = Survey(2000, noise_degrees: 0.3, seed)
+  for pose in 1..2000 { survey.measure(pose - 1, pose, wrong_share: 0.0) }
+  for pose in 500..2000 by 20 { survey.measure(pose, pose - 500, wrong_share: 0.0) }
+  outcome = survey.sift("clean run", drift_degrees: 0.6)
+  outcome.part_count == 1 and outcome.good_flagged == 0
+}
+
 // A plain solve flags 99% of these edges.
 fn sifts_collection(seed: Int) -> Bool {
   var survey = Survey(10_000, noise_degrees: 0.5, seed)
@@ -126,6 +135,11 @@ fn sifts_collection(seed: Int) -> Bool {
 }
 
 fn main() -> u8 {
-  results = [sifts_photos(seed: 1), sifts_robot(seed: 1), sifts_collection(seed: 1)]
+  results = [
+    sifts_photos(seed: 1),
+    sifts_robot(seed: 1),
+    keeps_clean_run(seed: 1),
+    sifts_collection(seed: 1),
+  ]
   if results.all(is_right => is_right) { 0 } else { 1 }
 }

@@ -114,7 +114,7 @@ Of each solution, in the terms that [rules.stet](rules.stet) defines:
 
 Of each pass of sifting:
 
-- Within a part, it clears exactly the flagged edges whose residuals are at most the threshold.
+- Given the parts and orientations, the edges that it picks to clear within a part are exactly the flagged edges whose residuals are at most the threshold.
 - Given the votes between two parts and which support which, it picks the winner that the rules do, or none if they pick none. Working out those votes, and which joins are then made, is only tested.
 
 Of `solve` itself:

@@ -1,8 +1,7 @@
 # Notes
 
 ## Open questions
-- **Should a join be undone if more edges later speak against it?** A cleared edge is unflagged for good, so it isn't. Two wrong edges that agree by chance can then join a camera to a part before its good edges reach that part, and those stay flagged. Among 10,000 cameras with 100,000 edges, 30% of them wrong, that happened in 3 of 30 trials. Each time, two wrong edges were cleared and one camera was 23° to 125° out, against 8 to 17 good edges.
-- **Should clearing allow for drift?** It goes by the threshold alone. A good loop closure that shares a failing cycle with a wrong one stays flagged if honest drift leaves its residual over the threshold. That happened in 1 of 300 runs of a robot with 2,000 poses and a drift of twice its noise.
+- **What should a merge do with an edge between its two cameras?** Moved, it would join the kept camera to itself, against rule 1. So the merge goes ahead and removes it, whatever its rotation or trust, just as `add_edge` would have refused it had the kept camera been named from the start. Its id then finds nothing. The other choice is to refuse such a merge, but two copies of a photo are likely to have been matched with each other.
 
 ## Rules that must always hold
 1. Every edge joins two different cameras that are in the graph. Removing a camera removes its edges, and no others.
@@ -14,6 +13,8 @@
 7. Orientations that haven't settled are never returned: each camera agrees with the weighted average of its neighbours' estimates, and so does each group of cameras taken as a whole, however far apart the weights are.
 8. After sifting, no flagged edge has a residual within the threshold.
 9. Drift, trusted edges and sifting are off unless asked for. While they're off, they change no answer and don't slow a solve.
+10. After a merge, the graph solves just as if the kept camera had been named in the duplicate's place from the start.
+11. A merge leaves every other camera, and every edge that the duplicate wasn't on, as it was. A refused merge changes nothing.
 
 ## Other rules
 - A part's first camera is the earliest added of those that remain.
@@ -22,13 +23,17 @@
 - A weight has to be finite and above zero. An edge with twice the weight counts as two, and weights play no part in flagging or in counting supporters.
 - A quaternion is scaled to unit length, and refused if the sum of its parts' squares isn't finite or rounds to zero.
 - Removing a camera or an edge that isn't there returns false.
+- A merge moves the duplicate's edges to the kept camera, apart from those between the two, which it removes. A moved edge keeps its id, direction, rotation, weight, trust and place in the order, and isn't combined with another.
+- After a merge, the duplicate is gone as if it had been removed. The kept camera keeps its id and its own place in the order, even if the duplicate was earlier.
+- A merge is refused if the kept camera isn't in the graph, if the duplicate isn't, or if they're the same, in that order. The error says which, and names a missing camera.
+- A merge takes time in proportion to the two cameras' edges at most, however large the graph is.
 - `solve` refuses a threshold that's negative or NaN, a tolerance that isn't above zero, and a drift that's negative or NaN, in that order.
 - A cycle of n edges has a limit, which is the larger of the threshold and drift × √n. It fails when its error exceeds that.
 - Cycles are chosen to be short, and to avoid the edges of earlier failing cycles. So a different threshold or drift can give a different basis. Trust and sifting can't.
 - A trusted edge counts in cycles and averaging like any other. A failing cycle of trusted edges alone flags nothing.
 - A plain solve checks one basis, and flags all the untrusted edges of each failing cycle.
 - Sifting then checks the unflagged edges by a basis of their own, until a check flags nothing. Of those later cycles, it reports the failing ones that have an untrusted edge.
-- Sifting then clears edges in passes, until one clears none. A pass judges by the orientations and parts at its start. A cleared edge is never flagged again, and counts with its own weight.
+- Sifting then clears edges in passes, until one clears none. A pass judges by the orientations and parts at its start. A cleared edge is never flagged again, so a join is never undone. It counts with its own weight.
   - A flagged edge whose residual is at most the threshold is cleared. Drift plays no part in clearing.
   - The supporters of an edge between two parts are the edges between those parts, itself included, that put one's frame in the other's as it does, to within the threshold.
   - The edge with most supporters there, the earliest on a tie, joins the parts if it has at least two, and more than each edge there that doesn't support it. Its supporters are cleared.

@@ -94,6 +94,18 @@ EdgeError is Shown {
   }
 }
 
+pub type MergeError = unknown_kept(CameraId) | unknown_duplicate(CameraId) | same_camera
+
+MergeError is Shown {
+  fn text(self) -> Text {
+    match self {
+      :unknown_kept(camera) => "camera {camera}, the one to keep, isn't in the graph"
+      :unknown_duplicate(camera) => "camera {camera}, the duplicate, isn't in the graph"
+      :same_camera => "a camera can't be merged into itself"
+    }
+  }
+}
+
 pub fn Graph.new() -> Graph {
   claim every id: CameraId { not result.has_camera(id) }
   claim every id: EdgeId { result.edge(id) is none }
@@ -239,6 +251,28 @@ pub fn Graph.remove_camera(edit self, id: CameraId) -> ignorable Bool {
   }
 
   @camera_entries.remove(id) is not none
+}
+
+// Moves the edges of `duplicate` to the camera `into`, under the same ids, and removes `duplicate`.
+// Edges between the two are removed with it, since an edge can't join a camera to itself.
+pub fn Graph.merge_camera(edit self, duplicate: CameraId, into: CameraId) fails MergeError {
+  if not @has_camera(into) { fail :unknown_kept(into) }
+  if not @has_camera(duplicate) { fail :unknown_duplicate(duplicate) }
+  if duplicate == into { fail :same_camera }
+
+  for id in @leaving.members_of(duplicate) + @arriving.members_of(duplicate) {
+    edit edge = @edge_entries.at(id).edge
+    if edge.from == into or edge.to == into { continue }
+    if edge.from == duplicate {
+      edge.from = into
+      @leaving.put(into, id)
+    } else {
+      edge.to = into
+      @arriving.put(into, id)
+    }
+  }
+
+  @remove_camera(duplicate)
 }
 
 // Both cameras are present, and `a` was added before `b`.

@@ -70,7 +70,7 @@ test "a quaternion of any length is stored as the same rotation at unit length, 
 }
 
 // A number picks one of the ids that have been given out so far, even one that has been removed.
-type Change = add_camera | add_edge(u8, u8) | remove_camera(u8) | remove_edge(u8)
+type Change = add_camera | add_edge(u8, u8) | remove_camera(u8) | remove_edge(u8) | merge(u8, u8)
 data ModelEdge { id: EdgeId, from: CameraId, to: CameraId }
 
 test "a graph agrees with two plain lists" (changes: List<Change>) {
@@ -107,6 +107,22 @@ test "a graph agrees with two plain lists" (changes: List<Change>) {
         id = edges_ever[Int(pick) % edges_ever.size]
         expect graph.remove_edge(id) == edges.any(edge => edge.id == id)
         edges.retain(edge => edge.id != id)
+      }
+      :merge(first, second) => {
+        duplicate = cameras_ever[Int(first) % cameras_ever.size]
+        kept = cameras_ever[Int(second) % cameras_ever.size]
+        if duplicate != kept and cameras.has(duplicate) and cameras.has(kept) {
+          graph.merge_camera(duplicate, into: kept)
+          cameras.retain(other => other != duplicate)
+          for edit edge in edges {
+            if edge.from == duplicate { edge.from = kept }
+            if edge.to == duplicate { edge.to = kept }
+          }
+
+          edges.retain(edge => edge.from != edge.to)
+        } else {
+          expect graph.merge_camera(duplicate, into: kept) fails _
+        }
       }
     }
 

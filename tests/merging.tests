@@ -1,7 +1,9 @@
 // Merging a duplicate camera into one that's kept.
 
-import rotationgraph { CameraId, Edge, EdgeError, MergeError, Rotation }
-import ./scenes { Scene, about_z, angle_between, identity, is_degrees }
+import rotationgraph { CameraId, Edge, EdgeError, MergeError, Options, Rotation }
+import ./scenes {
+  Number, Pairs, Scene, about_z, angle_between, identity, is_degrees, without_loops,
+}
 
 fn two_surveys() -> Scene {
   var scene = Scene(4, seed: 1)
@@ -151,4 +153,46 @@ test "edges between the two cameras are removed, whatever their direction or tru
 
   solution = scene.graph.solve()
   expect solution.cycles.is_empty() and scene.faces(solution, [0.0, 30.0])
+}
+
+type Merges = List<(Number, Number)> where it.size <= 4
+
+test "merged cameras solve as if the kept ones had been named from the start" (
+  pairs: Pairs,
+  merges: Merges,
+  seed: u8,
+) {
+  // Each camera is a copy of the one whose number is in `kept_as`, and faces the same way.
+  var kept_as = List<Size>.filled_by(9, number => number), made = List<(Size, Size)>()
+  for (duplicate, kept) in merges {
+    if duplicate == kept or kept_as[duplicate] != duplicate or kept_as[kept] != kept { continue }
+    kept_as = kept_as.map(number => if number == duplicate { kept } else { number })
+    made.push((duplicate, kept))
+  }
+
+  var merged = Scene(9, seed), direct = Scene(9, seed)
+  merged.truth = kept_as.map(number => direct.truth[number])
+  spare = direct.graph.add_camera()
+  for (duplicate, _) in made { direct.graph.remove_camera(direct.cameras[duplicate]) }
+  for number, (from, to) in without_loops(pairs) {
+    error = if number % 4 == 0 { 0.3 } else { 0.01 }
+    weight = F64(1 + number % 3)
+    is_trusted = number % 5 == 0
+    merged.measure(from, to, error, weight, is_trusted)
+    if kept_as[from] != kept_as[to] {
+      direct.measure(kept_as[from], kept_as[to], error, weight, is_trusted)
+    } else {
+      // This edge would be refused. A stand-in uses up its id, so that the later ids match.
+      direct.graph.add_edge(spare, direct.cameras[kept_as[to]], identity)
+      direct.rng = merged.rng
+    }
+  }
+
+  direct.graph.remove_camera(spare)
+  for (duplicate, kept) in made {
+    merged.graph.merge_camera(merged.cameras[duplicate], into: merged.cameras[kept])
+  }
+
+  options = Options { sift: each(false, true) }
+  expect merged.graph.solve(options) == direct.graph.solve(options)
 }

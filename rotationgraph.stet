@@ -256,11 +256,67 @@ pub fn Graph.remove_camera(edit self, id: CameraId) -> ignorable Bool {
 // Moves the edges of `duplicate` to the camera `into`, under the same ids, and removes `duplicate`.
 // Edges between the two are removed with it, since an edge can't join a camera to itself.
 pub fn Graph.merge_camera(edit self, duplicate: CameraId, into: CameraId) fails MergeError {
+  claim never panics
+  claim succeeds
+    == ((old self).has_camera(into) and (old self).has_camera(duplicate) and duplicate != into)
+  claim (fails :unknown_kept(into)) == not (old self).has_camera(into)
+  claim (fails :unknown_duplicate(duplicate))
+    == ((old self).has_camera(into) and not (old self).has_camera(duplicate))
+  claim (fails :same_camera) == ((old self).has_camera(into) and duplicate == into)
+  claim if fails { identical(self, old self) }
+  claim if succeeds {
+    every id: CameraId {
+      @has_camera(id) == (id != duplicate and (old self).has_camera(id))
+    }
+  }
+
+  // Each edge is as if it had been added with the kept camera in the duplicate's place.
+  claim if succeeds {
+    every id: EdgeId {
+      if (old self).edge(id) is some(edge) and renamed(edge, duplicate, into) is some(moved) {
+        identical(@edge(id), some(moved))
+      } else {
+        @edge(id) is none
+      }
+    }
+  }
+
+  // No edge of another camera is disturbed, and none to a third camera is lost.
+  claim every id: EdgeId {
+    (old self).touches(id, duplicate) or identical(@edge(id), (old self).edge(id))
+  }
+
+  claim every id: EdgeId {
+    every third: CameraId {
+      if third != duplicate and third != into {
+        @touches(id, third) == (old self).touches(id, third)
+      }
+    }
+  }
+
+  // Each edge that's left keeps its place in the order.
+  claim every id: EdgeId {
+    if @edge_entries.get(id) is some(entry) {
+      (old self).edge_entries.get(id)?.serial == entry.serial
+    }
+  }
+
   if not @has_camera(into) { fail :unknown_kept(into) }
   if not @has_camera(duplicate) { fail :unknown_duplicate(duplicate) }
   if duplicate == into { fail :same_camera }
 
-  for id in @leaving.members_of(duplicate) + @arriving.members_of(duplicate) {
+  edges = @leaving.members_of(duplicate) + @arriving.members_of(duplicate)
+  for done, id in edges {
+    invariant every other: EdgeId {
+      if edges[..done].has(other)
+          and (old self).edge_entries.get(other) is some(entry)
+          and renamed(entry.edge, duplicate, into) is some(moved) {
+        identical(@edge_entries.get(other), some(EdgeEntry { ..entry, edge: moved }))
+      } else {
+        identical(@edge_entries.get(other), (old self).edge_entries.get(other))
+      }
+    }
+
     edit edge = @edge_entries.at(id).edge
     if edge.from == into or edge.to == into { continue }
     if edge.from == duplicate {
@@ -290,6 +346,13 @@ spec fn Graph.are_in_order(self, cameras: [CameraId]) -> Bool {
 
 spec fn Graph.touches(self, id: EdgeId, camera: CameraId) -> Bool {
   @edge(id) is some(edge) and (edge.from == camera or edge.to == camera)
+}
+
+// The edge with `kept` in the duplicate's place, or none if it would then join a camera to itself.
+spec fn renamed(edge: Edge, duplicate: CameraId, kept: CameraId) -> Edge? {
+  from = if edge.from == duplicate { kept } else { edge.from }
+  to = if edge.to == duplicate { kept } else { edge.to }
+  if from == to { none } else { Edge { ..edge, from, to } }
 }
 
 spec fn are_distinct<T>(ids: [Id<T>]) -> Bool {

@@ -26,7 +26,7 @@
 - A merge moves the duplicate's edges to the kept camera, apart from those between the two, which it removes. A moved edge keeps its id, direction, rotation, weight, trust and place in the order, and isn't combined with another.
 - After a merge, the duplicate is gone as if it had been removed. The kept camera keeps its id and its own place in the order, even if the duplicate was earlier.
 - A merge is refused if the kept camera isn't in the graph, if the duplicate isn't, or if they're the same, in that order. The error says which, and names a missing camera.
-- A merge takes time in proportion to the two cameras' edges at most, however large the graph is.
+- A merge takes time in proportion to the two cameras' edges at most, however large the graph is. That's averaged over the graph's life, since a merge may have to make room in its tables, as `add_edge` may.
 - `solve` refuses a threshold that's negative or NaN, a tolerance that isn't above zero, and a drift that's negative or NaN, in that order.
 - A cycle of n edges has a limit, which is the larger of the threshold and drift × √n. It fails when its error exceeds that.
 - Cycles are chosen to be short, and to avoid the edges of earlier failing cycles. So a different threshold or drift can give a different basis. Trust and sifting can't.

@@ -35,7 +35,7 @@ fn main() {
 
 Angles are in radians, and a `Rotation` is extra/space's `Quat<F64>`. An orientation rotates vectors from its camera's frame into the frame of its part's fixed camera. `add_edge(from, to, rotation)` says that `to`'s orientation is `from`'s `.times(rotation)`.
 
-A `Graph` also has `remove_camera`, `remove_edge`, `has_camera`, `edge`, `cameras` and `edges`. An id only has a meaning in the graph that made it, and in its copies.
+A `Graph` also has `remove_camera`, `remove_edge`, `merge_camera`, `has_camera`, `edge`, `cameras` and `edges`. An id only has a meaning in the graph that made it, and in its copies.
 
 | `Options` | Default | Meaning |
 |-|-|-|
@@ -56,6 +56,21 @@ A `Graph` also has `remove_camera`, `remove_edge`, `has_camera`, `edge`, `camera
 | `cleared` | The edges that sifting cleared, in the order that they were added. |
 | `parts` | The connected parts without the flagged edges, each with its fixed camera. Orientations in different parts can't be compared. |
 | `isolated_cameras()` | The cameras that are in parts of their own. |
+
+### Merging cameras
+
+If the same photo got in twice, as when two surveys share some shots, merge one copy into the other:
+
+```stet
+graph.merge_camera(duplicate, into: kept)
+```
+
+The graph then solves as if `kept` had been named in the duplicate's place from the start.
+
+- The duplicate's edges move to `kept`. Each keeps its id, direction, rotation, weight, trust and place in the order. If both cameras had edges to a third, those stay separate.
+- Any edge between the two cameras is removed, even a trusted one, since an edge can't join a camera to itself. Its id then finds nothing, and its rotation isn't checked.
+- The duplicate is gone, as if it had been removed. `kept` keeps its id and its own place in the order, so merging away a part's first camera can change which one is fixed.
+- It fails with `:unknown_kept(kept)`, `:unknown_duplicate(duplicate)` or `:same_camera`, checked in that order, and then changes nothing.
 
 ### Wrong edges
 
@@ -92,13 +107,17 @@ Where errors add up to half a turn or more, several answers can have each camera
 
 Sifting walks a basis for each check, and averages once for each pass. Those 10,000 cameras take about 2 seconds with 30% of their edges wrong. A vote takes time with the square of the number of edges between its two parts, and one among 50,000 takes about 3 seconds.
 
+A merge takes time in proportion to the duplicate's edges, apart from now and then making room in the graph's tables, as `add_edge` does. 50,000 merges between two chains take about 10 ms. A development build is far slower at adding, removing and merging in a large graph, so time them with `stet build`.
+
 ## What's proved
 
 Of a graph:
 
 - Every edge joins two different cameras that are present. `add_edge` refuses exactly the edges that wouldn't, or whose rotation or weight is invalid, and then changes nothing.
 - Removing a camera removes its edges. Apart from that, an addition or a removal leaves every other camera and edge as it was.
-- `cameras()` lists the cameras in the order that they were added.
+- `merge_camera` refuses exactly the merges above, each with its own error, and then changes nothing. It can't panic, short of running out of memory.
+- A merge removes the duplicate and any edges between the two cameras. The duplicate's other edges get the kept camera in its place, and keep their ids, directions, rotations, weights and trust. Every other camera and edge is left as it was.
+- `cameras()` lists the cameras in the order that they were added, whatever has been removed or merged.
 
 Of each solution, in the terms that [rules.stet](rules.stet) defines:
 
@@ -138,4 +157,6 @@ The proofs take the libraries as they are. They say which of extra/space's produ
 - Trusting an edge changes neither the basis nor how it's averaged.
 - Sifting finds the wrong edges in one video with a false loop closure, one set of 500 photos, one robot's run of 2,000 poses, and one collection of 10,000 cameras.
 - A removed id is never given out again, and edges, orientations, residuals and parts are listed in order.
+- After merges among nine cameras, the solution is exactly that of a graph that named the kept cameras from the start, with or without sifting.
+- 50,000 merges between two chains take under 2 seconds, and so does one merge of a camera with 200,000 edges.
 - Five graphs of 3,000 to 100,000 cameras settle, have all their wrong edges flagged, and come out about as near the truth as their noise allows.

@@ -281,7 +281,7 @@ pub fn Graph.merge_camera(edit self, duplicate: CameraId, into: CameraId) fails 
     }
   }
 
-  // No edge of another camera is disturbed, and none to a third camera is lost.
+  // An edge that the duplicate wasn't on is left alone, and no third camera gains or loses one.
   claim every id: EdgeId {
     (old self).touches(id, duplicate) or identical(@edge(id), (old self).edge(id))
   }

@@ -113,28 +113,30 @@ A merge takes time in proportion to the duplicate's edges, apart from now and th
 
 Of a graph:
 
-- Every edge joins two different cameras that are present. `add_edge` refuses exactly the edges that wouldn't, or whose rotation or weight is invalid, and then changes nothing.
+- Every edge joins two different cameras that are present. `add_edge` refuses an edge just when it breaks that rule, or its rotation or weight is invalid. A refusal changes nothing.
 - Removing a camera removes its edges. Apart from that, an addition or a removal leaves every other camera and edge as it was.
 - `merge_camera` refuses exactly the merges above, each with its own error, and then changes nothing. It can't panic, short of running out of memory.
-- A merge removes the duplicate and any edges between the two cameras. The duplicate's other edges get the kept camera in its place, and keep their ids, directions, rotations, weights and trust. Every other camera and edge is left as it was.
+- A merge removes the duplicate and any edges between the two cameras. The duplicate's other edges get the kept camera in its place, and keep their ids, directions, rotations, weights and trust. Every other camera and edge is left as it was. That the edges keep their order, and that the graph then solves as if the kept camera had been named from the start, is only tested.
 - `cameras()` lists the cameras in the order that they were added, whatever has been removed or merged.
 
 Of each solution, in the terms that [rules.stet](rules.stet) defines:
 
-- Each connected part of the whole graph gets edges − cameras + 1 cycles. Each is a closed walk over edges that are present, and they're independent: each crosses one edge just once that no earlier cycle has.
-- Each later cycle is also a closed walk over edges that are present. It exceeds its limit, and has an untrusted edge.
+- Each connected part, counting its flagged edges, gets edges − cameras + 1 basis cycles. They're independent: each has an edge that no earlier one has, and crosses it just once.
+- Every cycle, in the basis or from sifting's later checks, is a closed walk over edges that are present.
 - A cycle's error is the angle of the product of its edges' rotations, and its limit is the larger of the threshold and drift × √n.
 - An edge is flagged exactly when it's untrusted, isn't listed as cleared, and is on a reported cycle whose error exceeds its limit. It's listed with exactly those cycles.
-- Each cleared edge is untrusted and on such a cycle, and they're listed in the order of `edges()`. Without sifting, there are no cleared edges and no later cycles.
+- Each cleared edge is untrusted and on a reported cycle that exceeds its limit. They're listed in the order of `edges()`. Without sifting, there are no cleared edges and no later cycles.
 - After sifting, no flagged edge has a residual within the threshold.
 - Each camera is in exactly one of `parts`, with just the cameras that unflagged edges connect it to. A part's fixed camera is its earliest, and gets exactly the identity.
 - Just the cameras that are present get orientations. They come from the averaging, which is given each unflagged edge once, with its own rotation and weight, and no flagged one. That its answer is the right average is only tested.
 - An edge has a residual exactly when unflagged edges connect its cameras, and that's the angle between its rotation and the orientations that are returned.
 
-Of each pass of sifting:
+Of two steps in a pass of sifting:
 
-- Given the parts and orientations, the edges that it picks to clear within a part are exactly the flagged edges whose residuals are at most the threshold.
-- Given the votes between two parts and which support which, it picks the winner that the rules do, or none if they pick none. Working out those votes, and which joins are then made, is only tested.
+- Within a part, it picks for clearing exactly the flagged edges whose residuals are at most the threshold.
+- Given the edges between two parts and which support which, it picks the one with most supporters, the earliest on a tie. It picks none unless that one has at least two, and more than each edge that doesn't support it.
+
+Sifting's other steps are only tested. Those are running the later checks and choosing which of their cycles to report, finding an edge's supporters, making the joins, and clearing just the edges that were picked.
 
 Of `solve` itself:
 
@@ -142,7 +144,9 @@ Of `solve` itself:
 - It refuses exactly the thresholds, tolerances and drifts that are invalid. Otherwise it fails only when `max_rounds` rounds in a row have each reported a move that isn't under the tolerance, and it answers only after one that is. That a round reports its real move is only tested, and so is that the rounds do settle, except on a graph with no edges.
 - Short of running out of memory, it can panic in just two places, which are checked as it runs: if a 64-bit counter overflows, or if an orientation can't be scaled back to unit length, as after a NaN.
 
-The proofs take the libraries as they are. They say which of extra/space's products and angles are worked out, and not that those are geometrically right.
+Nothing proves that the flagged edges are the wrong ones. Wrong edges that agree with each other can stay unflagged, even after sifting and even when more good edges disagree with them.
+
+The proofs also take the libraries as they are. They say which of extra/space's products and angles are worked out, and not that those are geometrically right.
 
 ## What's only tested
 

@@ -42,3 +42,39 @@ All of it went through an optimized caller that isn't committed, and found no ot
 - Known answers: 1,200 videos with a false loop closure, 100 robot runs and 60 sets of photos. Sifting missed no wrong edge in them.
 - Camera rigs, strips and loops of up to 10,000 cameras, with weights up to 10^12 apart, and grids and complete graphs. All settled. The slowest was sifting a video of 10,000 frames, at 10 to 37 seconds.
 - 400,000 merges in five patterns, each in under 0.2 seconds. Merging 20,000 cameras each into the next, so that the edges pile up, takes 6 seconds, which is within the ticket's bound.
+
+## 2027-01-07, at 6c0a2cc
+
+This review looked where the one above didn't. The code hasn't changed, so the two bugs above are still open.
+
+### Bugs
+
+**3. Sifting a video with a loop closure can take over ten minutes, where seconds would do.**
+
+- Input: 10,000 cameras, numbered from 0. Rotations are about one axis, and weights are 1. For each a in turn, add a→b for b from a + 1 to a + 5, where there is such a camera, of 0.01° × ((a + b) mod 3 − 1). Then add a false loop closure of 20 matches, i→9,980 + i of 60° for i from 0 to 19. Solve with `Options { sift: true }`, in a program from `stet build`.
+- Right answer: one in seconds. A plain solve of this graph takes 1.5 seconds, and sifting takes 1.9 if the closure has 14 matches. README.md gives about 3 seconds for a loop of this size, and says that the time of long, thin graphs grows with the square of their length.
+- What it did: it took 631 seconds. The time grows with the cube of the length: 0.9 seconds for 1,250 frames, 7 for 2,500 and 71 for 5,000. The closure then wins by 20 edges to 15, as README.md allows.
+- It takes little to set off. With 0.05° of random noise, 2,000 frames take 8 seconds with 15 matches, against 0.1 with 14. If each frame is joined to the next three, six matches are enough.
+- It needs no wrong edge. With 5,000 frames, 1° of random noise, a true closure of 20 matches and no drift, sifting took 120 to 160 seconds in 3 of 5 trials, and under 3 in the others. README.md advises a drift there, which did cure it at 2,000 frames, but doesn't warn of the time.
+
+### For the owner to decide
+
+README.md or NOTES.md names the rule behind each of the first three, and nothing names the last two.
+
+- **Sifting can lose a whole video that a plain solve keeps.** A loop of 2,000 frames, each joined to the next five, has 1° of noise and no wrong edge. A plain solve gives one part. Sifting with no drift flagged all 10,000 edges and left every camera isolated, in both trials. A drift of 3° gives one part.
+- **Two wrong edges can win a vote that's held too early, even in a tiny graph.** Cameras 0 to 9 are each joined to the next two by 0°, and then have 2→7 and 3→8 of 60°. Sifting clears both wrong edges, flags five good ones, isolates camera 5, and puts cameras 6 to 9 at 60°. Leaving out just the two would fit all the rest exactly. Bug 2's fix may not cover this, since it's the rule that a join is never undone.
+- **Errors that creep are never flagged, even against a trusted edge.** Two cameras have a trusted edge of 0°, and then edges of 4°, 8° and so on to 40°, as from a mount that's slipping. Each is compared only with the one before. Sifting flags nothing and puts the second camera at 20°, though the residuals do reach 20°. Should sifting flag an edge for its residual?
+- **A long false closure on trusted odometry takes gigabytes.** A chain of 50,000 poses has 2,000 matches from its first poses to its last, all wrong by the same 60°. Sifting gets it right in 21 seconds, but peaks at 4.4 GB, and `later_cycles` has 96 million steps. 20,000 poses with 1,000 such matches take 0.9 GB. README.md says nothing about memory.
+- **Separate parts slow each other down.** A loop of 10,000 frames solves in 4 seconds, and a chain of 100,000 in 0.1. In one graph, with no edge between them, they take 29.
+
+### What else was tried
+
+All of it went through an optimized caller that isn't committed, and found no other bug.
+
+- README.md's example, in a new project made with `stet add`. It prints what README.md says.
+- 5,000 graphs of 4 to 12 cameras with one wrong edge, in random order and direction, with weights and trust. Sifting flagged just that edge in every one.
+- 1,500 videos with a false closure somewhere along them, of fewer matches than there are good edges against it. Sifting was right in all but one, which is the early vote above.
+- 600 videos with up to six false closures about random axes, with and without sifting. All settled.
+- 300 loops and grids with weights up to 10^24 apart. Tolerances of 1e-2 and 1e-4 gave answers within three tolerances of the default's. At 1e-12, two with the widest weights failed with `:not_converged`, and the rest agreed.
+- Robots on a street grid with up to 50,000 poses, lone loops of 20,000 with 1° of noise, a chain of 50,000 tied to one reference camera, cameras tied only to 2, 3 or 10 anchors, and wrong edges at an infinite threshold. All settled, each in under 20 seconds.
+- Quaternions with lengths from 1e-170 to 1e155, and turns of nearly nothing, half a turn and a whole turn. Each was solved, or refused as NOTES.md says.

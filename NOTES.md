@@ -1,7 +1,7 @@
 # Notes
 
 ## Open questions
-- **What should a merge do with an edge between its two cameras?** Moved, it would join the kept camera to itself, against rule 1. So the merge goes ahead and removes it, whatever its rotation or trust, just as `add_edge` would have refused it had the kept camera been named from the start. Its id then finds nothing. The other choice is to refuse such a merge, but two copies of a photo are likely to have been matched with each other.
+None.
 
 ## Rules that must always hold
 1. Every edge joins two different cameras that are in the graph. Removing a camera removes its edges, and no others.
@@ -23,7 +23,7 @@
 - A weight has to be finite and above zero. An edge with twice the weight counts as two, and weights play no part in flagging or in counting supporters.
 - A quaternion is scaled to unit length, and refused if the sum of its parts' squares isn't finite or rounds to zero.
 - Removing a camera or an edge that isn't there returns false.
-- A merge moves the duplicate's edges to the kept camera, apart from those between the two, which it removes. A moved edge keeps its id, direction, rotation, weight, trust and place in the order, and isn't combined with another.
+- A merge moves the duplicate's edges to the kept camera, apart from those between the two, which it removes, trusted or not. It isn't refused for them. A moved edge keeps its id, direction, rotation, weight, trust and place in the order, and isn't combined with another.
 - After a merge, the duplicate is gone as if it had been removed. The kept camera keeps its id and its own place in the order, even if the duplicate was earlier.
 - A merge is refused if the kept camera isn't in the graph, if the duplicate isn't, or if they're the same, in that order. The error says which, and names a missing camera.
 - A merge takes time in proportion to the two cameras' edges at most, however large the graph is. That's averaged over the graph's life, since a merge may have to make room in its tables, as `add_edge` may.

@@ -1,0 +1,57 @@
+// Times solves of large graphs. test/solving.sh builds and runs it.
+
+import random
+import rotationgraph { CameraId, Graph, Options, Rotation, Solution }
+import vectors { vec3 }
+
+// Cameras that all face the same way, and noisy edges between them.
+type Survey { graph: Graph = Graph.new(), rng: random.Rng }
+
+fn Survey.new(seed: Int) -> Survey { Survey { rng: random.new(seed) } }
+
+fn Survey.add_cameras(edit self, count: Size) -> List<CameraId> {
+  List.filled_by(count, _ => @graph.add_camera())
+}
+
+// `noise` is the root mean square of the edge's error, in degrees.
+fn Survey.measure(edit self, from: CameraId, to: CameraId, noise: F64) {
+  error = vec3(@rng.normal(), @rng.normal(), @rng.normal()) * (noise.to_radians() / 3.0.sqrt())
+  @graph.add_edge(from, to, Rotation.from_rotation_vector(error))
+}
+
+// Joins each frame of a loop to the next five.
+fn Survey.add_loop(edit self, count: Size, noise: F64) {
+  frames = @add_cameras(count)
+  for a in 0..count {
+    for b in a + 1..=a + 5 { @measure(frames[a], frames[b % count], noise) }
+  }
+}
+
+fn Survey.add_chain(edit self, count: Size, noise: F64) {
+  cameras = @add_cameras(count)
+  for i in 1..count { @measure(cameras[i - 1], cameras[i], noise) }
+}
+
+fn timed(graph: Graph, options: Options) -> (Solution, Duration) {
+  start = Clock.monotonic()
+  solution = graph.solve(options)
+  (solution, Clock.monotonic() - start)
+}
+
+fn solves_loop_beside_chain() -> Bool {
+  var ring = Survey(seed: 1), chain = Survey(seed: 2)
+  ring.add_loop(10_000, noise: 0.05)
+  chain.add_chain(100_000, noise: 0.05)
+  var both = Survey { graph: ring.graph, rng: random.new(2) }
+  both.add_chain(100_000, noise: 0.05)
+
+  apart = timed(ring.graph, Options {}).1 + timed(chain.graph, Options {}).1
+  (solution, together) = timed(both.graph, Options {})
+  Console.print("a loop and a chain: {apart} apart, and {together} together")
+  solution.parts.size == 2 and solution.outliers.is_empty() and together < apart * 2
+}
+
+fn main() -> u8 {
+  results = [solves_loop_beside_chain()]
+  if results.all(is_right => is_right) { 0 } else { 1 }
+}

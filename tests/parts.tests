@@ -64,3 +64,25 @@ test "exact edges give the true orientations, relative to each part's first came
   expect solution.residuals.keys() == scene.graph.edges()
   expect solution.residuals.all((_, angle) => angle < 1e-12)
 }
+
+// Parts that shared any step of the averaging would differ in their last digits, and the slowest
+// would set the number of steps for all.
+test "each part is averaged just as if it were alone" (generated: Pairs, seed: u8, decades: u8) {
+  pairs = without_loops(generated)
+  var scene = Scene(9, seed)
+  for (from, to) in pairs {
+    scene.measure(from, to, error: 0.009, weight: 10.0.powi(scene.rng.below(Int(decades) + 1)))
+  }
+
+  together = scene.graph.solve()
+  for part in together.parts {
+    var alone = copy scene.graph
+    for camera in scene.cameras {
+      if not part.cameras.has(camera) { alone.remove_camera(camera) }
+    }
+
+    for camera, orientation in alone.solve().orientations {
+      expect together.orientations.get(camera) == orientation
+    }
+  }
+}

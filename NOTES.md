@@ -40,5 +40,5 @@ None.
   - Joins go in order of most supporters, then earliest edge. One is skipped if earlier ones in the pass have connected its parts.
 - An edge between two parts has no residual.
 - Cycles are numbered through the basis, and then on through the later ones.
-- `max_rounds` applies to each averaging separately, and `solve` fails if any of them runs out.
+- Each part is averaged by itself. `max_rounds` applies to each part and each averaging separately, and `solve` fails if any of them runs out.
 - If the heaviest edges alone leave some edge a quarter turn out or more, two first guesses get up to 8 rounds each, which don't count toward `max_rounds`. Each part goes on from the one with the smaller weighted squared error.

@@ -6,6 +6,7 @@ import ./counts
 import ./forest { Forest }
 import ./joint
 import ./network { Network }
+import ./pieces
 import ./rotations { corrected, correction, renormalized }
 import ./start
 
@@ -13,34 +14,70 @@ import ./start
 const trial_rounds = 8
 
 // Returns orientations in which each root has the identity, and each other camera is at the
-// weighted average of its neighbours' estimates. Returns none if they don't settle in `max_rounds`.
+// weighted average of its neighbours' estimates. Returns none if any part doesn't settle in
+// `max_rounds`.
 pub fn average(
   network: Network,
   trees: Forest,
   tolerance: F64,
   max_rounds: Size,
 ) -> List<Quat<F64>>? {
-  proved require trees.fits(network)
+  proved require trees.spans(network)
   claim never panics except [renormalized, counts.plus]
-  claim last settle(_, _, asked_tolerance, asked_rounds, _) returned is_settled
-    and identical(asked_tolerance, tolerance)
-    and asked_rounds == max_rounds
-    and is_settled == (result is not none)
+  claim every average_part(_, _, asked_tolerance, asked_rounds, _) returned is_settled {
+    identical(asked_tolerance, tolerance)
+      and asked_rounds == max_rounds
+      and (is_settled or result is none)
+  }
 
+  claim if result is none and max_rounds > 0 { last average_part returned false }
   claim if network.links.is_empty() and tolerance > 0.0 and max_rounds > 0 { result is not none }
   claim if result is some(found) {
     found.size == network.camera_count() and trees.fixes_roots(found)
   }
 
+  if max_rounds == 0 { return none }
   var orientations = start.chain(network, trees)
-  if not start.is_safe(network, orientations) {
-    var rival = start.spread(network, forest.breadth_first(network))
-    _ = settle(network, trees, tolerance, trial_rounds, edit orientations)
-    _ = settle(network, trees, tolerance, trial_rounds, edit rival)
-    start.keep_better(network, trees, edit orientations, rival)
+  needs_rival = not start.is_safe(network, orientations)
+  for piece in pieces.split(network, trees) {
+    var own = piece.cameras.map(camera => orientations[camera])
+    if not average_part(piece.network, needs_rival, tolerance, max_rounds, edit own) { return none }
+    for position, camera in piece.cameras {
+      if trees.branches[camera] is not none { orientations[camera] = own[position] }
+    }
   }
 
-  if settle(network, trees, tolerance, max_rounds, edit orientations) { orientations } else { none }
+  orientations
+}
+
+// Settles a connected network from a first guess, or from a second if that leads to a better fit.
+// Returns false if it doesn't settle.
+fn average_part(
+  network: Network,
+  needs_rival: Bool,
+  tolerance: F64,
+  max_rounds: Size,
+  edit orientations: [Quat<F64>],
+) -> Bool {
+  proved require orientations.size == network.camera_count()
+  claim never panics except [renormalized, counts.plus]
+  claim last settle(_, _, asked_tolerance, asked_rounds, _) returned is_settled
+    and identical(asked_tolerance, tolerance)
+    and asked_rounds == max_rounds
+    and is_settled == result
+
+  tree = forest.heaviest(network)
+  if needs_rival {
+    var rival = start.spread(network, forest.breadth_first(network))
+    are_alike = start.are_alike(network, orientations, rival)
+    _ = settle(network, tree, tolerance, trial_rounds, edit orientations)
+    if not are_alike {
+      _ = settle(network, tree, tolerance, trial_rounds, edit rival)
+      start.keep_better(network, tree, edit orientations, rival)
+    }
+  }
+
+  settle(network, tree, tolerance, max_rounds, edit orientations)
 }
 
 // Returns false if the orientations are still moving after `max_rounds`.

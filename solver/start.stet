@@ -63,6 +63,19 @@ pub fn is_safe(network: Network, orientations: [Quat<F64>]) -> Bool {
   network.links.all(link => link.residual(orientations) < pi / 2.0)
 }
 
+// Returns true if two guesses are safe and near each other. They then wind each cycle the same way,
+// and lead to the same answer.
+pub fn are_alike(network: Network, orientations: [Quat<F64>], rival: [Quat<F64>]) -> Bool {
+  proved require orientations.size == network.camera_count(), rival.size == orientations.size
+  claim never panics
+
+  for camera, orientation in orientations {
+    if correction(orientation, rival[camera]).length() >= pi / 2.0 { return false }
+  }
+
+  is_safe(network, orientations) and is_safe(network, rival)
+}
+
 // A link whose residuals differ by less than this has no say, so that a very heavy link's rounding
 // errors can't outweigh the light ones.
 const least_difference = 1e-6

@@ -4,6 +4,8 @@ import random
 import rotationgraph { CameraId, Graph, Options, Rotation, Solution }
 import vectors { vec3 }
 
+const sifting = Options { sift: true }
+
 // Cameras that all face the same way, and noisy edges between them.
 type Survey { graph: Graph = Graph.new(), rng: random.Rng }
 
@@ -32,6 +34,20 @@ fn Survey.add_chain(edit self, count: Size, noise: F64) {
   for i in 1..count { @measure(cameras[i - 1], cameras[i], noise) }
 }
 
+// Joins each frame to the next `reach`, and returns the frames.
+fn Survey.add_video(edit self, count: Size, reach: Size, noise: F64) -> List<CameraId> {
+  frames = @add_cameras(count)
+  for a in 0..count {
+    for b in a + 1..min(a + reach + 1, count) { @measure(frames[a], frames[b], noise) }
+  }
+
+  frames
+}
+
+fn about_z(degrees: F64) -> Rotation {
+  Rotation.from_rotation_vector(vec3(0.0, 0.0, degrees.to_radians()))
+}
+
 fn timed(graph: Graph, options: Options) -> (Solution, Duration) {
   start = Clock.monotonic()
   solution = graph.solve(options)
@@ -51,7 +67,43 @@ fn solves_loop_beside_chain() -> Bool {
   solution.parts.size == 2 and solution.outliers.is_empty() and together < apart * 2
 }
 
+fn sifts_false_closure() -> Bool {
+  var survey = Survey(seed: 1)
+  frames = survey.add_cameras(5000)
+  for a in 0..5000 {
+    for b in a + 1..min(a + 6, 5000) {
+      survey.graph.add_edge(frames[a], frames[b], about_z(0.01 * F64((a + b) % 3 - 1)))
+    }
+  }
+
+  for i in 0..20 {
+    survey.graph.add_edge(frames[i], frames[4980 + i], about_z(60.0))
+  }
+
+  (solution, elapsed) = timed(survey.graph, sifting)
+  Console.print(
+    "a false closure: {elapsed}, {solution.parts.size} parts, {solution.outliers.size} flagged"
+  )
+  elapsed < 5s
+    and solution.outliers.size <= 20
+    and solution.parts.any(part => part.cameras.size >= 4999)
+}
+
+fn sifts_true_closure(seed: Int) -> Bool {
+  var survey = Survey(seed)
+  frames = survey.add_video(2500, reach: 5, noise: 1.0)
+  for i in 0..20 { survey.measure(frames[i], frames[2480 + i], noise: 1.0) }
+  (solution, elapsed) = timed(survey.graph, sifting)
+  Console.print(
+    "a true closure: {elapsed}, {solution.parts.size} parts, {solution.outliers.size} flagged"
+  )
+  elapsed < 3s
+    and solution.parts.size == 1
+    and solution.outliers.size * 100 < survey.graph.edges().size
+}
+
 fn main() -> u8 {
-  results = [solves_loop_beside_chain()]
+  var results: List<Bool> = [solves_loop_beside_chain(), sifts_false_closure()]
+  for seed in 1..=5 { results.push(sifts_true_closure(seed)) }
   if results.all(is_right => is_right) { 0 } else { 1 }
 }

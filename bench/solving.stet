@@ -102,8 +102,30 @@ fn sifts_true_closure(seed: Int) -> Bool {
     and solution.outliers.size * 100 < survey.graph.edges().size
 }
 
+// The time to average a video grows with the square of its length. So that of sifting does too, if
+// it's never more than a few times as much.
+fn sifts_any_video(seed: Int) -> Bool {
+  var survey = Survey(seed)
+  (count, reach) = (2000 + survey.rng.below(1000), 2 + survey.rng.below(5))
+  noise = 10.0.pow(-2.0 * survey.rng.float())
+  frames = survey.add_video(count, reach, noise)
+  for _ in 0..=survey.rng.below(3) {
+    (from, to) = (survey.rng.below(200), count - 200 + survey.rng.below(150))
+    degrees = if survey.rng.chance(0.3) { 0.0 } else { 180.0 * survey.rng.float() }
+    for i in 0..survey.rng.below(40) {
+      survey.graph.add_edge(frames[from + i], frames[to + i], about_z(degrees))
+    }
+  }
+
+  averaging = timed(survey.graph, Options { threshold: F64.infinity() }).1
+  elapsed = timed(survey.graph, sifting).1
+  Console.print("video {seed}: {averaging} to average, and {elapsed} to sift")
+  elapsed < averaging * 10 + 1s
+}
+
 fn main() -> u8 {
   var results: List<Bool> = [solves_loop_beside_chain(), sifts_false_closure()]
   for seed in 1..=5 { results.push(sifts_true_closure(seed)) }
+  for seed in 1..=12 { results.push(sifts_any_video(seed)) }
   if results.all(is_right => is_right) { 0 } else { 1 }
 }

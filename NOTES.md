@@ -37,7 +37,8 @@ None.
   - A flagged edge whose residual is at most the threshold is cleared. Drift plays no part in clearing.
   - The supporters of an edge between two parts are the edges between those parts, itself included, that put one's frame in the other's as it does, to within the threshold.
   - The edge with most supporters there, the earliest on a tie, joins the parts if it has at least two, and more than each edge there that doesn't support it. Its supporters are cleared.
-  - Joins go in order of most supporters, then earliest edge. One is skipped if earlier ones in the pass have connected its parts.
+  - Joins go in order of most supporters, then earliest edge. One is skipped if earlier ones have connected its parts. Each turns one part as a whole, to the plain average of where its supporters put it.
+  - The joined parts then vote again, with no averaging in between, until a round of votes joins nothing.
 - An edge between two parts has no residual.
 - Cycles are numbered through the basis, and then on through the later ones.
 - Each part is averaged by itself. `max_rounds` applies to each part and each averaging separately, and `solve` fails if any of them runs out.

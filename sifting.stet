@@ -50,7 +50,7 @@ fn edges_to_clear(
   proved require are_distinct(edges), edges.size == measured.links.size
   proved require trees.roots.size == measured.camera_count(), orientations.size == trees.roots.size
   proved require every root in trees.roots { root < trees.roots.size }
-  claim never panics
+  claim never panics except [rotations.renormalized]
   claim every id in result { outliers.has(id) and edges.has(id) }
   claim every number, link in measured.links {
     if outliers.has(edges[number]) and trees.roots[link.from] == trees.roots[link.to] {

@@ -1,18 +1,35 @@
 // Joins parts of a network, where the links between them agree on how one sits in the other.
+//
+// A video that has fallen apart grows back by a frame or so in each round of joins. So a round
+// averages nothing, and only looks at the links that the round before has moved.
 
+import vectors { Vec3 }
 import extra/space { Quat }
 import ./forest { Forest }
-import ./network { Network }
+import ./network { Hop, Network }
+import ./rotations { corrected, correction, renormalized }
+import ./votes { Vote }
 
-// What a link between two parts says: that `frame` rotates vectors from the frame of the part with
-// the higher root into that of the other.
-type Vote { link: Size, frame: Quat<F64> }
+// Two parts, with the lower number first. A part's number is that of one of its cameras.
+type Pair = (Size, Size)
 
-// `link` is the one that won the vote between the parts with these roots.
-type Join { roots: (Size, Size), link: Size, supporters: List<Size> }
+// The parts as the joins so far have left them.
+type Assembly {
+  // Each camera's part, and each part's cameras.
+  parts: List<Size>,
+  members: List<List<Size>>,
+  orientations: List<Quat<F64>>,
+  // The hops from the second part of each pair to the first.
+  between: Map<Pair, List<Hop>> = Map(),
+  // The pairs that have gained a link since their last vote.
+  unvoted: Set<Pair> = Set(),
+}
 
-// Returns whether each link supports a join that's made. The parts are the forest's trees, and
-// `network` also has the links between them.
+// `winner` won a vote, and it and its supporters all lead from one part to the other.
+type Join { winner: Hop, supporters: List<Hop> }
+
+// Makes rounds of joins until there are none to make, and returns whether each link supports one.
+// The parts start as the forest's trees, and `network` also has the links between them.
 pub fn find_supporters(
   network: Network,
   trees: Forest,
@@ -21,136 +38,100 @@ pub fn find_supporters(
 ) -> List<Bool> {
   proved require trees.roots.size == network.camera_count(), orientations.size == trees.roots.size
   proved require every root in trees.roots { root < trees.roots.size }
-  claim never panics
+  claim never panics except [renormalized]
   claim terminates
   claim result.size == network.links.size
 
-  // Unit quaternions that are this far apart differ by the threshold. Every pair of votes is
-  // compared, and a distance is much quicker to find than an angle.
-  reach = 2.0 * (threshold / 4.0).sin()
-  var joins = List<Join>()
-  for roots, votes in gather_votes(network, trees, orientations) {
-    invariant every join in joins { join.is_within(network) }
-
-    winner = votes[find_winner(votes, reach) else continue]
-    supporters = votes.filter(vote => vote.supports(winner, reach)).map(vote => vote.link)
-    joins.push(Join { roots, link: winner.link, supporters })
-  }
-
-  // The frames were compared two parts at a time, so a loop of joins might not close.
-  joins.sort_by(join => (-join.supporters.size, join.link))
-  var parents = List<Size>.filled_by(network.camera_count(), camera => camera)
+  var assembly = Assembly(network, trees, orientations)
   var is_supporter = List.filled(network.links.size, false)
-  for join in joins {
-    (a, b) = (find_top(edit parents, join.roots.0), find_top(edit parents, join.roots.1))
-    if a == b { continue }
-    parents[max(a, b)] = min(a, b)
-    for link in join.supporters { is_supporter[link] = true }
+
+  // Each round leaves fewer parts.
+  for _ in 0..network.camera_count() {
+    joins = assembly.hold_votes(network, votes.reach_of(threshold))
+    if joins.is_empty() { break }
+    for join in joins {
+      // The parts were compared two at a time, so a loop of joins might not close.
+      if assembly.parts[join.winner.from] == assembly.parts[join.winner.to] { continue }
+      assembly.make(network, join)
+      for hop in join.supporters { is_supporter[hop.link] = true }
+    }
   }
 
   is_supporter
 }
 
-// Returns the votes between each two parts, by their roots, and in the order of the links.
-fn gather_votes(
-  network: Network,
-  trees: Forest,
-  orientations: [Quat<F64>],
-) -> Map<(Size, Size), List<Vote>> {
-  proved require trees.roots.size == network.camera_count(), orientations.size == trees.roots.size
-  proved require every root in trees.roots { root < trees.roots.size }
-  claim never panics
-  claim every roots, between in result {
-    roots.0 < roots.1 < network.camera_count()
-      and every vote in between { vote.link < network.links.size }
-  }
+fn Assembly.new(network: Network, trees: Forest, orientations: [Quat<F64>]) -> Assembly {
+  var members = List.filled(network.camera_count(), List<Size>())
+  for camera, root in trees.roots { members[root].push(camera) }
 
-  var votes = Map<(Size, Size), List<Vote>>()
+  var assembly = Assembly { parts: trees.roots, members, orientations: copy orientations }
   for number, link in network.links {
-    (from, to) = (trees.roots[link.from], trees.roots[link.to])
-    if from == to { continue }
-    frame = orientations[link.from].times(link.rotation).times(orientations[link.to].inverse())
-    vote = Vote { link: number, frame: if from < to { frame } else { frame.inverse() } }
-    votes.get_or_insert((min(from, to), max(from, to)), []).push(vote)
+    assembly.file(Hop { link: number, from: link.from, to: link.to })
   }
 
-  votes
+  assembly
 }
 
-// Returns the position of the first vote with most supporters, if it has at least two, and more
-// than each vote that doesn't support it.
-fn find_winner(votes: [Vote], reach: F64) -> Size? {
-  claim never panics
-  claim if result is some(position) { wins(votes, position, reach) }
-  claim if result is none {
-    every position in 0..votes.size { not wins(votes, position, reach) }
+// Lists a link under the parts that it's between, if there are two.
+fn Assembly.file(edit self, hop: Hop) {
+  (from, to) = (@parts[hop.from], @parts[hop.to])
+  if from == to { return }
+  pair = (min(from, to), max(from, to))
+  @between.get_or_insert(pair, []).push(if from > to { hop } else { hop.reversed() })
+  @unvoted.add(pair)
+}
+
+// Returns the joins that the unvoted pairs choose, in the order that they're to be made.
+fn Assembly.hold_votes(edit self, network: Network, reach: F64) -> List<Join> {
+  var joins = List<Join>()
+  for pair in replace(edit @unvoted, Set()) {
+    hops = (@between.get(pair) else continue).sorted_by(hop => hop.link)
+    cast = hops.map(hop => Vote(network, hop, @orientations))
+    winner = votes.find_winner(cast, reach) else continue
+    supporters = hops.filter(hop => Vote(network, hop, @orientations).supports(cast[winner], reach))
+    joins.push(Join { winner: hops[winner], supporters })
   }
 
-  supporter_counts = votes.map(vote => votes.count(other => other.supports(vote, reach)))
-  best = try supporter_counts.find_max_by(count => count)
-  if supporter_counts[best] < 2 { return none }
-  for position, vote in votes {
-    if supporter_counts[position] == supporter_counts[best]
-        and not vote.supports(votes[best], reach) {
-      return none
+  joins.sort_by(join => (-join.supporters.size, join.winner.link))
+  joins
+}
+
+// Moves the smaller of a join's two parts into the other, so that no camera is moved often.
+fn Assembly.make(edit self, network: Network, join: Join) {
+  (from, to) = (@parts[join.winner.from], @parts[join.winner.to])
+  turn = join.mean_turn(network, @orientations)
+  if @members[from].size <= @members[to].size {
+    @move(network, from, to, turn)
+  } else {
+    @move(network, to, from, turn.inverse())
+  }
+}
+
+fn Assembly.move(edit self, network: Network, part: Size, into: Size, turn: Quat<F64>) {
+  cameras = replace(edit @members[part], [])
+  for camera in cameras {
+    @parts[camera] = into
+    @orientations[camera] = renormalized(turn.times(@orientations[camera]))
+  }
+
+  for camera in cameras {
+    for hop in network.exits[camera] {
+      other = @parts[hop.to]
+      _ = @between.swap_remove((min(part, other), max(part, other)))
+      @file(hop)
     }
   }
 
-  best
+  @members[into].append(cameras)
 }
 
-fn Vote.supports(self, other: Vote, reach: F64) -> Bool {
-  // A quaternion and its negative are the same rotation.
-  var apart = 0.0, apart_if_negated = 0.0
-  for i in 0..4 {
-    apart += (@frame.parts[i] - other.frame.parts[i]).powi(2)
-    apart_if_negated += (@frame.parts[i] + other.frame.parts[i]).powi(2)
+// Returns the plain average of the turns that the supporters ask of the part that they leave.
+fn Join.mean_turn(self, network: Network, orientations: [Quat<F64>]) -> Quat<F64> {
+  guess = Vote(network, @winner, orientations).turn
+  var sum = Vec3<F64>.zero()
+  for hop in @supporters {
+    sum += correction(guess, Vote(network, hop, orientations).turn)
   }
 
-  apart <= reach * reach or apart_if_negated <= reach * reach
-}
-
-// Returns the lowest root that joins have connected this one to, and shortens the way there. The
-// graph package's UnionFind would put a limit on the number of cameras.
-fn find_top(edit parents: [Size], root: Size) -> Size {
-  proved require root < parents.size, lead_down(parents)
-  claim never panics
-  claim terminates
-  claim result <= root and lead_down(parents)
-
-  var top = root
-  while parents[top] != top {
-    decreases top
-
-    parents[top] = parents[parents[top]]
-    top = parents[top]
-  }
-
-  top
-}
-
-spec fn supporter_count(votes: [Vote], vote: Vote, reach: F64) -> Int {
-  votes.count(other => other.supports(vote, reach))
-}
-
-// The vote has at least two supporters. No vote has more, and any that has as many comes later and
-// supports it.
-spec fn wins(votes: [Vote], position: Int, reach: F64) -> Bool {
-  votes.get(position) is some(winner)
-    and supporter_count(votes, winner, reach) >= 2
-    and every other, vote in votes {
-      supporter_count(votes, vote, reach) < supporter_count(votes, winner, reach)
-        or (supporter_count(votes, vote, reach) == supporter_count(votes, winner, reach)
-          and other >= position
-          and vote.supports(winner, reach))
-    }
-}
-
-spec fn Join.is_within(self, network: Network) -> Bool {
-  @roots.0 < @roots.1 < network.camera_count()
-    and every link in @supporters { link < network.links.size }
-}
-
-spec fn lead_down(parents: [Size]) -> Bool {
-  every root, parent in parents { parent <= root }
+  corrected(guess, sum / F64(@supporters.size))
 }

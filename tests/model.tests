@@ -3,6 +3,7 @@
 
 import math { tau }
 import rotationgraph { CameraId, Cycle, Edge, EdgeId, Graph, Options, Rotation, Solution }
+import vectors { vec3 }
 import ./scenes { Scene, about_z, angle_between }
 
 fn edge_of(graph: Graph, id: EdgeId) -> Edge { graph.edge(id) else panic("the edge is present") }
@@ -50,15 +51,13 @@ fn placement(state: Solution, edge: Edge, a: Int, b: Int) -> Rotation? {
   none
 }
 
-data Proposal { a: Int, b: Int, position: Int, supporters: List<EdgeId> }
+data Proposal { position: Int, supporters: List<EdgeId> }
 
 fn proposal_between(graph: Graph, state: Solution, a: Int, b: Int, threshold: F64) -> Proposal? {
   edges = graph.edges()
   between =
     edges.filter_map(id => placement(state, edge_of(graph, id), a, b).map(says => (id, says)))
   proposals = between.map(((id, says)) => Proposal {
-    a,
-    b,
     position: edges.find(id) else panic("the edge is listed"),
     supporters: between
       .filter(((other, also)) => other == id or angle_between(says, also) <= threshold)
@@ -71,31 +70,66 @@ fn proposal_between(graph: Graph, state: Solution, a: Int, b: Int, threshold: F6
   if count >= 2 and rivals.all(rival => count > rival.supporters.size) { best } else { none }
 }
 
-fn cleared_in_pass(
+// Returns where the supporters put part b's frame in part a's, on average.
+fn mean_placement(
   graph: Graph,
   state: Solution,
-  flagged: [EdgeId],
-  threshold: F64,
-) -> List<EdgeId> {
-  var cleared = flagged.filter(
-    id => residual_of(state, edge_of(graph, id)) is some(angle) and angle <= threshold
-  )
-  var proposals = List<Proposal>()
+  supporters: [EdgeId],
+  winner: EdgeId,
+  a: Int,
+  b: Int,
+) -> Rotation {
+  guess = placement(state, edge_of(graph, winner), a, b) else panic("it's between the parts")
+  var sum = vec3(0.0, 0.0, 0.0)
+  for id in supporters {
+    says = placement(state, edge_of(graph, id), a, b) else panic("it's between the parts")
+    sum += guess.inverse().times(says).to_rotation_vector()
+  }
+
+  guess.times(Rotation.from_rotation_vector(sum / F64(supporters.size)))
+}
+
+// Joins parts as rigid wholes, and returns the supporters.
+fn join_in_round(graph: Graph, edit state: Solution, threshold: F64) -> List<EdgeId> {
+  var proposals = List<Proposal>(), cleared = List<EdgeId>()
   for b in 0..state.parts.size {
     for a in 0..b {
       if proposal_between(graph, state, a, b, threshold) is some(found) { proposals.push(found) }
     }
   }
 
-  var labels = List.filled_by(state.parts.size, part => part)
   for join in proposals.sorted_by(proposal => (-proposal.supporters.size, proposal.position)) {
-    (kept, merged) = (labels[join.a], labels[join.b])
-    if kept == merged { continue }
-    labels = labels.map(label => if label == merged { kept } else { label })
+    winner = graph.edges()[join.position]
+    (a, b) =
+      (part_of(state, edge_of(graph, winner).from), part_of(state, edge_of(graph, winner).to))
+    if a == b { continue }
+    frame = mean_placement(graph, state, join.supporters, winner, a, b)
+    for camera in copy state.parts[b].cameras {
+      state.orientations[camera] = frame.times(orientation_of(state, camera))
+      state.parts[a].cameras.push(camera)
+    }
+
+    state.parts.remove(b)
     cleared.extend(join.supporters)
   }
 
   cleared
+}
+
+fn cleared_in_pass(
+  graph: Graph,
+  take state: Solution,
+  flagged: [EdgeId],
+  threshold: F64,
+) -> List<EdgeId> {
+  var cleared = flagged.filter(
+    id => residual_of(state, edge_of(graph, id)) is some(angle) and angle <= threshold
+  )
+  loop {
+    supporters = join_in_round(graph, edit state, threshold)
+    if supporters.is_empty() { return cleared }
+    cleared.extend(supporters)
+  }
 }
 
 fn sift_slowly(graph: Graph, options: Options) -> Solution {

@@ -1,0 +1,71 @@
+// What links say about where some cameras belong, and which of them agree.
+
+import extra/space { Quat }
+import ./network { Hop, Network }
+
+// What a link says of the cameras on one side of it: that they should all be turned by `turn`.
+pub data Vote { link: Size, turn: Quat<F64> }
+
+// Returns a link's vote on the cameras that this hop leaves.
+pub fn Vote.new(network: Network, hop: Hop, orientations: [Quat<F64>]) -> Vote {
+  proved require hop.follows(network.links), orientations.size == network.camera_count()
+  claim never panics
+  claim result.link == hop.link
+
+  estimate = network.estimate_back(hop, orientations)
+  Vote { link: hop.link, turn: estimate.times(orientations[hop.from].inverse()) }
+}
+
+// Returns how far apart two unit quaternions are if they differ by the threshold. Every pair of
+// votes is compared, and a distance is much quicker to find than an angle.
+pub fn reach_of(threshold: F64) -> F64 { 2.0 * (threshold / 4.0).sin() }
+
+pub fn Vote.supports(self, other: Vote, reach: F64) -> Bool {
+  // A quaternion and its negative are the same rotation.
+  var apart = 0.0, apart_if_negated = 0.0
+  for i in 0..4 {
+    apart += (@turn.parts[i] - other.turn.parts[i]).powi(2)
+    apart_if_negated += (@turn.parts[i] + other.turn.parts[i]).powi(2)
+  }
+
+  apart <= reach * reach or apart_if_negated <= reach * reach
+}
+
+// Returns the position of the first vote with most supporters, if it has at least two, and more
+// than each vote that doesn't support it.
+pub fn find_winner(votes: [Vote], reach: F64) -> Size? {
+  claim never panics
+  claim if result is some(position) { wins(votes, position, reach) }
+  claim if result is none {
+    every position in 0..votes.size { not wins(votes, position, reach) }
+  }
+
+  supporter_counts = votes.map(vote => votes.count(other => other.supports(vote, reach)))
+  best = try supporter_counts.find_max_by(count => count)
+  if supporter_counts[best] < 2 { return none }
+  for position, vote in votes {
+    if supporter_counts[position] == supporter_counts[best]
+        and not vote.supports(votes[best], reach) {
+      return none
+    }
+  }
+
+  best
+}
+
+spec fn supporter_count(votes: [Vote], vote: Vote, reach: F64) -> Int {
+  votes.count(other => other.supports(vote, reach))
+}
+
+// The vote has at least two supporters. No vote has more, and any that has as many comes later and
+// supports it.
+spec fn wins(votes: [Vote], position: Int, reach: F64) -> Bool {
+  votes.get(position) is some(winner)
+    and supporter_count(votes, winner, reach) >= 2
+    and every other, vote in votes {
+      supporter_count(votes, vote, reach) < supporter_count(votes, winner, reach)
+        or (supporter_count(votes, vote, reach) == supporter_count(votes, winner, reach)
+          and other >= position
+          and vote.supports(winner, reach))
+    }
+}

@@ -1,4 +1,4 @@
-import rotationgraph { Options }
+import rotationgraph { EdgeId, Options }
 import ./scenes { Pairs, Scene, is_degrees, without_loops }
 
 test "an edge is only trusted if it was added so" {
@@ -50,4 +50,18 @@ test "trust spares an edge, and changes neither the cycles nor the averaging" (
 
   unflagged = Options { threshold: F64.infinity() }
   expect mixed.graph.solve(unflagged) == plain.graph.solve(unflagged)
+}
+
+test "errors that creep are flagged against a trusted edge, in any order" {
+  var scene = Scene(2, seed: each(0..40))
+  var angles = List.filled_by(11, step => 4.0 * F64(step))
+  if each(false, true) { scene.rng.shuffle(edit angles) }
+  var wrong = Set<EdgeId>()
+  for degrees in angles {
+    edge = scene.turn(0, 1, degrees, is_trusted: degrees == 0.0)
+    if degrees >= 8.0 { wrong.add(edge) }
+  }
+
+  solution = scene.graph.solve(Options { sift: true })
+  expect Set.of(solution.outliers.keys()) == wrong and scene.faces(solution, [0.0, 2.0])
 }

@@ -4,9 +4,8 @@
 import math { tau }
 import rotationgraph { CameraId, Cycle, Edge, EdgeId, Graph, Options, Rotation, Solution }
 import vectors { vec3 }
+import ./outcomes { edge_of }
 import ./scenes { Scene, about_z, angle_between }
-
-fn edge_of(graph: Graph, id: EdgeId) -> Edge { graph.edge(id) else panic("the edge is present") }
 
 fn without(take graph: Graph, edges: [EdgeId]) -> Graph {
   for edge in edges { graph.remove_edge(edge) }

@@ -32,13 +32,16 @@ None.
 - Cycles are chosen to be short, and to avoid the edges of earlier failing cycles. So a different threshold or drift can give a different basis. Trust and sifting can't.
 - A trusted edge counts in cycles and averaging like any other. A failing cycle of trusted edges alone flags nothing.
 - A plain solve checks one basis, and flags all the untrusted edges of each failing cycle.
+- Sifting then flags each untrusted edge that's contradicted: one that differs from a trusted edge between the same two cameras by more than their cycle's limit. Unless it was flagged already, its cycle with the earliest such edge is reported.
 - Sifting then checks the unflagged edges by a basis of their own, until a check flags nothing. Of those later cycles, it reports the failing ones that have an untrusted edge.
-- Sifting then clears edges in passes, until one clears none. A pass judges by the orientations and parts at its start. A cleared edge is never flagged again, so a join is never undone. It counts with its own weight.
+- Sifting then makes passes, until one changes no flag. A pass averages the unflagged edges, and judges by those orientations and parts. A cleared edge counts with its own weight.
   - A flagged edge whose residual is at most the threshold is cleared. Drift plays no part in clearing.
+  - A contradicted edge whose residual is over the threshold is flagged again.
   - The supporters of an edge between two parts are the edges between those parts, itself included, that put one's frame in the other's as it does, to within the threshold.
   - The edge with most supporters there, the earliest on a tie, joins the parts if it has at least two, and more than each edge there that doesn't support it. Its supporters are cleared.
   - Joins go in order of most supporters, then earliest edge. One is skipped if earlier ones have connected its parts. Each turns one part as a whole, to the plain average of where its supporters put it.
   - The joined parts then vote again, with no averaging in between, until a round of votes joins nothing.
+- No edge is flagged more than 8 times, so that the passes always end.
 - An edge between two parts has no residual.
 - Cycles are numbered through the basis, and then on through the later ones.
 - Each part is averaged by itself. `max_rounds` applies to each part and each averaging separately, and `solve` fails if any of them runs out.

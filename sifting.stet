@@ -2,34 +2,88 @@
 
 part of rotationgraph
 
-// Checks the edges that aren't among `outliers` by a basis of their own, and so on until a check
-// flags nothing. Returns the cycles that flagged something.
-fn Graph.check_again(
-  self,
-  cameras: [CameraId],
-  outliers: Map<EdgeId, List<Size>>,
-  options: Options,
-) -> List<Cycle> {
-  proved require are_distinct(cameras)
-  proved require every id: CameraId {
-    if @has_camera(id) { cameras.has(id) }
+// How often an edge can be flagged. Flagging one edge can clear another and so on in a circle, and
+// this is what ends that.
+const max_flaggings = 8
+
+// An untrusted edge on a failing cycle, which is the only kind that can be flagged.
+type Suspect {
+  is_flagged: Bool = false,
+  flaggings_left: Size = max_flaggings,
+  // Whether it's too far from a trusted edge between the same two cameras.
+  is_contradicted: Bool = false,
+}
+
+// The cycles that will be reported, and the edges that they implicate.
+type Findings {
+  cycles: List<Cycle>,
+  later_cycles: List<Cycle> = [],
+  suspects: Map<EdgeId, Suspect> = Map(),
+}
+
+// Some cameras and all their edges, which `network` numbers in this order.
+type Scope { cameras: List<CameraId>, edges: List<EdgeId>, network: Network }
+
+fn Findings.is_flagged(self, id: EdgeId) -> Bool {
+  @suspects.get(id) is some(suspect) and suspect.is_flagged
+}
+
+fn Findings.unflagged(self, edges: [EdgeId]) -> List<EdgeId> {
+  edges.filter(id => not @is_flagged(id))
+}
+
+// Returns false unless the edge is a suspect that's unflagged, and can still be flagged.
+fn Findings.flag(edit self, id: EdgeId) -> ignorable Bool {
+  edit suspect = @suspects.get(id) else return false
+  if suspect.is_flagged or suspect.flaggings_left == 0 { return false }
+  suspect.is_flagged = true
+  suspect.flaggings_left -= 1
+  true
+}
+
+// Returns false if the edge wasn't flagged.
+fn Findings.clear(edit self, id: EdgeId) -> Bool {
+  edit suspect = @suspects.get(id) else return false
+  replace(edit suspect.is_flagged, false)
+}
+
+// Adds a failing cycle to the later ones, and makes its untrusted edges suspects.
+fn Graph.report(self, take cycle: Cycle, edit findings: Findings) {
+  for step in cycle.steps {
+    if not @trusts(step.edge) { _ = findings.suspects.get_or_insert(step.edge, Suspect {}) }
   }
 
-  claim never panics except [counts.plus]
-  claim terminates
-  claim every cycle in result { @is_measured(cycle, options) and @flags_an_edge(cycle) }
+  findings.later_cycles.push(cycle)
+}
 
-  var found = List<Cycle>(), kept = @unflagged_edges(outliers)
+// Flags each edge that a trusted one contradicts.
+fn Graph.check_trust(self, scope: Scope, edit findings: Findings, options: Options) {
+  is_trusted = scope.edges.map(id => @trusts(id))
+  walks = contradictions.find(scope.network, is_trusted, options.threshold, options.drift)
+  for walk in walks {
+    cycle = cycle_of(walk, scope.cameras, scope.edges)
+    id = cycle.steps[0].edge
+    if not findings.suspects.has(id) { @report(cycle, edit findings) }
+    findings.flag(id)
+    if edit findings.suspects.get(id) is some(suspect) { suspect.is_contradicted = true }
+  }
+}
+
+// Checks the unflagged edges by a basis of their own, and so on until a check flags nothing.
+fn Graph.check_again(self, scope: Scope, edit findings: Findings, options: Options) {
+  var checked_count = scope.edges.size
   loop {
-    decreases kept.size
+    decreases checked_count
 
-    var cycles = @cycles_of(@numbered(cameras, kept), cameras, kept, options)
-    cycles.retain(cycle => @flags_an_edge(cycle))
-    flagged = @find_outliers(cycles)
+    kept = findings.unflagged(scope.edges)
+    if kept.size >= checked_count { return }
     checked_count = kept.size
-    kept.retain(id => not flagged.has(id))
-    if kept.size == checked_count { return found }
-    found.append(cycles)
+    for cycle in take @cycles_of(@numbered(scope.cameras, kept), scope.cameras, kept, options) {
+      if not @flags_an_edge(cycle) { continue }
+      edges = cycle.steps.map(step => step.edge)
+      @report(cycle, edit findings)
+      for id in edges { findings.flag(id) }
+    }
   }
 }
 
@@ -37,55 +91,57 @@ fn Graph.flags_an_edge(self, cycle: Cycle) -> Bool {
   cycle.error > cycle.limit and cycle.steps.any(step => not @trusts(step.edge))
 }
 
-// Returns the flagged edges that a pass clears. `trees` and `orientations` are what the unflagged
-// edges give, and `measured` has every edge.
-fn edges_to_clear(
-  outliers: Map<EdgeId, List<Size>>,
-  measured: Network,
-  edges: [EdgeId],
+// Averages the unflagged edges. When sifting, it then revises the flags and starts again, until a
+// pass changes none.
+fn Graph.run_passes(
+  self,
+  scope: Scope,
+  edit findings: Findings,
+  options: Options,
+) -> (Forest, List<Rotation>) fails SolveError {
+  loop {
+    kept = @numbered(scope.cameras, findings.unflagged(scope.edges))
+    trees = forest.heaviest(kept)
+    orientations =
+      averaging.average(kept, trees, options.tolerance, options.max_rounds) else fail :not_converged
+
+    if not (options.sift and revise(scope, trees, orientations, edit findings, options)) {
+      return (trees, orientations)
+    }
+  }
+}
+
+// Makes one pass, and returns whether it changed a flag. `trees` and `orientations` are what the
+// unflagged edges give.
+fn revise(
+  scope: Scope,
   trees: Forest,
   orientations: [Rotation],
-  threshold: F64,
-) -> Set<EdgeId> {
-  proved require are_distinct(edges), edges.size == measured.links.size
-  proved require trees.roots.size == measured.camera_count(), orientations.size == trees.roots.size
-  proved require every root in trees.roots { root < trees.roots.size }
-  claim never panics except [rotations.renormalized]
-  claim every id in result { outliers.has(id) and edges.has(id) }
-  claim every number, link in measured.links {
-    if outliers.has(edges[number]) and trees.roots[link.from] == trees.roots[link.to] {
-      result.has(edges[number]) == (link.residual(orientations) <= threshold)
+  edit findings: Findings,
+  options: Options,
+) -> Bool {
+  claim every number, link in scope.network.links {
+    if (old findings).is_flagged(scope.edges[number])
+        and trees.roots[link.from] == trees.roots[link.to] {
+      findings.is_flagged(scope.edges[number]) != (link.residual(orientations) <= options.threshold)
     }
   }
 
-  is_supporter = joins.find_supporters(measured, trees, orientations, threshold)
-  var found = Set<EdgeId>()
-  for number, link in measured.links {
-    invariant every id in found { edges[..number].has(id) }
-
-    if not outliers.has(edges[number]) { continue }
+  is_supporter = joins.find_supporters(scope.network, trees, orientations, options.threshold)
+  var is_changed = false
+  for number, link in scope.network.links {
+    id = scope.edges[number]
+    is_contradicted = (findings.suspects.get(id) else continue).is_contradicted
     agrees = if trees.roots[link.from] == trees.roots[link.to] {
-      link.residual(orientations) <= threshold
+      link.residual(orientations) <= options.threshold
     } else {
       is_supporter[number]
     }
 
-    if agrees { found.add(edges[number]) }
+    if (if agrees { findings.clear(id) } else { is_contradicted and findings.flag(id) }) {
+      is_changed = true
+    }
   }
 
-  found
-}
-
-// Moves these flagged edges from `outliers` to `cleared`.
-fn clear(edges: Set<EdgeId>, edit outliers: Map<EdgeId, List<Size>>, edit cleared: Set<EdgeId>) {
-  proved require not edges.is_empty(), every id in edges { outliers.has(id) }
-  claim outliers.size < old outliers.size
-  claim every id: EdgeId {
-    identical(outliers.get(id), if edges.has(id) { none } else { (old outliers).get(id) })
-  }
-
-  claim every id: EdgeId { cleared.has(id) == ((old cleared).has(id) or edges.has(id)) }
-
-  outliers.retain((id, _) => not edges.has(id))
-  cleared.add_all(edges)
+  is_changed
 }

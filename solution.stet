@@ -4,6 +4,7 @@ part of rotationgraph
 
 import ./solver/averaging
 import ./solver/basis { Walk }
+import ./solver/contradictions
 import ./solver/counts
 import ./solver/forest { Forest }
 import ./solver/joins
@@ -201,53 +202,34 @@ pub fn Graph.solve(self, options: Options = Options {}) -> Solution fails SolveE
 
   cameras = @cameras()
   edges = @edges()
-  measured = @numbered(cameras, edges)
-  cycles = @cycles_of(measured, cameras, edges, options)
-  var outliers = @find_outliers(cycles), later_cycles = List<Cycle>()
-
-  // With nothing flagged, another check would only repeat the first.
-  if options.sift and not outliers.is_empty() {
-    later_cycles = @check_again(cameras, outliers, options)
-    outliers = @find_outliers(cycles + later_cycles)
+  whole = Scope { cameras, edges, network: @numbered(cameras, edges) }
+  var findings = Findings { cycles: @cycles_of(whole.network, whole.cameras, whole.edges, options) }
+  var outliers = @find_outliers(findings.cycles)
+  for id, _ in outliers {
+    findings.suspects[id] = Suspect {}
+    findings.flag(id)
   }
 
-  // Without sifting, this only runs once.
-  var cleared = Set<EdgeId>()
-  spec ever_flagged = outliers
-  prove @reports_failing_cycles(ever_flagged, cycles + later_cycles, [])
-  proof flags_the_implicated(self, ever_flagged, cycles + later_cycles)
-  loop {
-    invariant every id: EdgeId {
-      identical(outliers.get(id), if cleared.has(id) { none } else { ever_flagged.get(id) })
-    }
+  if options.sift {
+    @check_trust(whole, edit findings, options)
+    @check_again(whole, edit findings, options)
+  }
 
-    invariant every id in cleared { options.sift and ever_flagged.has(id) and edges.has(id) }
-    decreases outliers.size
+  (trees, orientations) = @run_passes(whole, edit findings, options)
+  if not findings.later_cycles.is_empty() {
+    outliers = @find_outliers(findings.cycles + findings.later_cycles)
+  }
 
-    kept_edges = @unflagged_edges(outliers)
-    kept = @numbered(cameras, kept_edges)
-    trees = forest.heaviest(kept)
-    proof trees_are_parts(self, kept, cameras, kept_edges, trees)
-    orientations =
-      averaging.average(kept, trees, options.tolerance, options.max_rounds) else fail :not_converged
-
-    if options.sift {
-      found = edges_to_clear(outliers, measured, edges, trees, orientations, options.threshold)
-      if not found.is_empty() {
-        clear(found, edit outliers, edit cleared)
-        continue
-      }
-    }
-
-    return Solution {
-      orientations: by_id(cameras, orientations),
-      residuals: residuals_of(measured, edges, trees, orientations),
-      cycles,
-      later_cycles,
-      outliers,
-      cleared: edges.filter(id => cleared.has(id)),
-      parts: @parts_of(trees, cameras),
-    }
+  cleared = whole.edges.filter(id => outliers.has(id) and not findings.is_flagged(id))
+  outliers.retain((id, _) => findings.is_flagged(id))
+  Solution {
+    orientations: by_id(whole.cameras, orientations),
+    residuals: residuals_of(whole.network, whole.edges, trees, orientations),
+    cycles: findings.cycles,
+    later_cycles: findings.later_cycles,
+    outliers,
+    cleared,
+    parts: @parts_of(trees, whole.cameras),
   }
 }
 
@@ -330,11 +312,10 @@ fn Graph.find_outliers(self, cycles: [Cycle]) -> Map<EdgeId, List<Size>> {
 
 // Numbers each camera and edge by its position in these lists.
 fn Graph.numbered(self, cameras: [CameraId], edges: [EdgeId]) -> Network {
-  proved require every id: CameraId {
-    if @has_camera(id) { cameras.has(id) }
+  proved require every id in edges {
+    @edge(id) is some(edge) and cameras.has(edge.from) and cameras.has(edge.to)
   }
 
-  proved require every id in edges { @edge(id) is not none }
   claim never panics
   claim result.camera_count() == cameras.size
   claim @is_numbered(result.links, cameras, edges)

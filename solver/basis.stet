@@ -19,6 +19,21 @@ const max_detour = 2
 // A closed walk, the angle of the rotation that its links compose to, and the most that may be.
 pub data Walk { hops: List<Hop>, error: F64, limit: F64 }
 
+pub fn Walk.is_failing(self) -> Bool { @error > @limit }
+
+pub fn measure(network: Network, take hops: List<Hop>, threshold: F64, drift: F64) -> Walk {
+  proved require hops.first() is some(first)
+    and is_walk(network.links, hops, first.from, first.from)
+  claim never panics
+  claim result.hops == old hops and result.is_measured(network.links, threshold, drift)
+
+  error = closing_error(network, hops)
+
+  // Independent errors add up as the square root of their number.
+  limit = max(threshold, drift * F64(hops.size).sqrt())
+  Walk { hops, error, limit }
+}
+
 // A breadth-first forest keeps the cycles short.
 pub fn walk_cycles(network: Network, trees: Forest, threshold: F64, drift: F64) -> List<Walk> {
   proved require trees.spans(network)
@@ -66,15 +81,12 @@ pub fn walk_cycles(network: Network, trees: Forest, threshold: F64, drift: F64) 
     proof forest_joins_ends(finder, trees, network, chord)
     var hops = way_back(edit finder, chord, suspicion)
     hops.insert(0, chord)
-    error = closing_error(network, hops)
-
-    // Independent errors add up as the square root of their number.
-    limit = max(threshold, drift * F64(hops.size).sqrt())
-    for hop in hops {
-      suspicion[hop.link] = if error > limit { counts.plus(suspicion[hop.link], 1) } else { 0 }
+    walk = measure(network, hops, threshold, drift)
+    for hop in walk.hops {
+      suspicion[hop.link] = if walk.is_failing() { counts.plus(suspicion[hop.link], 1) } else { 0 }
     }
 
-    walks.push(Walk { hops, error, limit })
+    walks.push(walk)
     finder.open(chord)
   }
 
@@ -168,6 +180,13 @@ fn closing_error(network: Network, hops: [Hop]) -> F64 {
 
 pub spec fn Walk.is_closed(self, links: [Link]) -> Bool {
   @hops.first() is some(first) and is_walk(links, @hops, first.from, first.from)
+}
+
+// The walk is closed, and has the right error and limit.
+pub spec fn Walk.is_measured(self, links: [Link], threshold: F64, drift: F64) -> Bool {
+  @is_closed(links)
+    and identical(@error, composed(links, @hops).to_rotation_vector().length())
+    and identical(@limit, max(threshold, drift * F64(@hops.size).sqrt()))
 }
 
 pub spec fn Walk.starts_under(self, trees: Forest, root: Int) -> Bool {

@@ -2,9 +2,9 @@
 // bases and averages from plain solves of copies of the graph, and shares no other code.
 
 import math { tau }
-import rotationgraph { CameraId, Cycle, Edge, EdgeId, Graph, Options, Rotation, Solution }
+import rotationgraph { CameraId, Cycle, Edge, EdgeId, Graph, Options, Rotation, Solution, Step }
 import vectors { vec3 }
-import ./outcomes { edge_of }
+import ./outcomes { contradicting, creeping_graph, edge_of }
 import ./scenes { Scene, about_z, angle_between }
 
 fn without(take graph: Graph, edges: [EdgeId]) -> Graph {
@@ -17,6 +17,22 @@ fn edges_flagged_by(graph: Graph, cycle: Cycle, options: Options) -> List<EdgeId
   expect cycle.limit == limit
   if cycle.error <= limit { return [] }
   cycle.steps.map(step => step.edge).filter(id => not edge_of(graph, id).is_trusted)
+}
+
+// Returns the cycle along an untrusted edge and back by the first trusted one that contradicts it.
+fn contradiction_of(graph: Graph, id: EdgeId, options: Options) -> Cycle? {
+  edge = edge_of(graph, id)
+  trusted = try contradicting(graph, id, options)
+  other = edge_of(graph, trusted)
+  back = if other.from == edge.to { other.rotation } else { other.rotation.inverse() }
+  Cycle {
+    steps: [
+      Step { edge: id, from: edge.from, to: edge.to },
+      Step { edge: trusted, from: edge.to, to: edge.from },
+    ],
+    error: edge.rotation.times(back).to_rotation_vector().length(),
+    limit: max(options.threshold, options.drift * 2.0.sqrt()),
+  }
 }
 
 // Only the cycles are wanted, so the averaging is told to stop at once.
@@ -134,7 +150,14 @@ fn cleared_in_pass(
 fn sift_slowly(graph: Graph, options: Options) -> Solution {
   cycles = basis_of(graph, options)
   var flagged = cycles.flat_map(cycle => edges_flagged_by(graph, cycle, options))
-  var later_cycles = List<Cycle>()
+  var later_cycles = List<Cycle>(), contradicted = List<EdgeId>()
+  for id in graph.edges() {
+    cycle = contradiction_of(graph, id, options) else continue
+    contradicted.push(id)
+    if not flagged.has(id) { later_cycles.push(cycle) }
+    flagged.push(id)
+  }
+
   loop {
     flagging = basis_of(without(graph, flagged), options)
       .filter(cycle => not edges_flagged_by(graph, cycle, options).is_empty())
@@ -148,8 +171,15 @@ fn sift_slowly(graph: Graph, options: Options) -> Solution {
   var state = without(graph, flagged).solve(averaging)
   loop {
     cleared = cleared_in_pass(graph, state, flagged, options.threshold)
-    if cleared.is_empty() { break }
+    strays = contradicted.filter(id => {
+      not flagged.has(id)
+        and residual_of(state, edge_of(graph, id)) is some(angle)
+        and angle > options.threshold
+    })
+
+    if cleared.is_empty() and strays.is_empty() { break }
     flagged.retain(id => not cleared.has(id))
+    flagged.extend(strays)
     state = without(graph, flagged).solve(averaging)
   }
 
@@ -215,6 +245,10 @@ fn expect_same_answers(graph: Graph, options: Options) {
 test "sifting follows its rules" (seed: u32, has_drift: Bool) {
   drift = if has_drift { 3.0.to_radians() } else { 0.0 }
   expect_same_answers(disputed_graph(seed), Options { sift: true, drift })
+}
+
+test "sifting follows its rules where errors creep" (seed: u32) {
+  expect_same_answers(creeping_graph(seed), Options { sift: true })
 }
 
 test "each averaging gets max_rounds, and any that runs out fails the solve" (seed: u32) {

@@ -15,11 +15,12 @@ fn rotation_beside(edge: Edge, other: Edge) -> Rotation? {
   none
 }
 
-// The edge is untrusted, and too far from a trusted edge between the same two cameras.
-pub fn is_contradicted(graph: Graph, id: EdgeId, options: Options) -> Bool {
+// Returns the first trusted edge between an untrusted one's cameras that's too far from it.
+pub fn contradicting(graph: Graph, id: EdgeId, options: Options) -> EdgeId? {
   edge = edge_of(graph, id)
+  if edge.is_trusted { return none }
   limit = max(options.threshold, options.drift * 2.0.sqrt())
-  not edge.is_trusted and graph.edges().any(other => {
+  graph.edges().first_where(other => {
     edge_of(graph, other).is_trusted
       and rotation_beside(edge, edge_of(graph, other)) is some(rotation)
       and angle_between(edge.rotation, rotation) > limit
@@ -28,14 +29,14 @@ pub fn is_contradicted(graph: Graph, id: EdgeId, options: Options) -> Bool {
 
 fn expect_trust_upheld(graph: Graph, options: Options, solution: Solution) {
   for id in graph.edges() {
-    if not is_contradicted(graph, id, options) { continue }
+    if contradicting(graph, id, options) is none { continue }
     residual = solution.residuals.get(id) else panic("a trusted edge joins its cameras")
     expect solution.outliers.has(id) == (residual > options.threshold)
   }
 }
 
 // Each pair's error wanders in steps that are under the threshold.
-fn creeping_graph(seed: Int) -> Graph {
+pub fn creeping_graph(seed: Int) -> Graph {
   var scene = Scene(4, seed), errors = Map<(Size, Size), F64>()
   for _ in 0..scene.rng.below(40) {
     from = scene.rng.below(3)

@@ -83,22 +83,68 @@ fn Survey.sift(self, name: Str, drift_degrees: F64 = 0.0) -> Outcome {
   }
 }
 
-// Each of 500 photos in a square is joined to its 20 nearest.
-fn sifts_photos(seed: Int) -> Bool {
-  var survey = Survey(500, noise_degrees: 1.0, seed), pairs = Set<(Size, Size)>()
-  places = List.filled_by(500, _ => vec3(survey.rng.float(), survey.rng.float(), 0.0))
+// Scatters 500 photos over a square, and joins each to its 20 nearest. Returns how far east each is.
+fn Survey.measure_photos(edit self) -> List<F64> {
+  places = List.filled_by(500, _ => vec3(@rng.float(), @rng.float(), 0.0))
   numbers = List<Size>.filled_by(500, number => number)
+  var pairs = Set<(Size, Size)>()
   for from, place in places {
     nearest = numbers.sorted_by(to => (places[to] - place).length())
     for to in nearest[1..=20] { pairs.add((min(from, to), max(from, to))) }
   }
 
-  for (from, to) in pairs { survey.measure(from, to, wrong_share: 0.3) }
-  outcome = survey.sift("photos")
+  for (from, to) in pairs { @measure(from, to, wrong_share: 0.3) }
+  places.map(place => place.x)
+}
+
+fn Survey.is_right_about_photos(self, name: Str) -> Bool {
+  outcome = @sift(name)
   outcome.part_count == 1
     and outcome.missed == 0
-    and outcome.good_flagged * 100 < pairs.size - survey.wrong.size
+    and outcome.good_flagged * 100 < @graph.edges().size - @wrong.size
     and outcome.degrees_out < 2.0
+}
+
+fn sifts_photos(seed: Int) -> Bool {
+  var survey = Survey(500, noise_degrees: 1.0, seed)
+  _ = survey.measure_photos()
+  survey.is_right_about_photos("photos")
+}
+
+// One survey has the 300 photos furthest west, and another the 300 furthest east. So the middle 100
+// come twice, and so do the matches among them.
+fn sifts_merged_photos(seed: Int) -> Bool {
+  var source = Survey(500, noise_degrees: 1.0, seed)
+  eastings = source.measure_photos()
+  west_to_east = List<Size>.filled_by(500, number => number).sorted_by(number => eastings[number])
+  wrong = Set.of(source.wrong)
+
+  var merged = Survey { ..source, graph: Graph.new(), cameras: [], truth: [], wrong: [] }
+  var originals = Map<Size, CameraId>()
+  for photos in [west_to_east[..300], west_to_east[200..]] {
+    var cameras = Map<CameraId, CameraId>()
+    for photo in photos.sorted() { cameras[source.cameras[photo]] = merged.graph.add_camera() }
+    for id in source.graph.edges() {
+      edge = source.graph.edge(id) else panic("a listed edge is present")
+      if cameras.get(edge.from) is some(from) and cameras.get(edge.to) is some(to) {
+        added = merged.graph.add_edge(from, to, edge.rotation)
+        if wrong.has(id) { merged.wrong.push(added) }
+      }
+    }
+
+    for photo in photos {
+      camera = cameras.get(source.cameras[photo]) else panic("each photo was added")
+      if originals.get(photo) is some(original) {
+        merged.graph.merge_camera(camera, into: original)
+      } else {
+        originals[photo] = camera
+        merged.cameras.push(camera)
+        merged.truth.push(source.truth[photo])
+      }
+    }
+  }
+
+  merged.is_right_about_photos("merged photos")
 }
 
 // A robot with trusted odometry goes four times around a loop of 500 poses.
@@ -135,8 +181,11 @@ fn sifts_collection(seed: Int) -> Bool {
 }
 
 fn main() -> u8 {
+  merged_count = List.filled_by(20, seed => sifts_merged_photos(seed)).count(is_right => is_right)
+  Console.print("merged photos: {merged_count} of 20 right")
   results = [
     sifts_photos(seed: 1),
+    merged_count >= 19,
     sifts_robot(seed: 1),
     keeps_clean_run(seed: 1),
     sifts_collection(seed: 1),

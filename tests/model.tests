@@ -1,11 +1,12 @@
 // Compares sifting with a slow version that follows the rules word for word. That one gets its
 // bases and averages from plain solves of copies of the graph, and shares no other code.
 
-import math { tau }
-import rotationgraph { CameraId, Cycle, Edge, EdgeId, Graph, Options, Rotation, Solution, Step }
+import rotationgraph { Cycle, Edge, EdgeId, Graph, Options, Rotation, Solution, Step }
 import vectors { vec3 }
-import ./outcomes { contradicting, creeping_graph, edge_of }
-import ./scenes { Scene, about_z, angle_between }
+import ./outcomes {
+  contradicting, creeping_graph, disputed_graph, edge_of, orientation_of, part_of,
+}
+import ./scenes { angle_between }
 
 fn without(take graph: Graph, edges: [EdgeId]) -> Graph {
   for edge in edges { graph.remove_edge(edge) }
@@ -38,14 +39,6 @@ fn contradiction_of(graph: Graph, id: EdgeId, options: Options) -> Cycle? {
 // Only the cycles are wanted, so the averaging is told to stop at once.
 fn basis_of(graph: Graph, options: Options) -> List<Cycle> {
   graph.solve(Options { ..options, sift: false, tolerance: F64.infinity(), max_rounds: 1 }).cycles
-}
-
-fn orientation_of(state: Solution, camera: CameraId) -> Rotation {
-  state.orientations.get(camera) else panic("every camera is oriented")
-}
-
-fn part_of(state: Solution, camera: CameraId) -> Int {
-  state.parts.find_where(part => part.cameras.has(camera)) else panic("every camera is in a part")
 }
 
 fn residual_of(state: Solution, edge: Edge) -> F64? {
@@ -196,35 +189,6 @@ fn sift_slowly(graph: Graph, options: Options) -> Solution {
 
   cleared = graph.edges().filter(id => ever_flagged.has(id) and not flagged.has(id))
   Solution { ..state, residuals, cycles, later_cycles, outliers, cleared }
-}
-
-// Wrong edges are out in only a few ways, so they often agree. The noise is near the threshold, so
-// an edge's supporters often don't support each other.
-fn disputed_graph(seed: Int) -> Graph {
-  var scene = Scene(10, seed)
-  count = 2 + scene.rng.below(9)
-  (wrong_share, trusted_share) = (0.7 * scene.rng.float(), 0.4 * scene.rng.float() - 0.2)
-  noise = 0.1 * scene.rng.float()
-  for _ in 0..scene.rng.below(50) {
-    from = scene.rng.below(count)
-    to = (from + 1 + scene.rng.below(count - 1)) % count
-    mistake = if scene.rng.chance(wrong_share) { F64(scene.rng.below(5) - 2) * 0.7 } else { 0.0 }
-    whole_turns = tau * F64(scene.rng.below(2))  // This only changes the quaternion's sign.
-    rotation = scene.truth[from].inverse()
-      .times(about_z(mistake + whole_turns + noise * (scene.rng.float() - 0.5)))
-      .times(scene.truth[to])
-    scene.graph.add_edge(
-      scene.cameras[from],
-      scene.cameras[to],
-      rotation,
-      weight: 0.1 + scene.rng.float(),
-      is_trusted: scene.rng.float() < trusted_share,
-    )
-  }
-
-  // A removal puts the graph's own storage out of order.
-  if scene.graph.edges().first() is some(first) { scene.graph.remove_edge(first) }
-  scene.graph
 }
 
 fn expect_same_answers(graph: Graph, options: Options) {

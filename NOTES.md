@@ -15,6 +15,10 @@ None.
 9. Drift, trusted edges and sifting are off unless asked for. While they're off, they change no answer and don't slow a solve.
 10. After a merge, the graph solves just as if the kept camera had been named in the duplicate's place from the start.
 11. A merge leaves every other camera, and every edge that the duplicate wasn't on, as it was. A refused merge changes nothing.
+12. After sifting, no camera is outvoted, and nor is any group that unflagged edges tie to the rest of its part through just one pair of cameras. It's outvoted if no trusted edge ties it there, and at least as many of its flagged edges to the rest agree on another place for it as it has unflagged ones.
+13. After sifting, an untrusted edge is flagged if it differs from a trusted edge between the same two cameras by more than their cycle's limit, unless its residual is within the threshold.
+
+Rules 4 and 8 come first wherever they clash with 12 or 13.
 
 ## Other rules
 - A part's first camera is the earliest added of those that remain.
@@ -41,7 +45,13 @@ None.
   - The edge with most supporters there, the earliest on a tie, joins the parts if it has at least two, and more than each edge there that doesn't support it. Its supporters are cleared.
   - Joins go in order of most supporters, then earliest edge. One is skipped if earlier ones have connected its parts. Each turns one part as a whole, to the plain average of where its supporters put it.
   - The joined parts then vote again, with no averaging in between, until a round of votes joins nothing.
-- No edge is flagged more than 8 times, so that the passes always end.
+- If that changes no flag, the pass looks for what's outvoted (rule 12). A flagged edge agrees with those that ask for the same place to within the threshold. The rivals are the ones that agree with the edge that has most, or with the nearest such edge if there are several.
+  - Wins come first, and ties are left for a pass with no wins. Groups go first, by widest margin, and then cameras in order. A camera's neighbours are counted again as soon as it has moved.
+  - Each unflagged edge of an outvoted camera or group is flagged, if it's on a shortest cycle with a rival and is on any reported cycle that fails. That cycle is reported if it's the edge's first to fail.
+  - A camera that won is put at its rivals' plain average, and they're cleared. Anything else is left apart, for the next pass's votes to place.
+  - An edge that's on no cycle with a rival stays unflagged, so cameras that only hang from an outvoted one go with it.
+  - If an edge is on such cycles but can't be flagged, as when a drift lets them all pass, it stays, and the rivals are cleared beside it.
+- No edge is flagged more than 8 times, so that the passes always end. After its eighth, no join or move that needs it is made, so cameras that keep outvoting each other end up apart. It can still be cleared by its residual.
 - An edge between two parts has no residual.
 - Cycles are numbered through the basis, and then on through the later ones.
 - Each part is averaged by itself. `max_rounds` applies to each part and each averaging separately, and `solve` fails if any of them runs out.

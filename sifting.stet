@@ -105,16 +105,49 @@ fn Graph.run_passes(
     orientations =
       averaging.average(kept, trees, options.tolerance, options.max_rounds) else fail :not_converged
 
-    if not (options.sift and revise(scope, trees, orientations, edit findings, options)) {
-      return (trees, orientations)
-    }
+    if not options.sift { return (trees, orientations) }
+    standings = scope.edges.map(id => @standing_of(id, findings))
+    if revise(scope, standings, trees, orientations, edit findings, options) { continue }
+    ruling =
+      rulings.rule(scope.network, standings, trees, orientations, options.threshold, options.drift)
+    if not @carry_out(ruling, scope, edit findings) { return (trees, orientations) }
   }
 }
 
-// Makes one pass, and returns whether it changed a flag. `trees` and `orientations` are what the
+fn Graph.standing_of(self, id: EdgeId, findings: Findings) -> Standing {
+  suspect = findings.suspects.get(id)
+  Standing {
+    is_trusted: @trusts(id),
+    is_flagged: suspect?.is_flagged == true,
+    is_suspect: suspect is not none,
+    is_worn_out: suspect?.flaggings_left == 0,
+  }
+}
+
+// Returns whether that changed a flag.
+fn Graph.carry_out(self, ruling: Ruling, scope: Scope, edit findings: Findings) -> Bool {
+  for walk in ruling.walks {
+    cycle = cycle_of(walk, scope.cameras, scope.edges)
+    if @flags_an_edge(cycle) { @report(cycle, edit findings) }
+  }
+
+  var is_changed = false
+  for number, id in scope.edges {
+    if ruling.is_flagged[number] == findings.is_flagged(id) { continue }
+    if (if ruling.is_flagged[number] { findings.flag(id) } else { findings.clear(id) }) {
+      is_changed = true
+    }
+  }
+
+  is_changed
+}
+
+// Clears the edges that agree with the answer or join two parts, and flags the contradicted ones
+// that don't agree. Returns whether that changed a flag. `trees` and `orientations` are what the
 // unflagged edges give.
 fn revise(
   scope: Scope,
+  standings: [Standing],
   trees: Forest,
   orientations: [Rotation],
   edit findings: Findings,
@@ -127,7 +160,8 @@ fn revise(
     }
   }
 
-  is_supporter = joins.find_supporters(scope.network, trees, orientations, options.threshold)
+  is_supporter =
+    joins.find_supporters(scope.network, standings, trees, orientations, options.threshold)
   var is_changed = false
   for number, link in scope.network.links {
     id = scope.edges[number]

@@ -8,8 +8,9 @@ import ./solver/contradictions
 import ./solver/counts
 import ./solver/forest { Forest }
 import ./solver/joins
-import ./solver/network { Hop, Link, Network }
+import ./solver/network { Hop, Link, Network, Standing }
 import ./solver/rotations
+import ./solver/rulings { Ruling }
 
 // Angles are in radians.
 pub data Options {

@@ -3,11 +3,10 @@
 // A video that has fallen apart grows back by a frame or so in each round of joins. So a round
 // averages nothing, and only looks at the links that the round before has moved.
 
-import vectors { Vec3 }
 import extra/space { Quat }
 import ./forest { Forest }
-import ./network { Hop, Network }
-import ./rotations { corrected, correction, renormalized }
+import ./network { Hop, Network, Standing }
+import ./rotations { renormalized }
 import ./votes { Vote }
 
 // Two parts, with the lower number first. A part's number is that of one of its cameras.
@@ -32,12 +31,14 @@ type Join { winner: Hop, supporters: List<Hop> }
 // The parts start as the forest's trees, and `network` also has the links between them.
 pub fn find_supporters(
   network: Network,
+  standings: [Standing],
   trees: Forest,
   orientations: [Quat<F64>],
   threshold: F64,
 ) -> List<Bool> {
   proved require trees.roots.size == network.camera_count(), orientations.size == trees.roots.size
   proved require every root in trees.roots { root < trees.roots.size }
+  proved require standings.size == network.links.size
   claim never panics except [renormalized]
   claim terminates
   claim result.size == network.links.size
@@ -52,6 +53,9 @@ pub fn find_supporters(
     for join in joins {
       // The parts were compared two at a time, so a loop of joins might not close.
       if assembly.parts[join.winner.from] == assembly.parts[join.winner.to] { continue }
+
+      // Such a join couldn't be undone if it were outvoted.
+      if join.supporters.any(hop => standings[hop.link].is_worn_out) { continue }
       assembly.make(network, join)
       for hop in join.supporters { is_supporter[hop.link] = true }
     }
@@ -87,9 +91,9 @@ fn Assembly.hold_votes(edit self, network: Network, reach: F64) -> List<Join> {
   for pair in replace(edit @unvoted, Set()) {
     hops = (@between.get(pair) else continue).sorted_by(hop => hop.link)
     cast = hops.map(hop => Vote(network, hop, @orientations))
-    winner = votes.find_winner(cast, reach) else continue
-    supporters = hops.filter(hop => Vote(network, hop, @orientations).supports(cast[winner], reach))
-    joins.push(Join { winner: hops[winner], supporters })
+    winner = cast[votes.find_winner(cast, reach) else continue]
+    supporters = cast.filter(vote => vote.supports(winner, reach)).map(vote => vote.hop)
+    joins.push(Join { winner: winner.hop, supporters })
   }
 
   joins.sort_by(join => (-join.supporters.size, join.winner.link))
@@ -99,7 +103,7 @@ fn Assembly.hold_votes(edit self, network: Network, reach: F64) -> List<Join> {
 // Moves the smaller of a join's two parts into the other, so that no camera is moved often.
 fn Assembly.make(edit self, network: Network, join: Join) {
   (from, to) = (@parts[join.winner.from], @parts[join.winner.to])
-  turn = join.mean_turn(network, @orientations)
+  turn = votes.mean_turn(network, join.winner, join.supporters, @orientations)
   if @members[from].size <= @members[to].size {
     @move(network, from, to, turn)
   } else {
@@ -123,15 +127,4 @@ fn Assembly.move(edit self, network: Network, part: Size, into: Size, turn: Quat
   }
 
   @members[into].append(cameras)
-}
-
-// Returns the plain average of the turns that the supporters ask of the part that they leave.
-fn Join.mean_turn(self, network: Network, orientations: [Quat<F64>]) -> Quat<F64> {
-  guess = Vote(network, @winner, orientations).turn
-  var sum = Vec3<F64>.zero()
-  for hop in @supporters {
-    sum += correction(guess, Vote(network, hop, orientations).turn)
-  }
-
-  corrected(guess, sum / F64(@supporters.size))
 }

@@ -1,19 +1,36 @@
 // What links say about where some cameras belong, and which of them agree.
 
+import vectors { Vec3 }
 import extra/space { Quat }
 import ./network { Hop, Network }
+import ./rotations { corrected, correction }
 
-// What a link says of the cameras on one side of it: that they should all be turned by `turn`.
-pub data Vote { link: Size, turn: Quat<F64> }
+// What a link says of the cameras that its hop leaves: that they should all be turned by `turn`.
+pub data Vote { hop: Hop, turn: Quat<F64> }
 
-// Returns a link's vote on the cameras that this hop leaves.
 pub fn Vote.new(network: Network, hop: Hop, orientations: [Quat<F64>]) -> Vote {
   proved require hop.follows(network.links), orientations.size == network.camera_count()
   claim never panics
-  claim result.link == hop.link
+  claim result.hop == hop
 
   estimate = network.estimate_back(hop, orientations)
-  Vote { link: hop.link, turn: estimate.times(orientations[hop.from].inverse()) }
+  Vote { hop, turn: estimate.times(orientations[hop.from].inverse()) }
+}
+
+// Returns the plain average of the turns that these hops vote for, which are all near `guide`'s.
+pub fn mean_turn(
+  network: Network,
+  guide: Hop,
+  hops: [Hop],
+  orientations: [Quat<F64>],
+) -> Quat<F64> {
+  guess = Vote(network, guide, orientations).turn
+  var sum = Vec3<F64>.zero()
+  for hop in hops {
+    sum += correction(guess, Vote(network, hop, orientations).turn)
+  }
+
+  corrected(guess, sum / F64(hops.size))
 }
 
 // Returns how far apart two unit quaternions are if they differ by the threshold. Every pair of

@@ -83,7 +83,8 @@ fn Survey.sift(self, name: Str, drift_degrees: F64 = 0.0) -> Outcome {
   }
 }
 
-// Scatters 500 photos over a square, and joins each to its 20 nearest. Returns how far east each is.
+// Scatters 500 photos over a square, and joins each to its 20 nearest. Returns how far east each
+// is.
 fn Survey.measure_photos(edit self) -> List<F64> {
   places = List.filled_by(500, _ => vec3(@rng.float(), @rng.float(), 0.0))
   numbers = List<Size>.filled_by(500, number => number)

@@ -44,20 +44,35 @@ test "edges that say just the same support each other at a threshold of zero" {
   expect scene.graph.solve(Options { ..sifting, threshold: 0.0 }).cleared == edges[..2]
 }
 
-test "a join is skipped if stronger or earlier ones have connected its parts" {
-  // The three sides of this triangle can't all be right.
+// The three sides of this triangle can't all be right. Returns the edges that agree on each.
+fn add_triangle(edit scene: Scene, counts: [Size; 3]) -> List<List<EdgeId>> {
+  sides = [(0, 1, 30.0), (1, 2, 30.0), (0, 2, 100.0)]
+  agreeing = List.filled_by(3, side => {
+    (from, to, degrees) = sides[side]
+    turns(edit scene, from, to, List.filled(counts[side], degrees))
+  })
+
+  for (from, to, _) in sides { turns(edit scene, from, to, [-60.0, -90.0, -120.0]) }
+  agreeing
+}
+
+test "a join is skipped if stronger ones have connected its parts" {
   is_last_stronger = each(false, true)
   var scene = Scene(3, seed: 1)
-  ab = turns(edit scene, 0, 1, [30.0, 30.0])
-  bc = turns(edit scene, 1, 2, [30.0, 30.0])
-  var ac = turns(edit scene, 0, 2, [100.0, 100.0])
-  if is_last_stronger { ac.push(scene.turn(0, 2, 100.0)) }
-  for (from, to) in [(0, 1), (1, 2), (0, 2)] { turns(edit scene, from, to, [-60.0, -90.0, -120.0]) }
+  sides = add_triangle(edit scene, if is_last_stronger { [3, 2, 3] } else { [3, 3, 2] })
+
+  solution = scene.graph.solve(sifting)
+  expect solution.cleared == sides[0] + sides[if is_last_stronger { 2 } else { 1 }]
+  expect scene.faces(solution, [0.0, 30.0, if is_last_stronger { 100.0 } else { 60.0 }])
+}
+
+test "a camera is left apart if its join ties with one that was skipped" {
+  var scene = Scene(3, seed: 1)
+  sides = add_triangle(edit scene, [2, 2, 3])
   expect scene.graph.solve().parts.size == 3
 
   solution = scene.graph.solve(sifting)
-  expect solution.cleared == ab + if is_last_stronger { ac } else { bc }
-  expect scene.faces(solution, [0.0, 30.0, if is_last_stronger { 100.0 } else { 60.0 }])
+  expect solution.cleared == sides[2] and solution.isolated_cameras() == [scene.cameras[1]]
 }
 
 test "wrong edges that agree outvote fewer good ones" {

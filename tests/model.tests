@@ -1,10 +1,12 @@
 // Compares sifting with a slow version that follows the rules word for word. That one gets its
-// bases and averages from plain solves of copies of the graph, and shares no other code.
+// bases and averages from plain solves of copies of the graph, and shares no other code. It stops
+// if something is outvoted, since the rules then allow several answers, and those are checked.
 
 import rotationgraph { Cycle, Edge, EdgeId, Graph, Options, Rotation, Solution, Step }
 import vectors { vec3 }
 import ./outcomes {
-  contradicting, creeping_graph, disputed_graph, edge_of, orientation_of, part_of,
+  contradicting, creeping_graph, disputed_graph, edge_of, has_outvoted, orientation_of, part_of,
+  repetitive_graph,
 }
 import ./scenes { angle_between }
 
@@ -140,13 +142,39 @@ fn cleared_in_pass(
   }
 }
 
+fn average_without(graph: Graph, flagged: [EdgeId], options: Options) -> Solution {
+  without(graph, flagged).solve(Options { ..options, sift: false, threshold: F64.infinity() })
+}
+
+// Returns the average once a pass changes no flag.
+fn run_passes(graph: Graph, edit flagged: List<EdgeId>, options: Options) -> Solution {
+  contradicted = graph.edges().filter(id => contradicting(graph, id, options) is not none)
+  loop {
+    state = average_without(graph, flagged, options)
+    cleared = cleared_in_pass(graph, state, flagged, options.threshold)
+    strays = contradicted.filter(id => {
+      not flagged.has(id)
+        and residual_of(state, edge_of(graph, id)) is some(angle)
+        and angle > options.threshold
+    })
+
+    if cleared.is_empty() and strays.is_empty() { return state }
+    flagged.retain(id => not cleared.has(id))
+    flagged.extend(strays)
+  }
+}
+
+// Returns a solution's flagged edges as its outliers, for those who need no more than that.
+fn with_flagged(take state: Solution, flagged: [EdgeId]) -> Solution {
+  Solution { ..state, outliers: Map.of(flagged, id => (id, List<Size>())) }
+}
+
 fn sift_slowly(graph: Graph, options: Options) -> Solution {
   cycles = basis_of(graph, options)
   var flagged = cycles.flat_map(cycle => edges_flagged_by(graph, cycle, options))
-  var later_cycles = List<Cycle>(), contradicted = List<EdgeId>()
+  var later_cycles = List<Cycle>()
   for id in graph.edges() {
     cycle = contradiction_of(graph, id, options) else continue
-    contradicted.push(id)
     if not flagged.has(id) { later_cycles.push(cycle) }
     flagged.push(id)
   }
@@ -160,22 +188,7 @@ fn sift_slowly(graph: Graph, options: Options) -> Solution {
   }
 
   ever_flagged = copy flagged
-  averaging = Options { ..options, sift: false, threshold: F64.infinity() }
-  var state = without(graph, flagged).solve(averaging)
-  loop {
-    cleared = cleared_in_pass(graph, state, flagged, options.threshold)
-    strays = contradicted.filter(id => {
-      not flagged.has(id)
-        and residual_of(state, edge_of(graph, id)) is some(angle)
-        and angle > options.threshold
-    })
-
-    if cleared.is_empty() and strays.is_empty() { break }
-    flagged.retain(id => not cleared.has(id))
-    flagged.extend(strays)
-    state = without(graph, flagged).solve(averaging)
-  }
-
+  state = run_passes(graph, edit flagged, options)
   var outliers = Map<EdgeId, List<Size>>(), residuals = Map<EdgeId, F64>()
   for position, cycle in cycles + later_cycles {
     for id in edges_flagged_by(graph, cycle, options) {
@@ -191,9 +204,29 @@ fn sift_slowly(graph: Graph, options: Options) -> Solution {
   Solution { ..state, residuals, cycles, later_cycles, outliers, cleared }
 }
 
+// Sifting goes on from `start`, and ends at the average of the unflagged edges. There, each camera
+// and group has gone where most of its edges agree, unless they tie or that would outvote another.
+fn expect_allowed_answer(graph: Graph, options: Options, start: Solution) {
+  found = graph.solve(options)
+  expect found.cycles == start.cycles
+  expect found.later_cycles.first_items(start.later_cycles.size) == start.later_cycles
+
+  var flagged = found.outliers.keys()
+  state = average_without(graph, flagged, options)
+  expect found.orientations == state.orientations and found.parts == state.parts
+
+  next = run_passes(graph, edit flagged, options)
+  expect next == state or has_outvoted(graph, with_flagged(next, flagged), options.threshold)
+}
+
 fn expect_same_answers(graph: Graph, options: Options) {
   expected = sift_slowly(graph, options) catch :not_converged {
     expect graph.solve(options) fails :not_converged
+    return
+  }
+
+  if has_outvoted(graph, expected, options.threshold) {
+    expect_allowed_answer(graph, Options { ..options, max_rounds: 1000 }, expected)
     return
   }
 
@@ -211,8 +244,13 @@ test "sifting follows its rules" (seed: u32, has_drift: Bool) {
   expect_same_answers(disputed_graph(seed), Options { sift: true, drift })
 }
 
-test "sifting follows its rules where errors creep" (seed: u32) {
+test "sifting follows its rules where errors creep, and where matches repeat" (seed: u32) {
+  expect_same_answers(repetitive_graph(seed), Options { sift: true })
   expect_same_answers(creeping_graph(seed), Options { sift: true })
+}
+
+test "sifting ends even if each join gets another camera outvoted, in a circle" {
+  expect_same_answers(disputed_graph(25700), Options { sift: true })
 }
 
 test "each averaging gets max_rounds, and any that runs out fails the solve" (seed: u32) {

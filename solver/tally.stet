@@ -1,0 +1,90 @@
+// Keeps count of each vote's supporters as votes come and go, which is much quicker than counting
+// them afresh for each of many nested groups.
+
+import arrays
+import ./counts
+import ./network { Hop }
+import ./votes { Vote }
+
+type Entry { vote: Vote, supporter_count: Int }
+
+// Votes are filed in a grid, by the sizes of their quaternions' first three parts. So a vote is
+// only compared with those in the cells around it.
+type Cell = (Int, Int, Int)
+
+// This keeps the grid to a sensible size when the threshold is near zero.
+const least_cell_width = 0.01
+
+pub type Tally { reach: F64, cells: Map<Cell, List<Entry>> = Map(), cast: Map<Size, Vote> = Map() }
+
+pub fn Tally.new(threshold: F64) -> Tally { Tally { reach: votes.reach_of(threshold) } }
+
+// Adds a vote of a link that leaves a group. If the link has one already, both of its ends are now
+// in the group, and so that's removed instead.
+pub fn Tally.toggle(edit self, vote: Vote) {
+  link = vote.hop.link
+  if @cast.swap_remove(link) is some(earlier) {
+    if edit @cells.get(@cell_near(earlier, 0.0)) is some(entries) {
+      entries.retain(entry => entry.vote.hop.link != link)
+    }
+
+    _ = @add_to_supporters(earlier, -1)
+  } else {
+    supporter_count = counts.plus(@add_to_supporters(vote, 1), 1)
+    cell = @cell_near(vote, 0.0)
+    @cells.get_or_insert(cell, []).push(Entry { vote, supporter_count })
+    @cast[link] = vote
+  }
+}
+
+// Changes the count of each vote that supports this one, and returns how many there are.
+fn Tally.add_to_supporters(edit self, vote: Vote, change: Int) -> Int {
+  (low, high) = (@cell_near(vote, -@reach), @cell_near(vote, @reach))
+  var found = 0
+  for x in low.0..=high.0 {
+    for y in low.1..=high.1 {
+      for z in low.2..=high.2 {
+        edit entries = @cells.get((x, y, z)) else continue
+        for edit entry in entries {
+          if not entry.vote.supports(vote, @reach) { continue }
+          entry.supporter_count = counts.plus(entry.supporter_count, change)
+          found = counts.plus(found, 1)
+        }
+      }
+    }
+  }
+
+  found
+}
+
+// Returns the cell that's this far from a vote along each axis.
+fn Tally.cell_near(self, vote: Vote, offset: F64) -> Cell {
+  width = max(2.0 * @reach, least_cell_width)
+  [x, y, z, _] =
+    arrays.map(vote.turn.parts, part => ((part.abs() + offset) / width).to_int_clamped(0, 100))
+  (x, y, z)
+}
+
+// Takes in another group's votes. It goes through the smaller tally, so that no vote moves often.
+pub fn Tally.absorb(edit self, take other: Tally) {
+  if other.cast.size > @cast.size { swap(edit self, edit other) }
+  for _, vote in other.cast { @toggle(vote) }
+}
+
+// Returns the supporters of the vote that has most, or of the one that asks for the least turn if
+// several do. Returns none if they're fewer than `least`.
+pub fn Tally.leaders(self, least: Size) -> List<Hop>? {
+  var best: Entry? = none
+  for _, entries in @cells {
+    for entry in entries {
+      if entry.supporter_count < least { continue }
+      if best is some(other) and entry.rank() <= other.rank() { continue }
+      best = entry
+    }
+  }
+
+  leader = (try best).vote
+  @cast.filter_map((_, vote) => if vote.supports(leader, @reach) { vote.hop } else { none })
+}
+
+fn Entry.rank(self) -> (Int, F64) { (@supporter_count, @vote.turn.parts[3].abs()) }

@@ -1,7 +1,7 @@
 # Notes
 
 ## Open questions
-None.
+- **Should a frame be left apart when only a long loop's noise makes it a tie?** A video with a true closure, 1° of noise and no drift gets cut somewhere, and noise opens a gap of about 7° there. The frame in the gap has five edges to each side. The rule for ties would leave it apart in about one trial in three, but such a video has to come out in one part. So that frame is joined to both sides when the loop's own noise explains the gap, and is left apart otherwise. The other choice is to always leave it apart, and ask for a drift.
 
 ## Rules that must always hold
 1. Every edge joins two different cameras that are in the graph. Removing a camera removes its edges, and no others.
@@ -51,6 +51,7 @@ Rules 4 and 8 come first wherever they clash with 12 or 13.
   - A camera that won is put at its rivals' plain average, and they're cleared. Anything else is left apart, for the next pass's votes to place.
   - An edge that's on no cycle with a rival stays unflagged, so cameras that only hang from an outvoted one go with it.
   - If an edge is on such cycles but can't be flagged, as when a drift lets them all pass, it stays, and the rivals are cleared beside it.
+- If nothing is outvoted, the pass looks at each isolated camera whose vote with a part is a tie. Both sides are cleared if they differ by no more than the noise of a shortest cycle through them. That's the root of the summed squares of its unflagged edges' residuals, leaving out any over the threshold.
 - No edge is flagged more than 8 times, so that the passes always end. After its eighth, no join or move that needs it is made, so cameras that keep outvoting each other end up apart. It can still be cleared by its residual.
 - An edge between two parts has no residual.
 - Cycles are numbered through the basis, and then on through the later ones.

@@ -125,7 +125,7 @@ fn sifts_any_video(seed: Int) -> Bool {
 
 fn main() -> u8 {
   var results: List<Bool> = [solves_loop_beside_chain(), sifts_false_closure()]
-  for seed in 1..=5 { results.push(sifts_true_closure(seed)) }
+  for seed in 1..=10 { results.push(sifts_true_closure(seed)) }
   for seed in 1..=12 { results.push(sifts_any_video(seed)) }
   if results.all(is_right => is_right) { 0 } else { 1 }
 }

@@ -92,6 +92,22 @@ pub fn of_groups(
   contests
 }
 
+// Returns the two largest sets of these hops that agree, if they're of one size and at least two.
+pub fn tied_sides(
+  network: Network,
+  hops: [Hop],
+  orientations: [Quat<F64>],
+  threshold: F64,
+) -> (List<Hop>, List<Hop>)? {
+  if hops.size < 4 { return none }
+  var tally = Tally(threshold)
+  for hop in hops { tally.toggle(Vote(network, hop, orientations)) }
+  one = try tally.leaders(2)
+  for hop in one { tally.toggle(Vote(network, hop, orientations)) }
+  other = try tally.leaders(one.size)
+  (one, other)
+}
+
 // Returns true if the link is flagged, lies within a part, and asks for another place.
 fn objects(
   hop: Hop,

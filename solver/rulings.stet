@@ -7,7 +7,7 @@ import ./contests { Contest }
 import ./forest { Forest }
 import ./network { Hop, Network, Standing }
 import ./paths { Filter, PathFinder }
-import ./rotations { renormalized }
+import ./rotations { correction, renormalized }
 import ./votes
 
 // Which links are to be flagged, and a failing cycle through each of those that isn't a suspect.
@@ -28,8 +28,7 @@ type Hearing {
   is_spent: List<Bool>,
 }
 
-// Changes nothing unless something is outvoted. `trees` and `orientations` are what the unflagged
-// links give.
+// `trees` and `orientations` are what the unflagged links give.
 pub fn rule(
   network: Network,
   standings: [Standing],
@@ -48,10 +47,15 @@ pub fn rule(
     }
 
     hearing.hear_cameras(trees.roots, least_margin)
-    if hearing.standings != standings { break }
+    if hearing.standings != standings { return hearing.ruling() }
   }
 
-  Ruling { is_flagged: hearing.standings.map(each => each.is_flagged), walks: hearing.walks }
+  for camera in 0..network.camera_count() { hearing.hear_lone(camera, trees.roots) }
+  hearing.ruling()
+}
+
+fn Hearing.ruling(take self) -> Ruling {
+  Ruling { is_flagged: @standings.map(each => each.is_flagged), walks: @walks }
 }
 
 fn Hearing.new(
@@ -106,6 +110,36 @@ fn Hearing.hear_cameras(edit self, roots: [Size], least_margin: Int) {
       if not replace(edit is_waiting[hop.to], true) { waiting.push_back(hop.to) }
     }
   }
+}
+
+// Honest noise opens a gap wherever a long loop is cut, and a camera in that gap has a tie between
+// its two sides. If the loop's own noise explains the gap, this joins the camera to both.
+fn Hearing.hear_lone(edit self, camera: Size, roots: [Size]) {
+  exits = @network.exits[camera]
+  if not exits.all(hop => @standings[hop.link].is_flagged) { return }
+  for _, hops in exits.group_by(hop => roots[hop.to]) {
+    (one, other) = contests.tied_sides(@network, hops, @orientations, @threshold) else continue
+    if (one + other).any(hop => @standings[hop.link].is_worn_out) { continue }
+    walk = @cycle(one[0], other[0]) else continue
+    gap = correction(@mean_turn(one), @mean_turn(other)).length()
+    if gap > @noise_along(walk) { continue }
+    for hop in one + other { @set_flag(hop, false) }
+    return
+  }
+}
+
+// Returns the error that a walk's unflagged links can be expected to gather, going by their
+// residuals. One over the threshold isn't noise.
+fn Hearing.noise_along(self, walk: Walk) -> F64 {
+  var squares = 0.0
+  for hop in walk.hops {
+    residual = @network.links[hop.link].residual(@orientations)
+    if not @standings[hop.link].is_flagged and residual <= @threshold {
+      squares += residual.powi(2)
+    }
+  }
+
+  squares.sqrt()
 }
 
 // Returns false if an earlier contest has used one of these rivals, or parted its cameras.
@@ -170,9 +204,12 @@ fn Hearing.weigh(edit self, holder: Hop, rivals: [Hop]) -> Verdict {
 // Ties a loose camera on by its rivals, unless that couldn't be undone.
 fn Hearing.place(edit self, camera: Size, rivals: [Hop]) {
   if rivals.any(hop => @standings[hop.link].is_worn_out) { return }
-  turn = votes.mean_turn(@network, rivals[0], rivals, @orientations)
-  @orientations[camera] = renormalized(turn.times(@orientations[camera]))
+  @orientations[camera] = renormalized(@mean_turn(rivals).times(@orientations[camera]))
   for rival in rivals { @set_flag(rival, false) }
+}
+
+fn Hearing.mean_turn(self, hops: [Hop]) -> Quat<F64> {
+  votes.mean_turn(@network, hops[0], hops, @orientations)
 }
 
 fn Hearing.set_flag(edit self, hop: Hop, is_flagged: Bool) {

@@ -1,6 +1,6 @@
 // Compares sifting with a slow version that follows the rules word for word. That one gets its
 // bases and averages from plain solves of copies of the graph, and shares no other code. It stops
-// if something is outvoted, since the rules then allow several answers, and those are checked.
+// if something is outvoted or in a near tie, since the rules then allow several answers.
 
 import rotationgraph { Cycle, Edge, EdgeId, Graph, Options, Rotation, Solution, Step }
 import vectors { vec3 }
@@ -204,6 +204,23 @@ fn sift_slowly(graph: Graph, options: Options) -> Solution {
   Solution { ..state, residuals, cycles, later_cycles, outliers, cleared }
 }
 
+// Returns true if an isolated camera has two sides, of two edges or more, that are near enough for
+// noise to explain. No cycle here has more than twelve edges.
+fn has_near_tie(graph: Graph, state: Solution, threshold: F64) -> Bool {
+  for camera in state.isolated_cameras() {
+    for part in 0..state.parts.size {
+      lone = part_of(state, camera)
+      places = graph.edges().filter_map(id => placement(state, edge_of(graph, id), part, lone))
+      backed = places.filter(a => places.count(b => angle_between(a, b) <= threshold) >= 2)
+      if backed.any(a => backed.any(b => threshold < angle_between(a, b) <= 3.5 * threshold)) {
+        return true
+      }
+    }
+  }
+
+  false
+}
+
 // Sifting goes on from `start`, and ends at the average of the unflagged edges. There, each camera
 // and group has gone where most of its edges agree, unless they tie or that would outvote another.
 fn expect_allowed_answer(graph: Graph, options: Options, start: Solution) {
@@ -225,7 +242,8 @@ fn expect_same_answers(graph: Graph, options: Options) {
     return
   }
 
-  if has_outvoted(graph, expected, options.threshold) {
+  if has_outvoted(graph, expected, options.threshold)
+      or has_near_tie(graph, expected, options.threshold) {
     expect_allowed_answer(graph, Options { ..options, max_rounds: 1000 }, expected)
     return
   }

@@ -44,6 +44,19 @@ fn Survey.add_video(edit self, count: Size, reach: Size, noise: F64) -> List<Cam
   frames
 }
 
+// Matches each photo with ten at random. 30% of the matches are wrong, and each comes twice.
+fn Survey.add_repeated_photos(edit self, count: Size) {
+  photos = @add_cameras(count)
+  for number in 0..10 * count {
+    (from, to) = (number / 10, (number / 10 + 1 + @rng.below(count - 1)) % count)
+    error = vec3(@rng.normal(), @rng.normal(), @rng.normal())
+      * if @rng.chance(0.3) { 1.5 } else { 0.005 }
+    for _ in 0..2 {
+      @graph.add_edge(photos[from], photos[to], Rotation.from_rotation_vector(error))
+    }
+  }
+}
+
 fn about_z(degrees: F64) -> Rotation {
   Rotation.from_rotation_vector(vec3(0.0, 0.0, degrees.to_radians()))
 }
@@ -65,6 +78,20 @@ fn solves_loop_beside_chain() -> Bool {
   (solution, together) = timed(both.graph, Options {})
   Console.print("a loop and a chain: {apart} apart, and {together} together")
   solution.parts.size == 2 and solution.outliers.is_empty() and together < apart * 2
+}
+
+// The clean loop is slow to average, and the photos need many passes.
+fn sifts_loop_beside_photos() -> Bool {
+  var ring = Survey(seed: 1), photos = Survey(seed: 2)
+  ring.add_loop(5000, noise: 0.01)
+  photos.add_repeated_photos(1000)
+  var both = Survey { graph: ring.graph, rng: random.new(2) }
+  both.add_repeated_photos(1000)
+
+  apart = timed(ring.graph, sifting).1 + timed(photos.graph, sifting).1
+  (solution, together) = timed(both.graph, sifting)
+  Console.print("a loop and photos: {apart} apart, and {together} together")
+  solution.parts.size == 2 and together < apart * 2
 }
 
 fn sifts_false_closure() -> Bool {
@@ -124,7 +151,11 @@ fn sifts_any_video(seed: Int) -> Bool {
 }
 
 fn main() -> u8 {
-  var results: List<Bool> = [solves_loop_beside_chain(), sifts_false_closure()]
+  var results: List<Bool> = [
+    solves_loop_beside_chain(),
+    sifts_loop_beside_photos(),
+    sifts_false_closure(),
+  ]
   for seed in 1..=10 { results.push(sifts_true_closure(seed)) }
   for seed in 1..=12 { results.push(sifts_any_video(seed)) }
   if results.all(is_right => is_right) { 0 } else { 1 }

@@ -54,6 +54,7 @@ Rules 4 and 8 come first wherever they clash with 12 or 13.
 - If nothing is outvoted, the pass looks at each isolated camera whose vote with a part is a tie. Both sides are cleared if they differ by no more than the noise of a shortest cycle through them. That's the root of the summed squares of its unflagged edges' residuals, leaving out any over the threshold.
 - No edge is flagged more than 8 times, so that the passes always end. After its eighth, no join or move that needs it is made, so cameras that keep outvoting each other end up apart. It can still be cleared by its residual.
 - An edge between two parts has no residual.
-- Cycles are numbered through the basis, and then on through the later ones.
+- Sifting takes each connected part by itself, counting its flagged edges, and ends with a pass over the whole graph.
+- Cycles are numbered through the basis, and then on through the later ones. Those of each part's checks come first, a part at a time, and then those of the passes.
 - Each part is averaged by itself. `max_rounds` applies to each part and each averaging separately, and `solve` fails if any of them runs out.
 - If the heaviest edges alone leave some edge a quarter turn out or more, two first guesses get up to 8 rounds each, which don't count toward `max_rounds`. Each part goes on from the one with the smaller weighted squared error.

@@ -56,6 +56,33 @@ fn Graph.report(self, take cycle: Cycle, edit findings: Findings) {
   findings.later_cycles.push(cycle)
 }
 
+// Checks each connected part by itself. If there are several, it also makes each one's passes, so
+// that the whole graph then needs just one, however many the worst part took.
+fn Graph.sift_parts(self, whole: Scope, edit findings: Findings, options: Options)
+    fails SolveError {
+  parts = whole.parts()
+  for part in parts {
+    @check_trust(part, edit findings, options)
+    @check_again(part, edit findings, options)
+  }
+
+  if parts.size == 1 { return }
+  for part in parts {
+    if part.edges.any(id => findings.is_flagged(id)) {
+      _ = @run_passes(part, edit findings, options)
+    }
+  }
+}
+
+// Returns the connected parts that have edges, counting the flagged ones.
+fn Scope.parts(self) -> List<Scope> {
+  pieces.split(@network, forest.breadth_first(@network)).map(piece => Scope {
+    cameras: piece.cameras.map(number => @cameras[number]),
+    edges: piece.links.map(number => @edges[number]),
+    network: piece.network,
+  })
+}
+
 // Flags each edge that a trusted one contradicts.
 fn Graph.check_trust(self, scope: Scope, edit findings: Findings, options: Options) {
   is_trusted = scope.edges.map(id => @trusts(id))

@@ -9,6 +9,7 @@ import ./solver/counts
 import ./solver/forest { Forest }
 import ./solver/joins
 import ./solver/network { Hop, Link, Network, Standing }
+import ./solver/pieces
 import ./solver/rotations
 import ./solver/rulings { Ruling }
 
@@ -211,11 +212,7 @@ pub fn Graph.solve(self, options: Options = Options {}) -> Solution fails SolveE
     findings.flag(id)
   }
 
-  if options.sift {
-    @check_trust(whole, edit findings, options)
-    @check_again(whole, edit findings, options)
-  }
-
+  if options.sift { @sift_parts(whole, edit findings, options) }
   (trees, orientations) = @run_passes(whole, edit findings, options)
   if not findings.later_cycles.is_empty() {
     outliers = @find_outliers(findings.cycles + findings.later_cycles)

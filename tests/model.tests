@@ -187,6 +187,9 @@ fn sift_slowly(graph: Graph, options: Options) -> Solution {
     later_cycles.extend(flagging)
   }
 
+  whole = graph.solve(Options { threshold: F64.infinity(), tolerance: F64.infinity() })
+  later_cycles.sort_by(cycle => part_of(whole, cycle.steps[0].from))
+
   ever_flagged = copy flagged
   state = run_passes(graph, edit flagged, options)
   var outliers = Map<EdgeId, List<Size>>(), residuals = Map<EdgeId, F64>()

@@ -24,11 +24,33 @@ type Findings {
 // Some cameras and all their edges, which `network` numbers in this order.
 type Scope { cameras: List<CameraId>, edges: List<EdgeId>, network: Network }
 
+// What the unflagged edges of a scope give. `kept` has just those.
+type Average { kept: Network, trees: Forest, orientations: List<Rotation> }
+
+// Starts from the basis, with its outliers flagged.
+fn Findings.new(take cycles: List<Cycle>, outliers: Map<EdgeId, List<Size>>) -> Findings {
+  claim never panics
+  claim identical(result.cycles, old cycles) and result.later_cycles.is_empty()
+  claim every id: EdgeId {
+    result.suspects.has(id) == outliers.has(id) and result.is_flagged(id) == outliers.has(id)
+  }
+
+  var findings = Findings { cycles }
+  for id, _ in outliers {
+    findings.suspects[id] = Suspect { is_flagged: true, flaggings_left: max_flaggings - 1 }
+  }
+
+  findings
+}
+
 fn Findings.is_flagged(self, id: EdgeId) -> Bool {
   @suspects.get(id) is some(suspect) and suspect.is_flagged
 }
 
 fn Findings.unflagged(self, edges: [EdgeId]) -> List<EdgeId> {
+  claim every id: EdgeId { result.has(id) == (edges.has(id) and not @is_flagged(id)) }
+  claim if are_distinct(edges) { are_distinct(result) }
+
   edges.filter(id => not @is_flagged(id))
 }
 
@@ -48,7 +70,14 @@ fn Findings.clear(edit self, id: EdgeId) -> Bool {
 }
 
 // Adds a failing cycle to the later ones, and makes its untrusted edges suspects.
-fn Graph.report(self, take cycle: Cycle, edit findings: Findings) {
+fn Graph.report(self, take cycle: Cycle, edit findings: Findings, options: Options) {
+  proved require @backs(findings, options), @is_measured(cycle, options), @flags_an_edge(cycle)
+  claim @backs(findings, options)
+  claim every id: EdgeId {
+    findings.is_flagged(id) == (old findings).is_flagged(id)
+      and findings.changes_left(id) == (old findings).changes_left(id)
+  }
+
   for step in cycle.steps {
     if not @trusts(step.edge) { _ = findings.suspects.get_or_insert(step.edge, Suspect {}) }
   }
@@ -60,7 +89,20 @@ fn Graph.report(self, take cycle: Cycle, edit findings: Findings) {
 // that the whole graph then needs just one, however many the worst part took.
 fn Graph.sift_parts(self, whole: Scope, edit findings: Findings, options: Options)
     fails SolveError {
-  parts = whole.parts()
+  proved require @has_scope(whole), @backs(findings, options)
+  claim never panics except [counts.plus, rotations.renormalized]
+  claim terminates
+  claim if fails {
+    (fails :not_converged)
+      and last averaging.average(_, _, tolerance, max_rounds) returned none
+      and identical(tolerance, options.tolerance)
+      and max_rounds == options.max_rounds
+  }
+
+  claim if whole.edges.is_empty() { succeeds }
+  claim @backs(findings, options)
+
+  parts = @split(whole)
   for part in parts {
     @check_trust(part, edit findings, options)
     @check_again(part, edit findings, options)
@@ -75,29 +117,59 @@ fn Graph.sift_parts(self, whole: Scope, edit findings: Findings, options: Option
 }
 
 // Returns the connected parts that have edges, counting the flagged ones.
-fn Scope.parts(self) -> List<Scope> {
-  pieces.split(@network, forest.breadth_first(@network)).map(piece => Scope {
-    cameras: piece.cameras.map(number => @cameras[number]),
-    edges: piece.links.map(number => @edges[number]),
+fn Graph.split(self, scope: Scope) -> List<Scope> {
+  proved require @has_scope(scope)
+  claim never panics except [counts.plus]
+  claim every part in result { @has_scope(part) }
+  claim if scope.edges.is_empty() { result.is_empty() }
+
+  pieces.split(scope.network, forest.breadth_first(scope.network)).map(piece => Scope {
+    cameras: piece.cameras.map(number => scope.cameras[number]),
+    edges: piece.links.map(number => scope.edges[number]),
     network: piece.network,
   })
 }
 
 // Flags each edge that a trusted one contradicts.
 fn Graph.check_trust(self, scope: Scope, edit findings: Findings, options: Options) {
+  proved require @has_scope(scope), @backs(findings, options)
+  claim never panics
+  claim @backs(findings, options)
+
   is_trusted = scope.edges.map(id => @trusts(id))
   walks = contradictions.find(scope.network, is_trusted, options.threshold, options.drift)
   for walk in walks {
-    cycle = cycle_of(walk, scope.cameras, scope.edges)
+    cycle = @cycle_in(scope, walk, options)
     id = cycle.steps[0].edge
-    if not findings.suspects.has(id) { @report(cycle, edit findings) }
+    if not findings.suspects.has(id) and @flags_an_edge(cycle) {
+      @report(cycle, edit findings, options)
+    }
+
     findings.flag(id)
     if edit findings.suspects.get(id) is some(suspect) { suspect.is_contradicted = true }
   }
 }
 
+fn Graph.cycle_in(self, scope: Scope, walk: Walk, options: Options) -> Cycle {
+  proved require @has_scope(scope)
+  proved require walk.is_measured(scope.network.links, options.threshold, options.drift)
+  claim never panics
+  claim @is_measured(result, options)
+    and identical(result.error, walk.error)
+    and identical(result.limit, walk.limit)
+
+  cycle = cycle_of(walk, scope.cameras, scope.edges)
+  proof compose_alike(self, scope.network.links, scope.cameras, scope.edges, walk.hops, cycle.steps)
+  cycle
+}
+
 // Checks the unflagged edges by a basis of their own, and so on until a check flags nothing.
 fn Graph.check_again(self, scope: Scope, edit findings: Findings, options: Options) {
+  proved require @has_scope(scope), @backs(findings, options)
+  claim never panics except [counts.plus]
+  claim terminates
+  claim @backs(findings, options)
+
   var checked_count = scope.edges.size
   loop {
     decreases checked_count
@@ -108,7 +180,7 @@ fn Graph.check_again(self, scope: Scope, edit findings: Findings, options: Optio
     for cycle in take @cycles_of(@numbered(scope.cameras, kept), scope.cameras, kept, options) {
       if not @flags_an_edge(cycle) { continue }
       edges = cycle.steps.map(step => step.edge)
-      @report(cycle, edit findings)
+      @report(cycle, edit findings, options)
       for id in edges { findings.flag(id) }
     }
   }
@@ -120,24 +192,77 @@ fn Graph.flags_an_edge(self, cycle: Cycle) -> Bool {
 
 // Averages the unflagged edges. When sifting, it then revises the flags and starts again, until a
 // pass changes none.
-fn Graph.run_passes(
-  self,
-  scope: Scope,
-  edit findings: Findings,
-  options: Options,
-) -> (Forest, List<Rotation>) fails SolveError {
+fn Graph.run_passes(self, scope: Scope, edit findings: Findings, options: Options) -> Average
+    fails SolveError {
+  proved require @has_scope(scope), @backs(findings, options)
+  claim never panics except [counts.plus, rotations.renormalized]
+  claim terminates
+  claim if fails {
+    (fails :not_converged)
+      and last averaging.average(_, _, tolerance, max_rounds) returned none
+      and identical(tolerance, options.tolerance)
+      and max_rounds == options.max_rounds
+  }
+
+  claim if scope.edges.is_empty() and options.tolerance > 0.0 and options.max_rounds > 0 {
+    succeeds
+  }
+
+  claim @backs(findings, options)
+  claim if not options.sift { identical(findings, old findings) }
+  claim if succeeds {
+    @is_numbered(result.kept.links, scope.cameras, findings.unflagged(scope.edges))
+      and result.kept.camera_count() == scope.cameras.size
+      and result.trees.spans(result.kept)
+      and result.orientations.size == scope.cameras.size
+      and result.trees.fixes_roots(result.orientations)
+  }
+
+  claim if succeeds {
+    kept = @numbered(scope.cameras, findings.unflagged(scope.edges))
+    identical(
+      averaging.average(kept, forest.heaviest(kept), options.tolerance, options.max_rounds),
+      some(result.orientations),
+    )
+  }
+
+  claim if succeeds and options.sift {
+    every number, link in scope.network.links {
+      if findings.is_flagged(scope.edges[number])
+          and result.trees.roots[link.from] == result.trees.roots[link.to] {
+        not (link.residual(result.orientations) <= options.threshold)
+      }
+    }
+  }
+
   loop {
+    invariant @backs(findings, options)
+    decreases scope.edges.sum(id => findings.changes_left(id))
+
+    spec before = findings
     kept = @numbered(scope.cameras, findings.unflagged(scope.edges))
     trees = forest.heaviest(kept)
     orientations =
       averaging.average(kept, trees, options.tolerance, options.max_rounds) else fail :not_converged
 
-    if not options.sift { return (trees, orientations) }
+    if not options.sift { return Average { kept, trees, orientations } }
     standings = scope.edges.map(id => @standing_of(id, findings))
-    if revise(scope, standings, trees, orientations, edit findings, options) { continue }
+    if revise(scope, standings, trees, orientations, edit findings, options) {
+      proof runs_down(findings, before, scope.edges)
+      continue
+    }
+
     ruling =
       rulings.rule(scope.network, standings, trees, orientations, options.threshold, options.drift)
-    if not @carry_out(ruling, scope, edit findings) { return (trees, orientations) }
+    if not @carry_out(ruling, scope, edit findings, options) {
+      prove identical(findings.unflagged(scope.edges), before.unflagged(scope.edges)) by {
+        filter_same(scope.edges, id => not findings.is_flagged(id), id => not before.is_flagged(id))
+      }
+
+      return Average { kept, trees, orientations }
+    }
+
+    proof runs_down(findings, before, scope.edges)
   }
 }
 
@@ -152,10 +277,26 @@ fn Graph.standing_of(self, id: EdgeId, findings: Findings) -> Standing {
 }
 
 // Returns whether that changed a flag.
-fn Graph.carry_out(self, ruling: Ruling, scope: Scope, edit findings: Findings) -> Bool {
+fn Graph.carry_out(
+  self,
+  ruling: Ruling,
+  scope: Scope,
+  edit findings: Findings,
+  options: Options,
+) -> Bool {
+  proved require @has_scope(scope), @backs(findings, options)
+  proved require ruling.is_flagged.size == scope.edges.size
+  proved require every walk in ruling.walks {
+    walk.is_measured(scope.network.links, options.threshold, options.drift)
+  }
+
+  claim never panics
+  claim @backs(findings, options)
+  claim findings.follows(old findings, scope.edges, result)
+
   for walk in ruling.walks {
-    cycle = cycle_of(walk, scope.cameras, scope.edges)
-    if @flags_an_edge(cycle) { @report(cycle, edit findings) }
+    cycle = @cycle_in(scope, walk, options)
+    if @flags_an_edge(cycle) { @report(cycle, edit findings, options) }
   }
 
   var is_changed = false
@@ -180,6 +321,12 @@ fn revise(
   edit findings: Findings,
   options: Options,
 ) -> Bool {
+  proved require are_distinct(scope.edges), scope.edges.size == scope.network.links.size
+  proved require standings.size == scope.edges.size, trees.has_cameras(scope.network.camera_count())
+  proved require orientations.size == scope.network.camera_count()
+  claim never panics except [rotations.renormalized]
+  claim every id: EdgeId { findings.suspects.has(id) == (old findings).suspects.has(id) }
+  claim findings.follows(old findings, scope.edges, result)
   claim every number, link in scope.network.links {
     if (old findings).is_flagged(scope.edges[number])
         and trees.roots[link.from] == trees.roots[link.to] {
@@ -191,6 +338,18 @@ fn revise(
     joins.find_supporters(scope.network, standings, trees, orientations, options.threshold)
   var is_changed = false
   for number, link in scope.network.links {
+    invariant every later in number..scope.edges.size {
+      findings.is_flagged(scope.edges[later]) == (old findings).is_flagged(scope.edges[later])
+    }
+
+    invariant every done, earlier in scope.network.links[..number] {
+      if (old findings).is_flagged(scope.edges[done])
+          and trees.roots[earlier.from] == trees.roots[earlier.to] {
+        findings.is_flagged(scope.edges[done])
+          != (earlier.residual(orientations) <= options.threshold)
+      }
+    }
+
     id = scope.edges[number]
     is_contradicted = (findings.suspects.get(id) else continue).is_contradicted
     agrees = if trees.roots[link.from] == trees.roots[link.to] {
@@ -205,4 +364,37 @@ fn revise(
   }
 
   is_changed
+}
+
+spec fn Graph.has_scope(self, scope: Scope) -> Bool {
+  are_distinct(scope.cameras)
+    and are_distinct(scope.edges)
+    and scope.network.camera_count() == scope.cameras.size
+    and @is_numbered(scope.network.links, scope.cameras, scope.edges)
+}
+
+// Each later cycle fails and has an untrusted edge, and each suspect is on a cycle that does.
+spec fn Graph.backs(self, findings: Findings, options: Options) -> Bool {
+  (every cycle in findings.later_cycles { @is_measured(cycle, options) and @flags_an_edge(cycle) })
+    and every id: EdgeId {
+      if findings.suspects.has(id) {
+        @is_implicated(id, findings.cycles) or @is_implicated(id, findings.later_cycles)
+      }
+    }
+}
+
+// How many more times an edge can be flagged or cleared.
+spec fn Findings.changes_left(self, id: EdgeId) -> Int {
+  suspect = @suspects.get(id) else return 2 * max_flaggings
+  2 * suspect.flaggings_left + Int(suspect.is_flagged)
+}
+
+// Since `before`, either one of these edges has used up a change, or no flag has changed.
+spec fn Findings.follows(self, before: Findings, edges: [EdgeId], is_changed: Bool) -> Bool {
+  (every id: EdgeId { @changes_left(id) <= before.changes_left(id) })
+    and if is_changed {
+      any id in edges { @changes_left(id) < before.changes_left(id) }
+    } else {
+      every id: EdgeId { @is_flagged(id) == before.is_flagged(id) }
+    }
 }

@@ -205,21 +205,20 @@ pub fn Graph.solve(self, options: Options = Options {}) -> Solution fails SolveE
   cameras = @cameras()
   edges = @edges()
   whole = Scope { cameras, edges, network: @numbered(cameras, edges) }
-  var findings = Findings { cycles: @cycles_of(whole.network, whole.cameras, whole.edges, options) }
-  var outliers = @find_outliers(findings.cycles)
-  for id, _ in outliers {
-    findings.suspects[id] = Suspect {}
-    findings.flag(id)
-  }
-
+  cycles = @cycles_of(whole.network, whole.cameras, whole.edges, options)
+  first_outliers = @find_outliers(cycles)
+  proof flags_the_implicated(self, first_outliers, cycles)
+  var findings = Findings(cycles, first_outliers)
   if options.sift { @sift_parts(whole, edit findings, options) }
-  (trees, orientations) = @run_passes(whole, edit findings, options)
-  if not findings.later_cycles.is_empty() {
-    outliers = @find_outliers(findings.cycles + findings.later_cycles)
+  Average { kept, trees, orientations } = @run_passes(whole, edit findings, options)
+  (outliers, cleared) = @conclude(findings, first_outliers, whole.edges, options)
+
+  spec kept_edges = @unflagged_edges(outliers)
+  prove identical(kept_edges, findings.unflagged(whole.edges)) by {
+    filter_same(whole.edges, id => not outliers.has(id), id => not findings.is_flagged(id))
   }
 
-  cleared = whole.edges.filter(id => outliers.has(id) and not findings.is_flagged(id))
-  outliers.retain((id, _) => findings.is_flagged(id))
+  proof trees_are_parts(self, kept, whole.cameras, kept_edges, trees)
   Solution {
     orientations: by_id(whole.cameras, orientations),
     residuals: residuals_of(whole.network, whole.edges, trees, orientations),
@@ -229,6 +228,49 @@ pub fn Graph.solve(self, options: Options = Options {}) -> Solution fails SolveE
     cleared,
     parts: @parts_of(trees, whole.cameras),
   }
+}
+
+// Returns the edges that end up flagged, with their cycles, and those that were cleared.
+// `outliers` is what the basis alone gave.
+fn Graph.conclude(
+  self,
+  findings: Findings,
+  take outliers: Map<EdgeId, List<Size>>,
+  edges: [EdgeId],
+  options: Options,
+) -> (Map<EdgeId, List<Size>>, List<EdgeId>) {
+  proved require @backs(findings, options), @reports_failing_cycles(outliers, findings.cycles, [])
+  proved require every id: EdgeId {
+    if @is_implicated(id, findings.cycles + findings.later_cycles) { edges.has(id) }
+  }
+
+  claim never panics
+  claim @reports_failing_cycles(result.0, findings.cycles + findings.later_cycles, result.1)
+  claim every id: EdgeId { result.0.has(id) == findings.is_flagged(id) }
+  claim every id: EdgeId {
+    result.1.has(id)
+      == (@is_implicated(id, findings.cycles + findings.later_cycles)
+        and not findings.is_flagged(id))
+  }
+
+  claim every id: EdgeId {
+    if result.0.has(id) { @is_implicated(id, findings.cycles + findings.later_cycles) }
+  }
+
+  claim result.1 == edges.filter(id => result.1.has(id))
+
+  if not findings.later_cycles.is_empty() {
+    outliers = @find_outliers(findings.cycles + findings.later_cycles)
+  }
+
+  proof flags_the_implicated(self, outliers, findings.cycles + findings.later_cycles)
+  cleared = edges.filter(id => outliers.has(id) and not findings.is_flagged(id))
+  prove every id: EdgeId {
+    cleared.has(id) == (outliers.has(id) and not findings.is_flagged(id))
+  }
+
+  outliers.retain((id, _) => findings.is_flagged(id))
+  (outliers, cleared)
 }
 
 fn Graph.cycles_of(

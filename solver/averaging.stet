@@ -24,12 +24,15 @@ pub fn average(
 ) -> List<Quat<F64>>? {
   proved require trees.spans(network)
   claim never panics except [renormalized, counts.plus]
+
+  // It only answers once every part has settled, and only gives up when one doesn't.
   claim every average_part(_, _, asked_tolerance, asked_rounds, _) returned is_settled {
     identical(asked_tolerance, tolerance)
       and asked_rounds == max_rounds
       and (is_settled or result is none)
   }
 
+  claim if result is not none { average_part.calls.size == pieces.split(network, trees).size }
   claim if result is none and max_rounds > 0 { last average_part returned false }
   claim if network.links.is_empty() and tolerance > 0.0 and max_rounds > 0 { result is not none }
   claim if result is some(found) {

@@ -17,6 +17,10 @@ pub data Contest {
   margin: Int,
 }
 
+pub spec fn Contest.fits(self, network: Network) -> Bool {
+  network.has_hops(@holders) and network.has_hops(@rivals)
+}
+
 // Returns none unless the camera is outvoted. `roots` has each camera's part.
 pub fn of_camera(
   network: Network,
@@ -26,6 +30,11 @@ pub fn of_camera(
   camera: Size,
   threshold: F64,
 ) -> Contest? {
+  proved require standings.size == network.links.size, roots.size == network.camera_count()
+  proved require orientations.size == roots.size, camera < roots.size
+  claim never panics except [counts.plus]
+  claim if result is some(contest) { contest.fits(network) and contest.rivals.size > 0 }
+
   holders = network.exits[camera].filter(hop => not standings[hop.link].is_flagged)
 
   // A camera with one neighbour is counted among the groups.
@@ -34,12 +43,16 @@ pub fn of_camera(
 
   var tally = Tally(threshold)
   for hop in network.exits[camera] {
+    invariant tally.is_over(network)
+
     if objects(hop, network, standings, roots, orientations, threshold) {
       tally.toggle(Vote(network, hop, orientations))
     }
   }
 
   rivals = try tally.leaders(holders.size)
+  prove network.has_hops(rivals)
+  prove network.has_hops(holders)
   Contest { holders, rivals, margin: rivals.size - holders.size }
 }
 
@@ -53,6 +66,11 @@ pub fn of_groups(
   orientations: [Quat<F64>],
   threshold: F64,
 ) -> List<Contest> {
+  proved require standings.size == network.links.size, trees.has_cameras(network.camera_count())
+  proved require orientations.size == network.camera_count()
+  claim never panics except [counts.plus]
+  claim every contest in result { contest.fits(network) }
+
   // The top camera of the smallest group that each camera is in, or else its root.
   var tops = List<Size>.filled_by(network.camera_count(), camera => camera)
   hangs_alone = find_lone_branches(network, standings, trees)
@@ -67,6 +85,9 @@ pub fn of_groups(
   // From the leaves up, each group's tally comes to have the links that leave it.
   var tallies = List.filled(network.camera_count(), Tally(threshold)), contests = List<Contest>()
   for camera in reverse trees.order {
+    invariant every tally in tallies { tally.is_over(network) }
+    invariant every contest in contests { contest.fits(network) }
+
     top = tops[camera]
     parent = (trees.branches[top] else continue).from
     for hop in network.exits[camera] {
@@ -78,10 +99,13 @@ pub fn of_groups(
 
     if camera != top { continue }
     tally = replace(edit tallies[top], Tally(threshold))
+    prove tally.is_over(network)
     holders = holders_between(top, parent, network, standings)
     if tally.leaders(holders.size) is some(all_rivals) {
       // The same links can outvote every group along a chain, so just enough of them are kept.
       rivals = copy all_rivals.first_items(holders.size + 1)
+      prove network.has_hops(all_rivals)
+      prove network.has_hops(rivals)
       contests.push(Contest { holders, rivals, margin: all_rivals.size - holders.size })
     }
 
@@ -99,11 +123,20 @@ pub fn tied_sides(
   orientations: [Quat<F64>],
   threshold: F64,
 ) -> (List<Hop>, List<Hop>)? {
+  proved require network.has_hops(hops), orientations.size == network.camera_count()
+  claim never panics except [counts.plus]
+  claim if result is some((one, other)) {
+    one.size > 0 and other.size > 0 and network.has_hops(one) and network.has_hops(other)
+  }
+
   if hops.size < 4 { return none }
   var tally = Tally(threshold)
   for hop in hops { tally.toggle(Vote(network, hop, orientations)) }
+  prove tally.is_over(network)
   one = try tally.leaders(2)
+  prove network.has_hops(one)
   for hop in one { tally.toggle(Vote(network, hop, orientations)) }
+  prove tally.is_over(network)
   other = try tally.leaders(one.size)
   (one, other)
 }
@@ -117,6 +150,10 @@ fn objects(
   orientations: [Quat<F64>],
   threshold: F64,
 ) -> Bool {
+  proved require standings.size == network.links.size, roots.size == network.camera_count()
+  proved require orientations.size == roots.size, hop.follows(network.links)
+  claim never panics
+
   standings[hop.link].is_flagged
     and roots[hop.from] == roots[hop.to]
     and network.links[hop.link].residual(orientations) > threshold
@@ -125,6 +162,10 @@ fn objects(
 // Returns whether each camera, with all that's below it, is only tied on by its links to its
 // parent.
 fn find_lone_branches(network: Network, standings: [Standing], trees: Forest) -> List<Bool> {
+  proved require standings.size == network.links.size, trees.has_cameras(network.camera_count())
+  claim never panics except [counts.plus]
+  claim result.size == network.camera_count()
+
   count = network.camera_count()
   var sizes = List.filled(count, 1)
   for camera in reverse trees.order {
@@ -161,6 +202,10 @@ fn find_lone_branches(network: Network, standings: [Standing], trees: Forest) ->
 }
 
 fn holders_between(from: Size, to: Size, network: Network, standings: [Standing]) -> List<Hop> {
+  proved require from < network.camera_count(), standings.size == network.links.size
+  claim never panics
+  claim network.has_hops(result)
+
   network.exits[from].filter(hop => hop.to == to and not standings[hop.link].is_flagged)
 }
 

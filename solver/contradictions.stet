@@ -41,15 +41,13 @@ pub fn find(network: Network, is_trusted: [Bool], threshold: F64, drift: F64) ->
 fn references_by_ends(network: Network, is_trusted: [Bool]) -> Map<(Size, Size), List<Reference>> {
   proved require is_trusted.size == network.links.size
   claim never panics
-  claim every ends, trusted in result {
-    trusted.size > 0 and every each in trusted {
-      each.hop.follows(network.links) and (each.hop.from, each.hop.to) == ends
-    }
-  }
+  claim are_filed(result, network)
 
   var references = Map<(Size, Size), List<Reference>>()
   for hops in network.exits {
     for hop in hops {
+      invariant are_filed(references, network)
+
       if not is_trusted[hop.link] { continue }
       edit trusted = references.get_or_insert((hop.from, hop.to), [])
       first = trusted.first()?.hop else hop
@@ -59,4 +57,12 @@ fn references_by_ends(network: Network, is_trusted: [Bool]) -> Map<(Size, Size),
   }
 
   references
+}
+
+spec fn are_filed(references: Map<(Size, Size), List<Reference>>, network: Network) -> Bool {
+  every ends, trusted in references {
+    trusted.size > 0 and every each in trusted {
+      each.hop.follows(network.links) and (each.hop.from, each.hop.to) == ends
+    }
+  }
 }

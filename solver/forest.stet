@@ -171,6 +171,17 @@ pub spec fn Forest.fits(self, network: Network) -> Bool {
     }
 }
 
+// The forest is over this many cameras, though it may be of another network's links.
+pub spec fn Forest.has_cameras(self, count: Int) -> Bool {
+  @roots.size == count
+    and @branches.size == count
+    and (every camera in @order { camera < count })
+    and (every root in @roots { root < count })
+    and every branch in @branches {
+      if branch is some(hop) { hop.from < count }
+    }
+}
+
 // Each root has the identity.
 pub spec fn Forest.fixes_roots(self, orientations: [Quat<F64>]) -> Bool {
   every camera in 0..min(orientations.size, @branches.size) {

@@ -65,19 +65,30 @@ pub fn find_supporters(
 }
 
 fn Assembly.new(network: Network, trees: Forest, orientations: [Quat<F64>]) -> Assembly {
+  proved require trees.roots.size == network.camera_count(), orientations.size == trees.roots.size
+  proved require every root in trees.roots { root < trees.roots.size }
+  claim never panics
+  claim result.fits(network)
+
   var members = List.filled(network.camera_count(), List<Size>())
   for camera, root in trees.roots { members[root].push(camera) }
 
   var assembly = Assembly { parts: trees.roots, members, orientations: copy orientations }
   for number, link in network.links {
-    assembly.file(Hop { link: number, from: link.from, to: link.to })
+    invariant assembly.fits(network)
+
+    assembly.file(network, Hop { link: number, from: link.from, to: link.to })
   }
 
   assembly
 }
 
 // Lists a link under the parts that it's between, if there are two.
-fn Assembly.file(edit self, hop: Hop) {
+fn Assembly.file(edit self, network: Network, hop: Hop) {
+  proved require @fits(network), hop.follows(network.links)
+  claim never panics
+  claim @fits(network)
+
   (from, to) = (@parts[hop.from], @parts[hop.to])
   if from == to { return }
   pair = (min(from, to), max(from, to))
@@ -87,10 +98,18 @@ fn Assembly.file(edit self, hop: Hop) {
 
 // Returns the joins that the unvoted pairs choose, in the order that they're to be made.
 fn Assembly.hold_votes(edit self, network: Network, reach: F64) -> List<Join> {
+  proved require @fits(network)
+  claim never panics
+  claim @fits(network) and every join in result { join.fits(network) }
+
   var joins = List<Join>()
   for pair in replace(edit @unvoted, Set()) {
+    invariant every join in joins { join.fits(network) }
+
     hops = (@between.get(pair) else continue).sorted_by(hop => hop.link)
     cast = hops.map(hop => Vote(network, hop, @orientations))
+    prove network.has_hops(hops)
+    prove every vote in cast { vote.hop.follows(network.links) }
     winner = cast[votes.find_winner(cast, reach) else continue]
     supporters = cast.filter(vote => vote.supports(winner, reach)).map(vote => vote.hop)
     joins.push(Join { winner: winner.hop, supporters })
@@ -102,6 +121,10 @@ fn Assembly.hold_votes(edit self, network: Network, reach: F64) -> List<Join> {
 
 // Moves the smaller of a join's two parts into the other, so that no camera is moved often.
 fn Assembly.make(edit self, network: Network, join: Join) {
+  proved require @fits(network), join.fits(network)
+  claim never panics except [renormalized]
+  claim @fits(network)
+
   (from, to) = (@parts[join.winner.from], @parts[join.winner.to])
   turn = votes.mean_turn(network, join.winner, join.supporters, @orientations)
   if @members[from].size <= @members[to].size {
@@ -112,6 +135,10 @@ fn Assembly.make(edit self, network: Network, join: Join) {
 }
 
 fn Assembly.move(edit self, network: Network, part: Size, into: Size, turn: Quat<F64>) {
+  proved require @fits(network), part < @parts.size, into < @parts.size
+  claim never panics except [renormalized]
+  claim @fits(network)
+
   cameras = replace(edit @members[part], [])
   for camera in cameras {
     @parts[camera] = into
@@ -122,9 +149,24 @@ fn Assembly.move(edit self, network: Network, part: Size, into: Size, turn: Quat
     for hop in network.exits[camera] {
       other = @parts[hop.to]
       _ = @between.swap_remove((min(part, other), max(part, other)))
-      @file(hop)
+      @file(network, hop)
     }
   }
 
   @members[into].append(cameras)
+}
+
+spec fn Assembly.fits(self, network: Network) -> Bool {
+  @parts.size == network.camera_count()
+    and @members.size == @parts.size
+    and @orientations.size == @parts.size
+    and (every part in @parts { part < @parts.size })
+    and (every cameras in @members {
+      every camera in cameras { camera < @parts.size }
+    })
+    and every _, hops in @between { network.has_hops(hops) }
+}
+
+spec fn Join.fits(self, network: Network) -> Bool {
+  @winner.follows(network.links) and network.has_hops(@supporters)
 }

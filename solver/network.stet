@@ -98,6 +98,10 @@ pub spec fn Hop.follows(self, links: [Link]) -> Bool {
     and ((@from == link.from and @to == link.to) or (@from == link.to and @to == link.from))
 }
 
+pub spec fn Network.has_hops(self, hops: [Hop]) -> Bool {
+  every hop in hops { hop.follows(@links) }
+}
+
 // The hops lead from one camera to another, each starting where the one before it ended.
 pub spec fn is_walk(links: [Link], hops: [Hop], from: Size, to: Size) -> Bool {
   hops.size > 0

@@ -12,33 +12,70 @@ pub fn split(network: Network, trees: Forest) -> List<Piece> {
   claim never panics
   claim terminates
   claim every piece in result { piece.is_from(network) }
+  claim every number in 0..network.links.size {
+    any piece in result { piece.links.has(number) }
+  }
+
   claim if network.links.is_empty() { result.is_empty() }
 
   var cameras = List.filled(network.camera_count(), List<Size>()), positions = List<Size>()
   for camera, root in trees.roots {
+    invariant positions.size == camera and every own in cameras { are_rising(own, camera) }
+    invariant every other, position in positions {
+      cameras[trees.roots[other]].get(position) == other
+    }
+
     positions.push(cameras[root].size)
     cameras[root].push(camera)
   }
 
   var numbers = List.filled(network.camera_count(), List<Size>())
-  for number, link in network.links { numbers[trees.roots[link.from]].push(number) }
+  for number, link in network.links {
+    invariant every own in numbers { are_rising(own, number) }
+    invariant every other in 0..number {
+      numbers[trees.roots[network.links[other].from]].has(other)
+    }
+
+    invariant every root, own in numbers {
+      every other in own { trees.roots[network.links[other].from] == root }
+    }
+
+    numbers[trees.roots[link.from]].push(number)
+  }
 
   var pieces = List<Piece>()
   for root, own in numbers {
-    if own.is_empty() { continue }
-    links = own.map(number => {
-      link = network.links[number]
-      Link { ..link, from: positions[link.from], to: positions[link.to] }
-    })
+    invariant every done in numbers[..root] {
+      every number in done {
+        any piece in pieces { piece.links.has(number) }
+      }
+    }
 
-    pieces.push(Piece {
-      network: Network(cameras[root].size, links),
-      cameras: cameras[root],
-      links: own,
-    })
+    if own.is_empty() { continue }
+    pieces.push(Piece(network, cameras[root], own, positions))
   }
 
   pieces
+}
+
+// `positions` says where each camera is among those of its own piece.
+fn Piece.new(whole: Network, cameras: [Size], links: [Size], positions: [Size]) -> Piece {
+  proved require are_rising(cameras, whole.camera_count()), are_rising(links, whole.links.size)
+  proved require positions.size == whole.camera_count()
+  proved require every number in links {
+    link = whole.links[number]
+    cameras.get(positions[link.from]) == link.from and cameras.get(positions[link.to]) == link.to
+  }
+
+  claim never panics
+  claim result.is_from(whole) and result.links == links
+
+  renumbered = links.map(number => {
+    link = whole.links[number]
+    Link { ..link, from: positions[link.from], to: positions[link.to] }
+  })
+
+  Piece { network: Network(cameras.size, renumbered), cameras: copy cameras, links: copy links }
 }
 
 // Each of the piece's links is the one with its number in the whole network.

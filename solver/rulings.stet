@@ -4,8 +4,9 @@
 import extra/space { Quat }
 import ./basis { Walk }
 import ./contests { Contest }
+import ./counts
 import ./forest { Forest }
-import ./network { Hop, Network, Standing }
+import ./network { Hop, Network, Standing, is_walk }
 import ./paths { Filter, PathFinder }
 import ./rotations { correction, renormalized }
 import ./votes
@@ -27,6 +28,10 @@ type Hearing {
   // Whether each link was a rival of a group, or is known to lie between two parts by now.
   is_spent: List<Bool>,
 }
+  claim @standings.size == @network.links.size and @orientations.size == @network.camera_count()
+  claim @barriers.size == @standings.size and @is_spent.size == @standings.size
+  claim identical(@finder.links, @network.links[..]) and @finder.marks.size == @orientations.size
+  claim every walk in @walks { walk.is_measured(@network.links, @threshold, @drift) }
 
 // `trees` and `orientations` are what the unflagged links give.
 pub fn rule(
@@ -37,6 +42,13 @@ pub fn rule(
   threshold: F64,
   drift: F64,
 ) -> Ruling {
+  proved require standings.size == network.links.size, trees.has_cameras(network.camera_count())
+  proved require orientations.size == network.camera_count()
+  claim never panics except [counts.plus, renormalized]
+  claim terminates
+  claim result.is_flagged.size == network.links.size
+  claim every walk in result.walks { walk.is_measured(network.links, threshold, drift) }
+
   var hearing = Hearing(network, standings, orientations, threshold, drift)
   groups = contests.of_groups(network, standings, trees, orientations, threshold)
 
@@ -65,6 +77,11 @@ fn Hearing.new(
   threshold: F64,
   drift: F64,
 ) -> Hearing {
+  proved require standings.size == network.links.size, orientations.size == network.camera_count()
+  claim never panics
+  claim identical(result.network, network)
+  claim identical(result.threshold, threshold) and identical(result.drift, drift)
+
   var finder = PathFinder(network.camera_count(), network.links)
   for number, link in network.links {
     finder.open(Hop { link: number, from: link.from, to: link.to })
@@ -84,6 +101,9 @@ fn Hearing.new(
 
 // Cuts a group loose, so that the next votes between parts place it or leave it apart.
 fn Hearing.hear_group(edit self, contest: Contest) {
+  proved require contest.fits(@network)
+  claim never panics except [counts.plus]
+
   if not @still_count(contest.rivals) { return }
   for hop in contest.rivals { @is_spent[hop.link] = true }
   _ = @cut_loose(contest)
@@ -92,11 +112,18 @@ fn Hearing.hear_group(edit self, contest: Contest) {
 // Moves each outvoted camera to where its rivals put it, or leaves it apart on a tie. That can get
 // its neighbour outvoted, and so on along a whole video, so those are heard in the same pass.
 fn Hearing.hear_cameras(edit self, roots: [Size], least_margin: Int) {
+  proved require roots.size == @network.camera_count()
+  claim never panics except [counts.plus, renormalized]
+  claim terminates
+
   count = @network.camera_count()
   var waiting = Deque<Size>(), is_waiting = List.filled(count, true)
   var is_heard = List.filled(count, false)
   for camera in 0..count { waiting.push_back(camera) }
   while waiting.pop_front() is some(camera) {
+    invariant every other in waiting { other < count }
+    decreases (is_heard.count(is_done => not is_done), waiting.size)
+
     is_waiting[camera] = false
     if is_heard[camera] { continue }
     contest = contests.of_camera(@network, @standings, roots, @orientations, camera, @threshold)
@@ -115,6 +142,9 @@ fn Hearing.hear_cameras(edit self, roots: [Size], least_margin: Int) {
 // Honest noise opens a gap wherever a long loop is cut, and a camera in that gap has a tie between
 // its two sides. If the loop's own noise explains the gap, this joins the camera to both.
 fn Hearing.hear_lone(edit self, camera: Size, roots: [Size]) {
+  proved require roots.size == @network.camera_count(), camera < roots.size
+  claim never panics except [counts.plus, renormalized]
+
   exits = @network.exits[camera]
   if not exits.all(hop => @standings[hop.link].is_flagged) { return }
   for _, hops in exits.group_by(hop => roots[hop.to]) {
@@ -131,6 +161,9 @@ fn Hearing.hear_lone(edit self, camera: Size, roots: [Size]) {
 // Returns the error that a walk's unflagged links can be expected to gather, going by their
 // residuals. One over the threshold isn't noise.
 fn Hearing.noise_along(self, walk: Walk) -> F64 {
+  proved require @network.has_hops(walk.hops)
+  claim never panics
+
   var squares = 0.0
   for hop in walk.hops {
     residual = @network.links[hop.link].residual(@orientations)
@@ -144,6 +177,9 @@ fn Hearing.noise_along(self, walk: Walk) -> F64 {
 
 // Returns false if an earlier contest has used one of these rivals, or parted its cameras.
 fn Hearing.still_count(edit self, rivals: [Hop]) -> Bool {
+  proved require @network.has_hops(rivals)
+  claim never panics except [counts.plus]
+
   for hop in rivals {
     if not @is_spent[hop.link] and @way(hop.from, hop.to) is none { @is_spent[hop.link] = true }
     if @is_spent[hop.link] { return false }
@@ -154,6 +190,9 @@ fn Hearing.still_count(edit self, rivals: [Hop]) -> Bool {
 
 // Flags the holders that the rivals oppose, and returns true if that's all of them.
 fn Hearing.cut_loose(edit self, contest: Contest) -> Bool {
+  proved require contest.fits(@network)
+  claim never panics except [counts.plus]
+
   for holder in contest.holders { @set_flag(holder, true) }
 
   // An unopposed holder leads to cameras that only hang from this one, and so can go with it.
@@ -185,6 +224,9 @@ type Verdict = overruled | unopposed | upheld
 
 // The holders have to be flagged for now, so that a cycle crosses no other.
 fn Hearing.weigh(edit self, holder: Hop, rivals: [Hop]) -> Verdict {
+  proved require holder.follows(@network.links), @network.has_hops(rivals)
+  claim never panics except [counts.plus]
+
   var verdict = Verdict.unopposed
   for rival in rivals {
     walk = @cycle(rival, holder) else continue
@@ -203,12 +245,18 @@ fn Hearing.weigh(edit self, holder: Hop, rivals: [Hop]) -> Verdict {
 
 // Ties a loose camera on by its rivals, unless that couldn't be undone.
 fn Hearing.place(edit self, camera: Size, rivals: [Hop]) {
+  proved require camera < @network.camera_count(), rivals.size > 0, @network.has_hops(rivals)
+  claim never panics except [renormalized]
+
   if rivals.any(hop => @standings[hop.link].is_worn_out) { return }
   @orientations[camera] = renormalized(@mean_turn(rivals).times(@orientations[camera]))
   for rival in rivals { @set_flag(rival, false) }
 }
 
 fn Hearing.mean_turn(self, hops: [Hop]) -> Quat<F64> {
+  proved require hops.size > 0, @network.has_hops(hops)
+  claim never panics except [renormalized]
+
   votes.mean_turn(@network, hops[0], hops, @orientations)
 }
 
@@ -218,6 +266,9 @@ fn Hearing.set_flag(edit self, hop: Hop, is_flagged: Bool) {
 }
 
 fn Hearing.report(edit self, take walk: Walk) {
+  proved require walk.is_measured(@network.links, @threshold, @drift)
+  claim never panics
+
   for hop in walk.hops {
     @standings[hop.link].is_suspect = not @standings[hop.link].is_trusted
   }
@@ -227,6 +278,12 @@ fn Hearing.report(edit self, take walk: Walk) {
 
 // Returns a shortest way along unflagged links.
 fn Hearing.way(edit self, from: Size, to: Size) -> List<Hop>? {
+  proved require from < @network.camera_count(), to < @network.camera_count()
+  claim never panics except [counts.plus]
+  claim if result is some(hops) {
+    if from == to { hops.is_empty() } else { is_walk(@network.links, hops, from, to) }
+  }
+
   if from == to { return [] }
   @finder.shortest(from, to, @network.camera_count(), Filter { scores: @barriers, limit: 1 })
 }
@@ -234,6 +291,10 @@ fn Hearing.way(edit self, from: Size, to: Size) -> List<Hop>? {
 // Returns a cycle that goes out by one hop and comes back against another, and is otherwise along
 // unflagged links.
 fn Hearing.cycle(edit self, out: Hop, back: Hop) -> Walk? {
+  proved require out.follows(@network.links), back.follows(@network.links)
+  claim never panics except [counts.plus]
+  claim if result is some(walk) { walk.is_measured(@network.links, @threshold, @drift) }
+
   var hops: List<Hop> = [out]
   hops.append(try @way(out.to, back.to))
   hops.push(back.reversed())

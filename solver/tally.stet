@@ -3,7 +3,7 @@
 
 import arrays
 import ./counts
-import ./network { Hop }
+import ./network { Hop, Network }
 import ./votes { Vote }
 
 type Entry { vote: Vote, supporter_count: Int }
@@ -17,11 +17,20 @@ const least_cell_width = 0.01
 
 pub type Tally { reach: F64, cells: Map<Cell, List<Entry>> = Map(), cast: Map<Size, Vote> = Map() }
 
-pub fn Tally.new(threshold: F64) -> Tally { Tally { reach: votes.reach_of(threshold) } }
+pub fn Tally.new(threshold: F64) -> Tally {
+  claim every network: Network { result.is_over(network) }
+
+  Tally { reach: votes.reach_of(threshold) }
+}
 
 // Adds a vote of a link that leaves a group. If the link has one already, both of its ends are now
 // in the group, and so that's removed instead.
 pub fn Tally.toggle(edit self, vote: Vote) {
+  claim never panics except [counts.plus]
+  claim every network: Network {
+    if (old self).is_over(network) and vote.hop.follows(network.links) { @is_over(network) }
+  }
+
   link = vote.hop.link
   if @cast.swap_remove(link) is some(earlier) {
     if edit @cells.get(@cell_near(earlier, 0.0)) is some(entries) {
@@ -39,6 +48,8 @@ pub fn Tally.toggle(edit self, vote: Vote) {
 
 // Changes the count of each vote that supports this one, and returns how many there are.
 fn Tally.add_to_supporters(edit self, vote: Vote, change: Int) -> Int {
+  claim never panics except [counts.plus]
+
   (low, high) = (@cell_near(vote, -@reach), @cell_near(vote, @reach))
   var found = 0
   for x in low.0..=high.0 {
@@ -67,6 +78,11 @@ fn Tally.cell_near(self, vote: Vote, offset: F64) -> Cell {
 
 // Takes in another group's votes. It goes through the smaller tally, so that no vote moves often.
 pub fn Tally.absorb(edit self, take other: Tally) {
+  claim never panics except [counts.plus]
+  claim every network: Network {
+    if (old self).is_over(network) and (old other).is_over(network) { @is_over(network) }
+  }
+
   if other.cast.size > @cast.size { swap(edit self, edit other) }
   for _, vote in other.cast { @toggle(vote) }
 }
@@ -74,17 +90,30 @@ pub fn Tally.absorb(edit self, take other: Tally) {
 // Returns the supporters of the vote that has most, or of the one that asks for the least turn if
 // several do. Returns none if they're fewer than `least`.
 pub fn Tally.leaders(self, least: Size) -> List<Hop>? {
+  claim never panics
+  claim if result is some(hops) {
+    hops.size >= least and every network: Network {
+      if @is_over(network) { network.has_hops(hops) }
+    }
+  }
+
   var best: Entry? = none
   for _, entries in @cells {
     for entry in entries {
-      if entry.supporter_count < least { continue }
       if best is some(other) and entry.rank() <= other.rank() { continue }
       best = entry
     }
   }
 
   leader = (try best).vote
-  @cast.filter_map((_, vote) => if vote.supports(leader, @reach) { vote.hop } else { none })
+  supporters =
+    @cast.filter_map((_, vote) => if vote.supports(leader, @reach) { vote.hop } else { none })
+  if supporters.size >= least { supporters } else { none }
 }
 
 fn Entry.rank(self) -> (Int, F64) { (@supporter_count, @vote.turn.parts[3].abs()) }
+
+// Each vote is of one of this network's links.
+pub spec fn Tally.is_over(self, network: Network) -> Bool {
+  every _, vote in @cast { vote.hop.follows(network.links) }
+}

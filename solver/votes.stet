@@ -3,7 +3,7 @@
 import vectors { Vec3 }
 import extra/space { Quat }
 import ./network { Hop, Network }
-import ./rotations { corrected, correction }
+import ./rotations { corrected, correction, renormalized }
 
 // What a link says of the cameras that its hop leaves: that they should all be turned by `turn`.
 pub data Vote { hop: Hop, turn: Quat<F64> }
@@ -24,6 +24,10 @@ pub fn mean_turn(
   hops: [Hop],
   orientations: [Quat<F64>],
 ) -> Quat<F64> {
+  proved require guide.follows(network.links), network.has_hops(hops)
+  proved require orientations.size == network.camera_count()
+  claim never panics except [renormalized]
+
   guess = Vote(network, guide, orientations).turn
   var sum = Vec3<F64>.zero()
   for hop in hops {

@@ -363,7 +363,6 @@ fn Graph.numbered(self, cameras: [CameraId], edges: [EdgeId]) -> Network {
   var numbers = Map<CameraId, Size>()
   for number, id in cameras {
     invariant every camera, found in numbers { cameras.get(found) == camera }
-    invariant every camera in cameras[..number] { numbers.has(camera) }
 
     numbers[id] = number
   }

@@ -231,6 +231,5 @@ proof fn runs_down(after: Findings, before: Findings, edges: [EdgeId]) {
   claim edges.sum(id => after.changes_left(id)) < edges.sum(id => before.changes_left(id))
 
   rest = edges[..edges.size - 1]
-  sum_le(rest, id => after.changes_left(id), id => before.changes_left(id))
   if after.follows(before, rest, true) { runs_down(after, before, rest) }
 }

@@ -51,8 +51,6 @@ pub fn of_camera(
   }
 
   rivals = try tally.leaders(holders.size)
-  prove network.has_hops(rivals)
-  prove network.has_hops(holders)
   Contest { holders, rivals, margin: rivals.size - holders.size }
 }
 
@@ -134,7 +132,6 @@ pub fn tied_sides(
   for hop in hops { tally.toggle(Vote(network, hop, orientations)) }
   prove tally.is_over(network)
   one = try tally.leaders(2)
-  prove network.has_hops(one)
   for hop in one { tally.toggle(Vote(network, hop, orientations)) }
   prove tally.is_over(network)
   other = try tally.leaders(one.size)

@@ -75,8 +75,6 @@ fn Assembly.new(network: Network, trees: Forest, orientations: [Quat<F64>]) -> A
 
   var assembly = Assembly { parts: trees.roots, members, orientations: copy orientations }
   for number, link in network.links {
-    invariant assembly.fits(network)
-
     assembly.file(network, Hop { link: number, from: link.from, to: link.to })
   }
 

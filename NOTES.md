@@ -46,13 +46,13 @@ Rules 4 and 8 come first wherever they clash with 12 or 13.
   - Joins go in order of most supporters, then earliest edge. One is skipped if earlier ones have connected its parts. Each turns one part as a whole, to the plain average of where its supporters put it.
   - The joined parts then vote again, with no averaging in between, until a round of votes joins nothing.
 - If that changes no flag, the pass looks for what's outvoted (rule 12). A flagged edge agrees with those that ask for the same place to within the threshold. The rivals are the ones that agree with the edge that has most, or with the nearest such edge if there are several.
-  - Wins come first, and ties are left for a pass with no wins. Groups go first, by widest margin, and then cameras in order. A camera's neighbours are counted again as soon as it has moved.
-  - Each unflagged edge of an outvoted camera or group is flagged, if it's on a shortest cycle with a rival and is on any reported cycle that fails. That cycle is reported if it's the edge's first to fail.
-  - A camera that won is put at its rivals' plain average, and they're cleared. Anything else is left apart, for the next pass's votes to place.
+  - Wins come first, and ties are left for a pass with no wins. Groups go first, by widest margin, and then cameras in order.
+  - Each unflagged edge of an outvoted camera or group is flagged, if it's on a shortest cycle with a rival and is on any reported cycle that fails. If it's on none yet and that cycle fails, the cycle is reported.
   - An edge that's on no cycle with a rival stays unflagged, so cameras that only hang from an outvoted one go with it.
   - If an edge is on such cycles but can't be flagged, as when a drift lets them all pass, it stays, and the rivals are cleared beside it.
+  - A camera that's left with no unflagged edges joins a part at once if it wins a vote as above, and its neighbours are then counted again. In one pass, each camera can be cut loose once and joined once. Anything else waits for the next pass's votes.
 - If nothing is outvoted, the pass looks at each isolated camera whose vote with a part is a tie. Both sides are cleared if they differ by no more than the noise of a shortest cycle through them. That's the root of the summed squares of its unflagged edges' residuals, leaving out any over the threshold.
-- No edge is flagged more than 8 times, so that the passes always end. After its eighth, no join or move that needs it is made, so cameras that keep outvoting each other end up apart. It can still be cleared by its residual.
+- No edge is flagged more than 8 times, so that the passes always end. After its eighth, no join or move that needs it is made, so cameras that keep outvoting each other end up apart. It can still be cleared by its residual, and then stays so, even if it's contradicted.
 - An edge between two parts has no residual.
 - Sifting takes each connected part by itself, counting its flagged edges, and ends with a pass over the whole graph.
 - Cycles are numbered through the basis, and then on through the later ones. Those of each part's checks come first, a part at a time, and then those of the passes.

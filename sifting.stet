@@ -272,7 +272,7 @@ fn Graph.standing_of(self, id: EdgeId, findings: Findings) -> Standing {
     is_trusted: @trusts(id),
     is_flagged: suspect?.is_flagged == true,
     is_suspect: suspect is not none,
-    is_worn_out: suspect?.flaggings_left == 0,
+    flaggings_left: suspect?.flaggings_left else max_flaggings,
   }
 }
 
@@ -285,7 +285,7 @@ fn Graph.carry_out(
   options: Options,
 ) -> Bool {
   proved require @has_scope(scope), @backs(findings, options)
-  proved require ruling.is_flagged.size == scope.edges.size
+  proved require every change in ruling.changes { change.link < scope.edges.size }
   proved require every walk in ruling.walks {
     walk.is_measured(scope.network.links, options.threshold, options.drift)
   }
@@ -300,9 +300,9 @@ fn Graph.carry_out(
   }
 
   var is_changed = false
-  for number, id in scope.edges {
-    if ruling.is_flagged[number] == findings.is_flagged(id) { continue }
-    if (if ruling.is_flagged[number] { findings.flag(id) } else { findings.clear(id) }) {
+  for change in ruling.changes {
+    id = scope.edges[change.link]
+    if (if change.is_flagged { findings.flag(id) } else { findings.clear(id) }) {
       is_changed = true
     }
   }

@@ -150,6 +150,36 @@ fn sifts_any_video(seed: Int) -> Bool {
   elapsed < averaging * 10 + 1s
 }
 
+// Matches each of `length` frames with `width` others, by edges that all say the same.
+type Closure { from: Int, to: Int, length: Int, degrees: F64, width: Int }
+
+// Where closures overlap, the break between two stretches can slide along by a frame at a time.
+fn sifts_long_closures(seed: Int) -> Bool {
+  var survey = Survey(seed)
+  reach = 2 + survey.rng.below(5)
+  noise = 10.0.pow(-2.0 * survey.rng.float())
+  closures = List.filled_by(1 + survey.rng.below(4), _ => Closure {
+    from: (600.0 * survey.rng.float()).to_int_clamped(0, 600),
+    to: (800.0 + 600.0 * survey.rng.float()).to_int_clamped(800, 1400),
+    length: (580.0 * survey.rng.float()).to_int_clamped(0, 580),
+    degrees: if survey.rng.chance(0.4) { 0.0 } else { 180.0 * survey.rng.float() },
+    width: 1 + survey.rng.below(2),
+  })
+
+  frames = survey.add_video(2000, reach, noise)
+  for closure in closures {
+    for i in 0..closure.length {
+      for to in frames[closure.to + i..][..closure.width] {
+        survey.graph.add_edge(frames[closure.from + i], to, about_z(closure.degrees))
+      }
+    }
+  }
+
+  elapsed = timed(survey.graph, sifting).1
+  Console.print("long closures {seed}: {elapsed}")
+  elapsed < 3s
+}
+
 fn main() -> u8 {
   var results: List<Bool> = [
     solves_loop_beside_chain(),
@@ -157,6 +187,7 @@ fn main() -> u8 {
     sifts_false_closure(),
   ]
   for seed in 1..=10 { results.push(sifts_true_closure(seed)) }
+  for seed in 10..=15 { results.push(sifts_long_closures(seed)) }
   for seed in 1..=12 { results.push(sifts_any_video(seed)) }
   if results.all(is_right => is_right) { 0 } else { 1 }
 }

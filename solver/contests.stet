@@ -21,19 +21,19 @@ pub spec fn Contest.fits(self, network: Network) -> Bool {
   network.has_hops(@holders) and network.has_hops(@rivals)
 }
 
-// Returns none unless the camera is outvoted. `roots` has each camera's part.
+// Returns none unless the camera is outvoted. `parts` has each camera's part, if it's in one.
 pub fn of_camera(
   network: Network,
   standings: [Standing],
-  roots: [Size],
+  parts: [Size?],
   orientations: [Quat<F64>],
   camera: Size,
   threshold: F64,
 ) -> Contest? {
-  proved require standings.size == network.links.size, roots.size == network.camera_count()
-  proved require orientations.size == roots.size, camera < roots.size
+  proved require standings.size == network.links.size, parts.size == network.camera_count()
+  proved require orientations.size == parts.size, camera < parts.size
   claim never panics except [counts.plus]
-  claim if result is some(contest) { contest.fits(network) and contest.rivals.size > 0 }
+  claim if result is some(contest) { contest.fits(network) }
 
   holders = network.exits[camera].filter(hop => not standings[hop.link].is_flagged)
 
@@ -45,7 +45,8 @@ pub fn of_camera(
   for hop in network.exits[camera] {
     invariant tally.is_over(network)
 
-    if objects(hop, network, standings, roots, orientations, threshold) {
+    if parts[hop.to] == parts[camera]
+        and objects(hop, network, standings, orientations, threshold) {
       tally.toggle(Vote(network, hop, orientations))
     }
   }
@@ -90,7 +91,8 @@ pub fn of_groups(
     parent = (trees.branches[top] else continue).from
     for hop in network.exits[camera] {
       if tops[hop.to] != top
-          and objects(hop, network, standings, trees.roots, orientations, threshold) {
+          and trees.roots[hop.to] == trees.roots[camera]
+          and objects(hop, network, standings, orientations, threshold) {
         tallies[top].toggle(Vote(network, hop, orientations))
       }
     }
@@ -138,22 +140,19 @@ pub fn tied_sides(
   (one, other)
 }
 
-// Returns true if the link is flagged, lies within a part, and asks for another place.
+// Returns true if a link within a part is flagged, and asks for another place.
 fn objects(
   hop: Hop,
   network: Network,
   standings: [Standing],
-  roots: [Size],
   orientations: [Quat<F64>],
   threshold: F64,
 ) -> Bool {
-  proved require standings.size == network.links.size, roots.size == network.camera_count()
-  proved require orientations.size == roots.size, hop.follows(network.links)
+  proved require standings.size == network.links.size, orientations.size == network.camera_count()
+  proved require hop.follows(network.links)
   claim never panics
 
-  standings[hop.link].is_flagged
-    and roots[hop.from] == roots[hop.to]
-    and network.links[hop.link].residual(orientations) > threshold
+  standings[hop.link].is_flagged and network.links[hop.link].residual(orientations) > threshold
 }
 
 // Returns whether each camera, with all that's below it, is only tied on by its links to its

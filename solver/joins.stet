@@ -7,7 +7,7 @@ import extra/space { Quat }
 import ./forest { Forest }
 import ./network { Hop, Network, Standing }
 import ./rotations { renormalized }
-import ./votes { Vote }
+import ./votes { Majority }
 
 // Two parts, with the lower number first. A part's number is that of one of its cameras.
 type Pair = (Size, Size)
@@ -23,9 +23,6 @@ type Assembly {
   // The pairs that have gained a link since their last vote.
   unvoted: Set<Pair> = Set(),
 }
-
-// `winner` won a vote, and it and its supporters all lead from one part to the other.
-type Join { winner: Hop, supporters: List<Hop> }
 
 // Makes rounds of joins until there are none to make, and returns whether each link supports one.
 // The parts start as the forest's trees, and `network` also has the links between them.
@@ -48,14 +45,14 @@ pub fn find_supporters(
 
   // Each round leaves fewer parts.
   for _ in 0..network.camera_count() {
-    joins = assembly.hold_votes(network, votes.reach_of(threshold))
+    joins = assembly.hold_votes(network, threshold)
     if joins.is_empty() { break }
     for join in joins {
       // The parts were compared two at a time, so a loop of joins might not close.
       if assembly.parts[join.winner.from] == assembly.parts[join.winner.to] { continue }
 
       // Such a join couldn't be undone if it were outvoted.
-      if join.supporters.any(hop => standings[hop.link].is_worn_out) { continue }
+      if join.supporters.any(hop => standings[hop.link].is_worn_out()) { continue }
       assembly.make(network, join)
       for hop in join.supporters { is_supporter[hop.link] = true }
     }
@@ -95,22 +92,17 @@ fn Assembly.file(edit self, network: Network, hop: Hop) {
 }
 
 // Returns the joins that the unvoted pairs choose, in the order that they're to be made.
-fn Assembly.hold_votes(edit self, network: Network, reach: F64) -> List<Join> {
+fn Assembly.hold_votes(edit self, network: Network, threshold: F64) -> List<Majority> {
   proved require @fits(network)
   claim never panics
   claim @fits(network) and every join in result { join.fits(network) }
 
-  var joins = List<Join>()
+  var joins = List<Majority>()
   for pair in replace(edit @unvoted, Set()) {
     invariant every join in joins { join.fits(network) }
 
     hops = (@between.get(pair) else continue).sorted_by(hop => hop.link)
-    cast = hops.map(hop => Vote(network, hop, @orientations))
-    prove network.has_hops(hops)
-    prove every vote in cast { vote.hop.follows(network.links) }
-    winner = cast[votes.find_winner(cast, reach) else continue]
-    supporters = cast.filter(vote => vote.supports(winner, reach)).map(vote => vote.hop)
-    joins.push(Join { winner: winner.hop, supporters })
+    if votes.hold(network, hops, @orientations, threshold) is some(join) { joins.push(join) }
   }
 
   joins.sort_by(join => (-join.supporters.size, join.winner.link))
@@ -118,7 +110,7 @@ fn Assembly.hold_votes(edit self, network: Network, reach: F64) -> List<Join> {
 }
 
 // Moves the smaller of a join's two parts into the other, so that no camera is moved often.
-fn Assembly.make(edit self, network: Network, join: Join) {
+fn Assembly.make(edit self, network: Network, join: Majority) {
   proved require @fits(network), join.fits(network)
   claim never panics except [renormalized]
   claim @fits(network)
@@ -163,8 +155,4 @@ spec fn Assembly.fits(self, network: Network) -> Bool {
       every camera in cameras { camera < @parts.size }
     })
     and every _, hops in @between { network.has_hops(hops) }
-}
-
-spec fn Join.fits(self, network: Network) -> Bool {
-  @winner.follows(network.links) and network.has_hops(@supporters)
 }

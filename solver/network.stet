@@ -16,9 +16,11 @@ pub data Standing {
   is_flagged: Bool,
   // It's untrusted and on a reported cycle that fails, so it can be flagged with no other reason.
   is_suspect: Bool,
-  // It has been flagged as often as it can be.
-  is_worn_out: Bool,
+  // How many more times it can be flagged.
+  flaggings_left: Int,
 }
+
+pub fn Standing.is_worn_out(self) -> Bool { @flaggings_left == 0 }
 
 // `exits` has the hops that leave each camera.
 pub type Network { pub readonly links: List<Link>, pub readonly exits: List<List<Hop>> }

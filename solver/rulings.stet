@@ -9,10 +9,13 @@ import ./forest { Forest }
 import ./network { Hop, Network, Standing, is_walk }
 import ./paths { Filter, PathFinder }
 import ./rotations { correction, renormalized }
-import ./votes
+import ./votes { Majority }
 
-// Which links are to be flagged, and a failing cycle through each of those that isn't a suspect.
-pub data Ruling { is_flagged: List<Bool>, walks: List<Walk> }
+pub data Change { link: Size, is_flagged: Bool }
+
+// The changes to make, in order, and a failing cycle through each link that they flag, unless it's
+// a suspect already.
+pub data Ruling { changes: List<Change> = [], walks: List<Walk> = [] }
 
 // The links and cameras as the contests so far have left them.
 type Hearing {
@@ -21,7 +24,9 @@ type Hearing {
   drift: F64,
   standings: List<Standing>,
   orientations: List<Quat<F64>>,
-  walks: List<Walk> = [],
+  // The root of each camera's tree, or none while it's loose, with no unflagged links.
+  parts: List<Size?>,
+  ruling: Ruling = Ruling {},
   finder: PathFinder,
   // 1 for a flagged link and 0 for any other, which keeps the finder off the flagged ones.
   barriers: List<Int>,
@@ -31,7 +36,9 @@ type Hearing {
   claim @standings.size == @network.links.size and @orientations.size == @network.camera_count()
   claim @barriers.size == @standings.size and @is_spent.size == @standings.size
   claim identical(@finder.links, @network.links[..]) and @finder.marks.size == @orientations.size
-  claim every walk in @walks { walk.is_measured(@network.links, @threshold, @drift) }
+  claim @parts.size == @orientations.size
+  claim every change in @ruling.changes { change.link < @standings.size }
+  claim every walk in @ruling.walks { walk.is_measured(@network.links, @threshold, @drift) }
 
 // `trees` and `orientations` are what the unflagged links give.
 pub fn rule(
@@ -46,10 +53,10 @@ pub fn rule(
   proved require orientations.size == network.camera_count()
   claim never panics except [counts.plus, renormalized]
   claim terminates
-  claim result.is_flagged.size == network.links.size
+  claim every change in result.changes { change.link < network.links.size }
   claim every walk in result.walks { walk.is_measured(network.links, threshold, drift) }
 
-  var hearing = Hearing(network, standings, orientations, threshold, drift)
+  var hearing = Hearing(network, standings, trees.roots, orientations, threshold, drift)
   groups = contests.of_groups(network, standings, trees, orientations, threshold)
 
   // A tie is only heard when there are no wins, since a win may break it.
@@ -58,25 +65,23 @@ pub fn rule(
       if contest.margin >= least_margin { hearing.hear_group(contest) }
     }
 
-    hearing.hear_cameras(trees.roots, least_margin)
-    if hearing.standings != standings { return hearing.ruling() }
+    hearing.hear_cameras(least_margin)
+    if not hearing.ruling.changes.is_empty() { return hearing.ruling }
   }
 
-  for camera in 0..network.camera_count() { hearing.hear_lone(camera, trees.roots) }
-  hearing.ruling()
-}
-
-fn Hearing.ruling(take self) -> Ruling {
-  Ruling { is_flagged: @standings.map(each => each.is_flagged), walks: @walks }
+  for camera in 0..network.camera_count() { hearing.hear_gap(camera) }
+  hearing.ruling
 }
 
 fn Hearing.new(
   network: Network,
   standings: [Standing],
+  roots: [Size],
   orientations: [Quat<F64>],
   threshold: F64,
   drift: F64,
 ) -> Hearing {
+  proved require roots.size == network.camera_count()
   proved require standings.size == network.links.size, orientations.size == network.camera_count()
   claim never panics
   claim identical(result.network, network)
@@ -93,6 +98,13 @@ fn Hearing.new(
     drift,
     standings: copy standings,
     orientations: copy orientations,
+    parts: List<Size?>.filled_by(roots.size, camera => {
+      if network.exits[camera].all(hop => standings[hop.link].is_flagged) {
+        none
+      } else {
+        roots[camera]
+      }
+    }),
     finder,
     barriers: standings.map(each => Int(each.is_flagged)),
     is_spent: List.filled(network.links.size, false),
@@ -109,53 +121,97 @@ fn Hearing.hear_group(edit self, contest: Contest) {
   _ = @cut_loose(contest)
 }
 
-// Moves each outvoted camera to where its rivals put it, or leaves it apart on a tie. That can get
-// its neighbour outvoted, and so on along a whole video, so those are heard in the same pass.
-fn Hearing.hear_cameras(edit self, roots: [Size], least_margin: Int) {
-  proved require roots.size == @network.camera_count()
+// Cuts each outvoted camera loose, and places it where most of its links agree. That can change the
+// count for a neighbour, and so on along a whole video, so those are heard again in the same pass.
+fn Hearing.hear_cameras(edit self, least_margin: Int) {
   claim never panics except [counts.plus, renormalized]
   claim terminates
 
   count = @network.camera_count()
-  var waiting = Deque<Size>(), is_waiting = List.filled(count, true)
-  var is_heard = List.filled(count, false)
-  for camera in 0..count { waiting.push_back(camera) }
+  var waiting = Deque<Size>(), is_waiting = @parts.map(part => part is not none)
+  for camera in 0..count {
+    if is_waiting[camera] { waiting.push_back(camera) }
+  }
+
+  // Each camera can be cut loose once in a pass, and placed once.
+  var can_cut = List.filled(count, true), can_place = List.filled(count, true)
   while waiting.pop_front() is some(camera) {
     invariant every other in waiting { other < count }
-    decreases (is_heard.count(is_done => not is_done), waiting.size)
+    decreases (can_cut.count(can => can) + can_place.count(can => can), waiting.size)
 
     is_waiting[camera] = false
-    if is_heard[camera] { continue }
-    contest = contests.of_camera(@network, @standings, roots, @orientations, camera, @threshold)
-      else continue
-    if contest.margin < least_margin or not @still_count(contest.rivals) { continue }
-
-    is_heard[camera] = true
-    if not @cut_loose(contest) { continue }
-    if contest.margin > 0 { @place(camera, contest.rivals) }
+    is_cut = can_cut[camera] and @cut_camera(camera, least_margin)
+    if is_cut { can_cut[camera] = false }
+    is_placed = can_place[camera] and @place(camera)
+    if is_placed { can_place[camera] = false }
+    if not (is_cut or is_placed) { continue }
     for hop in @network.exits[camera] {
       if not replace(edit is_waiting[hop.to], true) { waiting.push_back(hop.to) }
     }
   }
 }
 
-// Honest noise opens a gap wherever a long loop is cut, and a camera in that gap has a tie between
-// its two sides. If the loop's own noise explains the gap, this joins the camera to both.
-fn Hearing.hear_lone(edit self, camera: Size, roots: [Size]) {
-  proved require roots.size == @network.camera_count(), camera < roots.size
+// Returns false unless the camera is outvoted by this margin.
+fn Hearing.cut_camera(edit self, camera: Size, least_margin: Int) -> Bool {
+  proved require camera < @network.camera_count()
+  claim never panics except [counts.plus]
+
+  contest = contests.of_camera(@network, @standings, @parts, @orientations, camera, @threshold)
+    else return false
+  if contest.margin < least_margin or not @still_count(contest.rivals) { return false }
+  if @cut_loose(contest) { @parts[camera] = none }
+  true
+}
+
+// Joins a loose camera to a part, as a vote between parts would. Returns false if there's none to
+// join.
+fn Hearing.place(edit self, camera: Size) -> Bool {
+  proved require camera < @network.camera_count()
   claim never panics except [counts.plus, renormalized]
 
-  exits = @network.exits[camera]
-  if not exits.all(hop => @standings[hop.link].is_flagged) { return }
-  for _, hops in exits.group_by(hop => roots[hop.to]) {
+  for part, hops in @loose_hops(camera) {
+    Majority { winner, supporters } =
+      votes.hold(@network, hops, @orientations, @threshold) else continue
+
+    // An earlier cut may have split the part.
+    if supporters.any(hop => @way(winner.to, hop.to) is none) { continue }
+    if not @clear_for_now(supporters) { continue }
+    turn = votes.mean_turn(@network, winner, supporters, @orientations)
+    @orientations[camera] = renormalized(turn.times(@orientations[camera]))
+    @parts[camera] = part
+    return true
+  }
+
+  false
+}
+
+// Honest noise opens a gap wherever a long loop is cut, and a camera in that gap has a tie between
+// its two sides. If the loop's own noise explains the gap, this joins the camera to both.
+fn Hearing.hear_gap(edit self, camera: Size) {
+  proved require camera < @network.camera_count()
+  claim never panics except [counts.plus, renormalized]
+
+  for _, hops in @loose_hops(camera) {
     (one, other) = contests.tied_sides(@network, hops, @orientations, @threshold) else continue
-    if (one + other).any(hop => @standings[hop.link].is_worn_out) { continue }
     walk = @cycle(one[0], other[0]) else continue
     gap = correction(@mean_turn(one), @mean_turn(other)).length()
-    if gap > @noise_along(walk) { continue }
-    for hop in one + other { @set_flag(hop, false) }
-    return
+    if gap <= @noise_along(walk) and @clear_for_now(one + other) { return }
   }
+}
+
+// Returns the hops from a camera to each part, if it's loose.
+fn Hearing.loose_hops(self, camera: Size) -> Map<Size, List<Hop>> {
+  proved require camera < @network.camera_count()
+  claim never panics
+  claim every _, hops in result { @network.has_hops(hops) }
+
+  var by_part = Map<Size, List<Hop>>()
+  if @parts[camera] is not none { return by_part }
+  for hop in @network.exits[camera] {
+    if @parts[hop.to] is some(part) { by_part.get_or_insert(part, []).push(hop) }
+  }
+
+  by_part
 }
 
 // Returns the error that a walk's unflagged links can be expected to gather, going by their
@@ -193,36 +249,27 @@ fn Hearing.cut_loose(edit self, contest: Contest) -> Bool {
   proved require contest.fits(@network)
   claim never panics except [counts.plus]
 
-  for holder in contest.holders { @set_flag(holder, true) }
+  for holder in contest.holders { @barriers[holder.link] = 1 }
+  verdicts = contest.holders.map(holder => @weigh(holder, contest.rivals))
 
   // An unopposed holder leads to cameras that only hang from this one, and so can go with it.
-  var kept = List<Hop>(), is_upheld = false
-  for holder in contest.holders {
-    match @weigh(holder, contest.rivals) {
-      :overruled => {}
-      :unopposed => kept.push(holder)
-      :upheld => {
-        kept.push(holder)
-        is_upheld = true
-      }
-    }
+  for position, holder in contest.holders {
+    if verdicts[position] == :overruled { @flag(holder) } else { @barriers[holder.link] = 0 }
   }
 
-  for holder in kept { @set_flag(holder, false) }
-
-  // Nothing shows that this holder and the rivals can't both be right, so they're all averaged.
-  if is_upheld {
-    for rival in contest.rivals { @set_flag(rival, false) }
+  // Nothing shows that such a holder and the rivals can't both be right, so they're all averaged.
+  if verdicts.has(:upheld) {
+    for rival in contest.rivals { @clear(rival) }
   }
 
-  kept.is_empty()
+  verdicts.all(verdict => verdict == :overruled)
 }
 
 // A holder is unopposed if it's on no cycle with a rival. If it is, it's overruled if it can be
 // flagged.
 type Verdict = overruled | unopposed | upheld
 
-// The holders have to be flagged for now, so that a cycle crosses no other.
+// The holders have to be barred, so that a cycle crosses no other.
 fn Hearing.weigh(edit self, holder: Hop, rivals: [Hop]) -> Verdict {
   proved require holder.follows(@network.links), @network.has_hops(rivals)
   claim never panics except [counts.plus]
@@ -230,7 +277,7 @@ fn Hearing.weigh(edit self, holder: Hop, rivals: [Hop]) -> Verdict {
   var verdict = Verdict.unopposed
   for rival in rivals {
     walk = @cycle(rival, holder) else continue
-    if @standings[holder.link].is_worn_out { return :upheld }
+    if @standings[holder.link].is_worn_out() { return :upheld }
     if @standings[holder.link].is_suspect { return :overruled }
     if walk.is_failing() {
       @report(walk)
@@ -243,14 +290,14 @@ fn Hearing.weigh(edit self, holder: Hop, rivals: [Hop]) -> Verdict {
   verdict
 }
 
-// Ties a loose camera on by its rivals, unless that couldn't be undone.
-fn Hearing.place(edit self, camera: Size, rivals: [Hop]) {
-  proved require camera < @network.camera_count(), rivals.size > 0, @network.has_hops(rivals)
-  claim never panics except [renormalized]
+// Clears these links, unless one of them couldn't be flagged again if it were outvoted.
+fn Hearing.clear_for_now(edit self, hops: [Hop]) -> Bool {
+  proved require @network.has_hops(hops)
+  claim never panics
 
-  if rivals.any(hop => @standings[hop.link].is_worn_out) { return }
-  @orientations[camera] = renormalized(@mean_turn(rivals).times(@orientations[camera]))
-  for rival in rivals { @set_flag(rival, false) }
+  if hops.any(hop => @standings[hop.link].is_worn_out()) { return false }
+  for hop in hops { @clear(hop) }
+  true
 }
 
 fn Hearing.mean_turn(self, hops: [Hop]) -> Quat<F64> {
@@ -260,9 +307,23 @@ fn Hearing.mean_turn(self, hops: [Hop]) -> Quat<F64> {
   votes.mean_turn(@network, hops[0], hops, @orientations)
 }
 
-fn Hearing.set_flag(edit self, hop: Hop, is_flagged: Bool) {
-  @standings[hop.link].is_flagged = is_flagged
-  @barriers[hop.link] = Int(is_flagged)
+fn Hearing.flag(edit self, hop: Hop) {
+  proved require hop.follows(@network.links)
+  claim never panics except [counts.plus]
+
+  @standings[hop.link].is_flagged = true
+  @standings[hop.link].flaggings_left = counts.plus(@standings[hop.link].flaggings_left, -1)
+  @barriers[hop.link] = 1
+  @ruling.changes.push(Change { link: hop.link, is_flagged: true })
+}
+
+fn Hearing.clear(edit self, hop: Hop) {
+  proved require hop.follows(@network.links)
+  claim never panics
+
+  @standings[hop.link].is_flagged = false
+  @barriers[hop.link] = 0
+  @ruling.changes.push(Change { link: hop.link, is_flagged: false })
 }
 
 fn Hearing.report(edit self, take walk: Walk) {
@@ -273,7 +334,7 @@ fn Hearing.report(edit self, take walk: Walk) {
     @standings[hop.link].is_suspect = not @standings[hop.link].is_trusted
   }
 
-  @walks.push(walk)
+  @ruling.walks.push(walk)
 }
 
 // Returns a shortest way along unflagged links.

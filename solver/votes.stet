@@ -52,9 +52,26 @@ pub fn Vote.supports(self, other: Vote, reach: F64) -> Bool {
   apart <= reach * reach or apart_if_negated <= reach * reach
 }
 
+// The hop that won a vote, and all those that support it.
+pub data Majority { winner: Hop, supporters: List<Hop> }
+
+// Holds a vote among hops that all lead from one part to another, in the order of their links.
+pub fn hold(network: Network, hops: [Hop], orientations: [Quat<F64>], threshold: F64) -> Majority? {
+  proved require network.has_hops(hops), orientations.size == network.camera_count()
+  claim never panics
+  claim if result is some(majority) { majority.fits(network) }
+
+  reach = reach_of(threshold)
+  cast = hops.map(hop => Vote(network, hop, orientations))
+  prove every vote in cast { vote.hop.follows(network.links) }
+  winner = cast[try find_winner(cast, reach)]
+  supporters = cast.filter(vote => vote.supports(winner, reach)).map(vote => vote.hop)
+  Majority { winner: winner.hop, supporters }
+}
+
 // Returns the position of the first vote with most supporters, if it has at least two, and more
 // than each vote that doesn't support it.
-pub fn find_winner(votes: [Vote], reach: F64) -> Size? {
+fn find_winner(votes: [Vote], reach: F64) -> Size? {
   claim never panics
   claim if result is some(position) { wins(votes, position, reach) }
   claim if result is none {
@@ -72,6 +89,10 @@ pub fn find_winner(votes: [Vote], reach: F64) -> Size? {
   }
 
   best
+}
+
+pub spec fn Majority.fits(self, network: Network) -> Bool {
+  @winner.follows(network.links) and network.has_hops(@supporters)
 }
 
 spec fn supporter_count(votes: [Vote], vote: Vote, reach: F64) -> Int {

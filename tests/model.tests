@@ -149,11 +149,13 @@ fn average_without(graph: Graph, flagged: [EdgeId], options: Options) -> Solutio
 // Returns the average once a pass changes no flag.
 fn run_passes(graph: Graph, edit flagged: List<EdgeId>, options: Options) -> Solution {
   contradicted = graph.edges().filter(id => contradicting(graph, id, options) is not none)
+  var flaggings = copy contradicted
   loop {
     state = average_without(graph, flagged, options)
     cleared = cleared_in_pass(graph, state, flagged, options.threshold)
     strays = contradicted.filter(id => {
       not flagged.has(id)
+        and flaggings.count(other => other == id) < 8
         and residual_of(state, edge_of(graph, id)) is some(angle)
         and angle > options.threshold
     })
@@ -161,6 +163,7 @@ fn run_passes(graph: Graph, edit flagged: List<EdgeId>, options: Options) -> Sol
     if cleared.is_empty() and strays.is_empty() { return state }
     flagged.retain(id => not cleared.has(id))
     flagged.extend(strays)
+    flaggings.extend(strays)
   }
 }
 
@@ -272,6 +275,15 @@ test "sifting follows its rules where errors creep, and where matches repeat" (s
 
 test "sifting ends even if each join gets another camera outvoted, in a circle" {
   expect_same_answers(disputed_graph(25700), Options { sift: true })
+}
+
+test "sifting ends even if a contradicted edge only fits the answer while it's flagged" {
+  // The trusted edges are far apart, so the average jumps from one resting place to another.
+  expect_same_answers(disputed_graph(525321225), Options { sift: true })
+}
+
+test "a camera isn't put back by the edges of a group that has just been cut loose" {
+  expect_same_answers(disputed_graph(395388236), Options { sift: true })
 }
 
 test "each averaging gets max_rounds, and any that runs out fails the solve" (seed: u32) {

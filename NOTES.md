@@ -1,7 +1,7 @@
 # Notes
 
 ## Open questions
-- **Should a frame be left apart when only a long loop's noise makes it a tie?** A video with a true closure, 1° of noise and no drift gets cut somewhere, and noise opens a gap of about 7° there. The frame in the gap has five edges to each side. The rule for ties would leave it apart in about one trial in three, but such a video has to come out in one part. So that frame is joined to both sides when the loop's own noise explains the gap, and is left apart otherwise. The other choice is to always leave it apart, and ask for a drift.
+- **Should a frame be left apart when only a long loop's noise makes it a tie?** A video with a true closure, 1° of noise and no drift gets cut somewhere, and noise opens a gap of about 7° there. The frame in the gap has five edges to each side. The rule for ties left it apart in two of five trials, but such a video has to come out in one part. So that frame is joined to both sides when the loop's own noise explains the gap, and is left apart otherwise. The other choice is to always leave it apart, and ask for a drift.
 
 ## Rules that must always hold
 1. Every edge joins two different cameras that are in the graph. Removing a camera removes its edges, and no others.

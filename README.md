@@ -41,19 +41,19 @@ A `Graph` also has `remove_camera`, `remove_edge`, `merge_camera`, `has_camera`,
 |-|-|-|
 | `threshold` | 5° | A cycle fails if its error is more than this, unless `drift` allows it. Set it above the noise that a short cycle gathers, or to infinity to flag nothing. |
 | `tolerance` | 1e-9 | Averaging ends once a round moves every camera by less than this. |
-| `max_rounds` | 1000 | `solve` fails with `:not_converged` if any one averaging takes more than this many. Ordinary graphs take fewer than 30. One whose errors add up to whole turns can take thousands, or need a looser `tolerance`. |
+| `max_rounds` | 1000 | `solve` fails with `:not_converged` if any one averaging of any part takes more than this many. Ordinary graphs take fewer than 30. One whose errors add up to whole turns can take thousands, or need a looser `tolerance`. |
 | `drift` | 0 | A cycle of n edges has a limit, which is the larger of `threshold` and `drift` × √n. It fails if its error is more than that. |
-| `sift` | false | Checks the unflagged edges again, and then clears the flagged ones that agree with the rest. |
+| `sift` | false | Checks the unflagged edges again, clears the flagged ones that agree with the rest, and moves cameras that are outvoted. |
 
 | `Solution` | What it has |
 |-|-|
 | `orientations` | One for each camera. |
 | `residuals` | The angle between each edge and the orientations. A flagged edge has none if its cameras end up in different parts. |
 | `cycles` | The basis, with each cycle's steps, error and limit. Sifting doesn't change it. |
-| `later_cycles` | The cycles that flagged something in sifting's later checks. |
+| `later_cycles` | The other failing cycles that sifting flagged something by. |
 | `outliers` | Each edge that ends up flagged, with the positions of the failing cycles that it's on. |
 | `cycle_at(position)` | The cycle at such a position. They count through `cycles`, and on through `later_cycles`. |
-| `cleared` | The edges that sifting cleared, in the order that they were added. |
+| `cleared` | The untrusted edges on failing cycles that sifting leaves unflagged, in the order that they were added. |
 | `parts` | The connected parts without the flagged edges, each with its fixed camera. Orientations in different parts can't be compared. |
 | `isolated_cameras()` | The cameras that are in parts of their own. |
 
@@ -76,18 +76,23 @@ The graph then solves as if `kept` had been named in the duplicate's place from 
 
 A plain solve flags every edge of a failing cycle, so one bad edge takes a few good ones with it. And bad edges that agree with each other, such as several matches of one false loop closure, may be flagged only in part, so that the rest bend the answer. For both, solve with `Options { sift: true }`, as [demo/main.stet](demo/main.stet) does.
 
-Sifting first checks the unflagged edges by a basis of their own, until a check flags nothing. It then clears flagged edges in passes, until a pass clears none:
+Sifting first flags each edge that a trusted one contradicts, and checks the unflagged edges by a basis of their own, until a check flags nothing. It then revises the flags in passes, until a pass changes none. [NOTES.md](NOTES.md) has the exact steps.
 
 - An edge whose residual is at most the threshold is cleared.
 - An edge between two parts says how one sits in the other, and its supporters are the edges between them that say the same to within the threshold, itself included. The one with most supporters joins the parts, if it has at least two, and more than each edge there that doesn't support it. Its supporters are cleared. Weights have no say in this.
+- Nothing is left outvoted, whatever order the edges were added in. That applies to each camera, and to each group that unflagged edges tie to the rest of its part through just one pair of cameras. It's outvoted if no trusted edge ties it there, and at least as many of its flagged edges to the rest agree on another place for it as it has unflagged ones. It then goes where most of those edges agree, and on a tie it's left apart.
+- An untrusted edge is contradicted if it differs from a trusted edge between the same two cameras by more than their cycle's limit. It ends up flagged, unless its residual is within the threshold.
 
 If you know that an edge is right, as with odometry, add it with `is_trusted: true`. It counts in cycles and averaging like any other, but is never flagged, so the blame falls on the rest of its cycles. A wrong one bends the answer, and can get good edges flagged.
 
 Some input can't settle who is wrong, and then the rules above decide:
 
-- In a tie, or on a lone loop that fails, the untrusted edges all stay flagged, and the graph may stay in pieces.
-- If more wrong edges agree than there are good ones against them, the wrong ones win.
-- Only the edges between two parts vote on them, and a cleared edge stays cleared. So two wrong edges that agree by chance can place a camera before its good edges get a say. Among 10,000 cameras with 100,000 edges at random, 30% of them wrong, that happened to one camera in 3 of 30 trials. Distrust a camera that has many more flagged edges than the rest.
+- In a tie, or on a lone loop that fails, the untrusted edges all stay flagged, and the graph may stay in pieces. The exception is a camera whose two places differ by no more than the noise around a long loop, which is joined to both.
+- If more wrong edges agree than there are good ones against them, the wrong ones win. A repeated match counts each time that it's added. A false closure of 20 matches beats a video that has 15 edges across any point, and the frame at the break is then isolated.
+- A group that's tied on through several pairs of cameras isn't counted as a whole, so it may stay where a few wrong edges put it. Distrust a stretch that has many more flagged edges than the rest.
+- Errors that creep from edge to edge, as from a slipping mount, are only sure to be caught where a trusted edge joins the same two cameras.
+- An edge is only flagged if a cycle through it fails. If an outvoted edge has no such cycle, as when a drift allows the difference, it's averaged with the edges against it.
+- No edge is flagged more than 8 times. So cameras that keep outvoting each other end up apart, and a contradicted edge that only fits the answer while it's flagged ends up cleared.
 - Clearing grows from what flagging left, and stalls if that's too little. With 40% of those edges wrong, or with 30% in a graph ten times the size, most cameras stayed apart. So look at `parts`.
 - A bad edge that's on no cycle can't be detected.
 
@@ -105,7 +110,9 @@ Where errors add up to half a turn or more, several answers can have each camera
 
 10,000 cameras with 100,000 edges among them at random take under a second. Long, thin graphs are the slowest, and their time grows with the square of their length: a loop of 10,000 video frames, each joined to the next five, takes about 3 seconds, and one of 20,000 about 18. A chain of 10,000 with some of its edges measured several times can take 10. The time also grows with the square where every camera is joined only to the same two, and 40,000 of those take about 7 seconds.
 
-Sifting walks a basis for each check, and averages once for each pass. Those 10,000 cameras take about 2 seconds with 30% of their edges wrong. A vote takes time with the square of the number of edges between its two parts, and one among 50,000 takes about 3 seconds.
+A graph of separate parts takes about as long as they do apart, though sifting averages each of them once more.
+
+Sifting walks a basis for each check, and averages once for each pass. Those 10,000 cameras take about 2 seconds with 30% of their edges wrong, and about seven times as long if every match comes twice. A video's time grows with the square of its length here too, and 5,000 frames with a false closure take a second or two. A vote takes time with the square of the number of edges between its two parts, and one among 50,000 takes about 3 seconds.
 
 A merge takes time in proportion to the duplicate's edges, apart from now and then making room in the graph's tables, as `add_edge` does. 50,000 merges between two chains take about 10 ms. A development build is far slower at adding, removing and merging in a large graph, so time them with `stet build`.
 
@@ -122,7 +129,7 @@ Of a graph:
 Of each solution, in the terms that [rules.stet](rules.stet) defines:
 
 - Each connected part, counting its flagged edges, gets edges − cameras + 1 basis cycles. They're independent: each has an edge that no earlier one has, and crosses it just once.
-- Every cycle, in the basis or from sifting's later checks, is a closed walk over edges that are present.
+- Every cycle, in the basis or from sifting, is a closed walk over edges that are present.
 - A cycle's error is the angle of the product of its edges' rotations, and its limit is the larger of the threshold and drift × √n.
 - An edge is flagged exactly when it's untrusted, isn't listed as cleared, and is on a reported cycle whose error exceeds its limit. It's listed with exactly those cycles.
 - Each cleared edge is untrusted and on a reported cycle that exceeds its limit. They're listed in the order of `edges()`. Without sifting, there are no cleared edges and no later cycles.
@@ -133,15 +140,15 @@ Of each solution, in the terms that [rules.stet](rules.stet) defines:
 
 Of two steps in a pass of sifting:
 
-- Within a part, it picks for clearing exactly the flagged edges whose residuals are at most the threshold.
+- Of the flagged edges within a part, it clears exactly those whose residuals are at most the threshold.
 - Given the edges between two parts and which support which, it picks the one with most supporters, the earliest on a tie. It picks none unless that one has at least two, and more than each edge that doesn't support it.
 
-Sifting's other steps are only tested. Those are running the later checks and choosing which of their cycles to report, finding an edge's supporters, making the joins, and clearing just the edges that were picked.
+Sifting's other steps are only tested. Those are finding the contradicted edges, running the later checks and choosing which of their cycles to report, finding an edge's supporters, making the joins, and finding and moving what's outvoted.
 
 Of `solve` itself:
 
 - It always ends, with or without sifting.
-- It refuses exactly the thresholds, tolerances and drifts that are invalid. Otherwise it fails only when `max_rounds` rounds in a row have each reported a move that isn't under the tolerance, and it answers only after one that is. That a round reports its real move is only tested, and so is that the rounds do settle, except on a graph with no edges.
+- It refuses exactly the thresholds, tolerances and drifts that are invalid. Otherwise it fails only when `max_rounds` rounds in a row on one part have each reported a move that isn't under the tolerance. It answers only after each part that has edges has had a round that is. That a round reports its real move is only tested, and so is that the rounds do settle, except on a graph with no edges.
 - Short of running out of memory, it can panic in just two places, which are checked as it runs: if a 64-bit counter overflows, or if an orientation can't be scaled back to unit length, as after a NaN.
 
 Nothing proves that the flagged edges are the wrong ones. Wrong edges that agree with each other can stay unflagged, even after sifting and even when more good edges disagree with them.
@@ -157,9 +164,12 @@ The proofs also take the libraries as they are. They say which of extra/space's 
 - Each edge's quaternion is stored at unit length.
 - Cycles are short, and their errors match a product of matrices.
 - A single wrong edge on any cycle is flagged, if no edge is trusted and there's no drift.
-- On graphs of up to ten cameras, sifting gives the same answer as a slow version that follows its rules word for word. That covers its later checks, its votes and the order of its joins, and that it leaves the basis alone.
+- On graphs of up to twelve cameras, sifting leaves no camera or group outvoted, by a count of every one. On graphs of four whose errors creep, it leaves a contradicted edge flagged just when its residual is over the threshold.
+- On such graphs, sifting gives the same answer as a slow version that follows its rules word for word. That covers its checks, its votes and the order of its joins, and that it leaves the basis alone. The slow version stops if something is outvoted or in a near tie. The test then only checks that the answer is the average of the unflagged edges, and that any further clearing would get something outvoted.
+- With small errors, each part gets exactly the orientations that it would get alone. Two pairs of large parts take less than twice as long together as apart, one of them with sifting.
+- Videos of 2,000 to 5,000 frames with true and false closures are sifted in seconds, and ten with a true closure and 1° of noise each come out in one part.
 - Trusting an edge changes neither the basis nor how it's averaged.
-- Sifting finds the wrong edges in one video with a false loop closure, one set of 500 photos, one robot's run of 2,000 poses, and one collection of 10,000 cameras.
+- Sifting finds the wrong edges in one video with a false loop closure, one set of 500 photos, one robot's run of 2,000 poses, and one collection of 10,000 cameras. It also does in at least 19 of 20 sets of photos that were merged from two overlapping surveys.
 - A removed id is never given out again, and edges, orientations, residuals and parts are listed in order.
 - After merges among nine cameras, the solution is exactly that of a graph that named the kept cameras from the start, with or without sifting.
 - 50,000 merges between two chains take under 2 seconds, and so does one merge of a camera with 200,000 edges.

@@ -19,12 +19,12 @@ pub data Options {
   threshold: F64 = 5.0.to_radians(),
   // Averaging ends once a round moves every camera by less than this.
   tolerance: F64 = 1e-9,
-  // Solving fails if any one averaging takes more rounds than this.
+  // Solving fails if any one averaging of any part takes more rounds than this.
   max_rounds: Size = 1000,
   // A cycle of n edges also passes if its error is at most this times the square root of n.
   drift: F64 = 0.0,
-  // Whether to check the unflagged edges again until no more are flagged, and then clear the
-  // flagged edges that agree with the rest.
+  // Whether to check the unflagged edges again until no more are flagged, clear the flagged edges
+  // that agree with the rest, and move the cameras that are outvoted.
   sift: Bool = false,
 }
 
@@ -60,11 +60,11 @@ pub data Solution {
   residuals: Map<EdgeId, F64>,
   // A cycle basis of the whole graph, flagged edges included.
   cycles: List<Cycle>,
-  // The cycles that flagged something when sifting checked the unflagged edges again.
+  // The other failing cycles that sifting flagged something by.
   later_cycles: List<Cycle> = [],
   // Each flagged edge, with the positions of the failing cycles that it lies on, for `cycle_at`.
   outliers: Map<EdgeId, List<Size>>,
-  // The edges that were flagged until sifting cleared them, in the order that they were added.
+  // The untrusted edges on failing cycles that sifting leaves unflagged, in the order of `edges()`.
   cleared: List<EdgeId> = [],
   // The parts that remain once the flagged edges are left out.
   parts: List<Part>,

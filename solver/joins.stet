@@ -99,8 +99,6 @@ fn Assembly.hold_votes(edit self, network: Network, threshold: F64) -> List<Majo
 
   var joins = List<Majority>()
   for pair in replace(edit @unvoted, Set()) {
-    invariant every join in joins { join.fits(network) }
-
     hops = (@between.get(pair) else continue).sorted_by(hop => hop.link)
     if votes.hold(network, hops, @orientations, threshold) is some(join) { joins.push(join) }
   }

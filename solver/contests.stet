@@ -70,16 +70,7 @@ pub fn of_groups(
   claim never panics except [counts.plus]
   claim every contest in result { contest.fits(network) }
 
-  // The top camera of the smallest group that each camera is in, or else its root.
-  var tops = List<Size>.filled_by(network.camera_count(), camera => camera)
-  hangs_alone = find_lone_branches(network, standings, trees)
-  for camera in trees.order {
-    parent = (trees.branches[camera] else continue).from
-    if not hangs_alone[camera]
-        or has_trusted(holders_between(camera, parent, network, standings), standings) {
-      tops[camera] = tops[parent]
-    }
-  }
+  tops = find_tops(network, standings, trees)
 
   // From the leaves up, each group's tally comes to have the links that leave it.
   var tallies = List.filled(network.camera_count(), Tally(threshold)), contests = List<Contest>()
@@ -90,6 +81,8 @@ pub fn of_groups(
     top = tops[camera]
     parent = (trees.branches[top] else continue).from
     for hop in network.exits[camera] {
+      invariant every tally in tallies { tally.is_over(network) }
+
       if tops[hop.to] != top
           and trees.roots[hop.to] == trees.roots[camera]
           and objects(hop, network, standings, orientations, threshold) {
@@ -101,19 +94,27 @@ pub fn of_groups(
     tally = replace(edit tallies[top], Tally(threshold))
     prove tally.is_over(network)
     holders = holders_between(top, parent, network, standings)
-    if tally.leaders(holders.size) is some(all_rivals) {
-      // The same links can outvote every group along a chain, so just enough of them are kept.
-      rivals = copy all_rivals.first_items(holders.size + 1)
-      prove network.has_hops(all_rivals)
-      prove network.has_hops(rivals)
-      contests.push(Contest { holders, rivals, margin: all_rivals.size - holders.size })
-    }
-
+    if of_group(holders, tally, network) is some(contest) { contests.push(contest) }
     if tops[parent] != trees.roots[top] { tallies[tops[parent]].absorb(tally) }
   }
 
   contests.sort_by(contest => -contest.margin)
   contests
+}
+
+// Returns none unless the tally of a group's flagged links outvotes its holders.
+fn of_group(take holders: List<Hop>, tally: Tally, network: Network) -> Contest? {
+  proved require network.has_hops(holders), tally.is_over(network)
+  claim never panics
+  claim if result is some(contest) { contest.fits(network) }
+
+  all_rivals = try tally.leaders(holders.size)
+  prove network.has_hops(all_rivals)
+  margin = all_rivals.size - holders.size
+
+  // The same links can outvote every group along a chain, so just enough of them are kept.
+  rivals = copy all_rivals.first_items(holders.size + 1)
+  Contest { holders, rivals, margin }
 }
 
 // Returns the two largest sets of these hops that agree, if they're of one size and at least two.
@@ -153,6 +154,25 @@ fn objects(
   claim never panics
 
   standings[hop.link].is_flagged and network.links[hop.link].residual(orientations) > threshold
+}
+
+// Returns the top camera of the smallest group that each camera is in, or else its root.
+fn find_tops(network: Network, standings: [Standing], trees: Forest) -> List<Size> {
+  proved require standings.size == network.links.size, trees.has_cameras(network.camera_count())
+  claim never panics except [counts.plus]
+  claim result.size == network.camera_count() and every top in result { top < result.size }
+
+  var tops = List<Size>.filled_by(network.camera_count(), camera => camera)
+  hangs_alone = find_lone_branches(network, standings, trees)
+  for camera in trees.order {
+    parent = (trees.branches[camera] else continue).from
+    if not hangs_alone[camera]
+        or has_trusted(holders_between(camera, parent, network, standings), standings) {
+      tops[camera] = tops[parent]
+    }
+  }
+
+  tops
 }
 
 // Returns whether each camera, with all that's below it, is only tied on by its links to its

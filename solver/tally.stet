@@ -1,7 +1,6 @@
 // Keeps count of each vote's supporters as votes come and go, which is much quicker than counting
 // them afresh for each of many nested groups.
 
-import arrays
 import ./counts
 import ./network { Hop, Network }
 import ./votes { Vote }
@@ -71,9 +70,12 @@ fn Tally.add_to_supporters(edit self, vote: Vote, change: Int) -> Int {
 // Returns the cell that's this far from a vote along each axis.
 fn Tally.cell_near(self, vote: Vote, offset: F64) -> Cell {
   width = max(2.0 * @reach, least_cell_width)
-  [x, y, z, _] =
-    arrays.map(vote.turn.parts, part => ((part.abs() + offset) / width).to_int_clamped(0, 100))
-  (x, y, z)
+  [x, y, z, _] = vote.turn.parts
+  (index_of(x, offset, width), index_of(y, offset, width), index_of(z, offset, width))
+}
+
+fn index_of(part: F64, offset: F64, width: F64) -> Int {
+  ((part.abs() + offset) / width).to_int_clamped(0, 100)
 }
 
 // Takes in another group's votes. It goes through the smaller tally, so that no vote moves often.

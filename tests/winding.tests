@@ -1,5 +1,6 @@
-// Graphs whose small errors add up to over half a turn. They have many places where each camera is
-// at its neighbours' average, and most of those are far from the truth.
+// Graphs whose small errors add up to over half a turn, so that a bad first guess winds a whole
+// turn into a cycle. They have many places where each camera is at its neighbours' average, and
+// most of those are far from the truth.
 
 import rotationgraph { Options, Solution }
 import ./scenes { Scene, angle_between, weighted_squared_error }

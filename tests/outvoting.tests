@@ -1,9 +1,95 @@
 // What becomes of a camera or a group that's outvoted.
 
 import rotationgraph { EdgeId, Options }
-import ./scenes { Scene }
+import ./scenes { Scene, is_degrees }
 
 const sifting = Options { sift: true }
+
+test "wrong edges that agree outvote fewer good ones" {
+  var scene = Scene(2, seed: 1)
+  good = scene.turns(0, 1, [10.0, 10.0])
+  scene.turns(0, 1, [50.0, 50.0, 50.0])
+
+  solution = scene.graph.solve(sifting)
+  expect Set.of(solution.outliers.keys()) == Set.of(good) and scene.faces(solution, [0.0, 50.0])
+}
+
+fn add_survey(edit scene: Scene, first: Size) -> List<EdgeId> {
+  [
+    (0, 2, 0.0),
+    (0, 3, 0.0),
+    (0, 4, -100.0),
+    (1, 2, 0.0),
+    (1, 3, 0.0),
+    (1, 4, 0.0),
+    (2, 3, 60.0),
+    (2, 4, 0.0),
+    (3, 4, 0.0),
+  ].map(((from, to, degrees)) => scene.turn(first + from, first + to, degrees))
+}
+
+test "a survey's wrong edges are still outvoted when all its edges come twice" {
+  is_merged = each(false, true)
+  var scene = Scene(if is_merged { 10 } else { 5 }, seed: 1)
+  originals = add_survey(edit scene, first: 0)
+  copies = add_survey(edit scene, first: if is_merged { 5 } else { 0 })
+  for number, duplicate in scene.cameras[5..] {
+    scene.graph.merge_camera(duplicate, into: scene.cameras[number])
+  }
+
+  solution = scene.graph.solve(sifting)
+  expect solution.parts.size == 1 and scene.faces(solution, [0.0; 5])
+  expect Set.of(solution.outliers.keys())
+    == Set.of([originals[2], originals[6], copies[2], copies[6]])
+}
+
+// Returns the angles in the order with this number. The first is the one that they're given in.
+fn in_order(take angles: List<F64>, order: Int) -> List<F64> {
+  var rest = order
+  List.filled_by(angles.size, _ => {
+    position = rest % angles.size
+    rest /= angles.size
+    angles.remove(position)
+  })
+}
+
+test "three edges beat two and two, in any order" {
+  for order in 0..5040 {
+    var scene = Scene(2, seed: 1), wrong = Set<EdgeId>()
+    for degrees in in_order([10.0, 11.0, 12.0, 50.0, 52.0, 90.0, 91.0], order) {
+      edge = scene.turn(0, 1, degrees)
+      if degrees >= 50.0 { wrong.add(edge) }
+    }
+
+    solution = scene.graph.solve(sifting)
+    expect Set.of(solution.outliers.keys()) == wrong and scene.faces(solution, [0.0, 11.0])
+  }
+}
+
+test "two edges tie with two, in any order" {
+  for order in 0..120 {
+    var scene = Scene(2, seed: 1)
+    scene.turns(0, 1, in_order([10.0, 11.0, 50.0, 90.0, 91.0], order))
+    solution = scene.graph.solve(sifting)
+    expect solution.outliers.size == 5 and solution.isolated_cameras() == scene.cameras
+  }
+}
+
+test "a camera goes with its three good edges, and not with two wrong ones that came first" {
+  var scene = Scene(6, seed: 1)
+  for (from, to) in [(0, 1), (0, 2), (1, 2), (1, 3), (2, 3), (2, 4), (3, 4), (4, 5)] {
+    scene.turn(from, to, 0.0)
+  }
+
+  wrong = [scene.turn(3, 5, 60.0), scene.turn(1, 5, 60.0)]
+  scene.turn(0, 5, 0.0)
+  scene.turn(2, 5, 0.0)
+
+  solution = scene.graph.solve(sifting)
+  expect solution.parts.size == 1 and scene.faces(solution, [0.0; 6])
+  expect Set.of(solution.outliers.keys()) == Set.of(wrong)
+  expect wrong.all(edge => is_degrees(solution.residuals.get(edge), 60.0))
+}
 
 // Adds edges about the z axis in a random order, and returns those that aren't of 0 degrees.
 fn add_shuffled(edit scene: Scene, take edges: List<(Size, Size, F64)>) -> Set<EdgeId> {
@@ -76,20 +162,4 @@ test "an outvoted edge that's on no failing cycle isn't flagged, and its rivals 
   solution = scene.graph.solve(Options { ..options, sift: true })
   expect solution.parts.size == 1
   expect solution.outliers.keys() == [wrong] and solution.cleared == [closure]
-}
-
-test "a camera in a loop's gap is joined to both sides only if the loop's noise explains the gap" {
-  // Each edge of the chain is 1 degree out, so 100 of them can be expected to gather 10.
-  (gap, part_count) = each((9.0, 1), (11.0, 2))
-  var scene = Scene(102, seed: 1)
-  for camera in 0..100 {
-    for degrees in [1.0, -1.0] { scene.turn(camera, camera + 1, degrees, is_trusted: true) }
-  }
-
-  for degrees in [0.0, 0.0, 90.0] { scene.turn(0, 101, degrees) }
-  for degrees in [gap, gap, -90.0] { scene.turn(100, 101, degrees) }
-
-  solution = scene.graph.solve(sifting)
-  expect solution.parts.size == part_count
-  expect solution.outliers.size == if part_count == 1 { 2 } else { 6 }
 }

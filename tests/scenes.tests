@@ -57,6 +57,11 @@ pub fn Scene.turn(
   )
 }
 
+// Adds such an edge for each angle.
+pub fn Scene.turns(edit self, from: Size, to: Size, angles: [F64]) -> ignorable List<EdgeId> {
+  angles.map(degrees => @turn(from, to, degrees))
+}
+
 // Joins each camera of `route` to the next, by edges that all overturn by the angle `drift` about
 // the world's z axis, as a gyroscope's do.
 pub fn Scene.measure_route(edit self, route: [Size], drift: F64, weight: F64) {

@@ -4,6 +4,7 @@ import random
 import rotationgraph { CameraId, EdgeId, Graph, Rotation, Solution }
 import vectors { Vec3, vec3 }
 import extra/space { Quat }
+import ../tests/lookups { edge_of, orientation_of }
 
 type Pair = (Int, Int)
 
@@ -41,9 +42,9 @@ fn is_settled(graph: Graph, solution: Solution) -> Bool {
   var pulls = Map<CameraId, Vec3<F64>>(), weights = Map<CameraId, F64>()
   for id in graph.edges() {
     if solution.outliers.has(id) { continue }
-    edge = graph.edge(id) else panic("a listed edge is present")
-    from = solution.orientations.get(edge.from) else panic("every camera is oriented")
-    to = solution.orientations.get(edge.to) else panic("every camera is oriented")
+    edge = edge_of(graph, id)
+    from = orientation_of(solution.orientations, edge.from)
+    to = orientation_of(solution.orientations, edge.to)
     turn = from.times(edge.rotation).times(to.inverse()).to_rotation_vector()
     for (camera, sign) in [(edge.to, 1.0), (edge.from, -1.0)] {
       pulls.get_or_insert(camera, Vec3<F64>.zero()) += turn * (sign * edge.weight)
@@ -85,7 +86,7 @@ fn is_solved(
   frame = truth.get(largest.fixed) else panic("every camera has a true orientation")
   var worst = 0.0
   for camera in largest.cameras {
-    found = solution.orientations.get(camera) else panic("every camera is oriented")
+    found = orientation_of(solution.orientations, camera)
     expected = truth.get(camera) else panic("every camera has a true orientation")
     worst = max(worst, expected.inverse().times(frame).times(found).to_rotation_vector().length())
   }

@@ -4,6 +4,7 @@ import random
 import rotationgraph { CameraId, EdgeId, Graph, Options, Rotation, Solution }
 import vectors { vec3 }
 import extra/space { Quat }
+import ../tests/lookups { edge_of, orientation_of }
 
 // `noise` is the root mean square of a good edge's error.
 type Survey {
@@ -63,7 +64,7 @@ fn Survey.sift(self, name: Str, drift_degrees: F64 = 0.0) -> Outcome {
   frame = truth.get(largest.fixed) else panic("every camera has a true orientation")
   var worst = 0.0
   for camera in largest.cameras {
-    found = solution.orientations.get(camera) else panic("every camera is oriented")
+    found = orientation_of(solution.orientations, camera)
     expected = truth.get(camera) else panic("every camera has a true orientation")
     worst = max(worst, expected.inverse().times(frame).times(found).to_rotation_vector().length())
   }
@@ -126,7 +127,7 @@ fn sifts_merged_photos(seed: Int) -> Bool {
     var cameras = Map<CameraId, CameraId>()
     for photo in photos.sorted() { cameras[source.cameras[photo]] = merged.graph.add_camera() }
     for id in source.graph.edges() {
-      edge = source.graph.edge(id) else panic("a listed edge is present")
+      edge = edge_of(source.graph, id)
       if cameras.get(edge.from) is some(from) and cameras.get(edge.to) is some(to) {
         added = merged.graph.add_edge(from, to, edge.rotation)
         if wrong.has(id) { merged.wrong.push(added) }

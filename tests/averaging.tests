@@ -1,6 +1,7 @@
 import rotationgraph { CameraId, Graph, Options, Rotation, Solution }
 import vectors { vec3 }
 import extra/space { Quat }
+import ./lookups { edge_of, orientation_of }
 import ./scenes {
   Number, Pairs, Scene, about_z, angle_between, identity, weighted_squared_error, without_loops,
 }
@@ -161,10 +162,10 @@ fn neighbours_average(
   orientations: Map<CameraId, Rotation>,
   camera: CameraId,
 ) -> Rotation {
-  own = orientations.get(camera) else panic("every camera is oriented")
+  own = orientation_of(orientations, camera)
   var sum = vec3(0.0, 0.0, 0.0), total_weight = 0.0
   for id in graph.edges() {
-    edge = graph.edge(id) else panic("a listed edge is present")
+    edge = edge_of(graph, id)
     if edge.from != camera and edge.to != camera { continue }
     (other, rotation) = if edge.to == camera {
       (edge.from, edge.rotation)
@@ -172,7 +173,7 @@ fn neighbours_average(
       (edge.to, edge.rotation.inverse())
     }
 
-    estimate = (orientations.get(other) else panic("every camera is oriented")).times(rotation)
+    estimate = orientation_of(orientations, other).times(rotation)
     sum += own.inverse().times(estimate).to_rotation_vector() * edge.weight
     total_weight += edge.weight
   }
@@ -231,9 +232,9 @@ fn expect_balanced_groups(scene: Scene, solution: Solution) {
   var sums = List.filled(set_count, vec3(0.0, 0.0, 0.0)), weights = List.filled(set_count, 0.0)
   for id in scene.graph.edges() {
     if solution.outliers.has(id) { continue }
-    edge = scene.graph.edge(id) else panic("a listed edge is present")
-    from = solution.orientations.get(edge.from) else panic("every camera is oriented")
-    to = solution.orientations.get(edge.to) else panic("every camera is oriented")
+    edge = edge_of(scene.graph, id)
+    from = orientation_of(solution.orientations, edge.from)
+    to = orientation_of(solution.orientations, edge.to)
     pull = from.times(edge.rotation).times(to.inverse()).to_rotation_vector() * edge.weight
     from_bit = 1 << (scene.cameras.find(edge.from) else panic("the camera is in the scene"))
     to_bit = 1 << (scene.cameras.find(edge.to) else panic("the camera is in the scene"))

@@ -1,5 +1,6 @@
 import rotationgraph { Cycle, EdgeId, Graph }
 import extra/space { Mat3 }
+import ./lookups { edge_of }
 import ./scenes { Number, Pairs, Scene, lowest_connected, without_loops }
 
 test "two edges between one pair of cameras make a cycle" {
@@ -24,7 +25,7 @@ fn cosine_around(graph: Graph, cycle: Cycle) -> F64 {
   var total = Mat3<F64>.identity()
   for position, step in cycle.steps {
     expect step.to == cycle.steps[(position + 1) % cycle.steps.size].from
-    edge = graph.edge(step.edge) else panic("a cycle has an edge that isn't present")
+    edge = edge_of(graph, step.edge)
     matrix = Mat3.from_quat(edge.rotation)
     if (step.from, step.to) == (edge.from, edge.to) {
       total = total.times(matrix)

@@ -4,10 +4,9 @@
 
 import rotationgraph { Cycle, Edge, EdgeId, Graph, Options, Rotation, Solution, Step }
 import vectors { vec3 }
-import ./outcomes {
-  contradicting, creeping_graph, disputed_graph, edge_of, has_outvoted, orientation_of, part_of,
-  repetitive_graph,
-}
+import ./drawn { creeping_graph, disputed_graph, repetitive_graph }
+import ./lookups { edge_of, orientation_of, part_of }
+import ./outcomes { contradicting, has_outvoted }
 import ./scenes { angle_between }
 
 fn without(take graph: Graph, edges: [EdgeId]) -> Graph {
@@ -45,13 +44,14 @@ fn basis_of(graph: Graph, options: Options) -> List<Cycle> {
 
 fn residual_of(state: Solution, edge: Edge) -> F64? {
   if part_of(state, edge.from) != part_of(state, edge.to) { return none }
-  estimate = orientation_of(state, edge.from).times(edge.rotation)
-  angle_between(estimate, orientation_of(state, edge.to))
+  estimate = orientation_of(state.orientations, edge.from).times(edge.rotation)
+  angle_between(estimate, orientation_of(state.orientations, edge.to))
 }
 
 // Returns where the edge puts part b's frame in part a's, or none if it isn't between them.
 fn placement(state: Solution, edge: Edge, a: Int, b: Int) -> Rotation? {
-  (from, to) = (orientation_of(state, edge.from), orientation_of(state, edge.to))
+  (from, to) =
+    (orientation_of(state.orientations, edge.from), orientation_of(state.orientations, edge.to))
   parts = (part_of(state, edge.from), part_of(state, edge.to))
   if parts == (a, b) { return from.times(edge.rotation).times(to.inverse()) }
   if parts == (b, a) {
@@ -115,7 +115,7 @@ fn join_in_round(graph: Graph, edit state: Solution, threshold: F64) -> List<Edg
     if a == b { continue }
     frame = mean_placement(graph, state, join.supporters, winner, a, b)
     for camera in copy state.parts[b].cameras {
-      state.orientations[camera] = frame.times(orientation_of(state, camera))
+      state.orientations[camera] = frame.times(orientation_of(state.orientations, camera))
       state.parts[a].cameras.push(camera)
     }
 

@@ -4,6 +4,7 @@ import random
 import rotationgraph { CameraId, EdgeId, Graph, Rotation, Solution }
 import vectors { vec3 }
 import extra/space { Quat }
+import ./lookups { edge_of, orientation_of }
 
 pub const identity: Rotation = Quat.identity()
 
@@ -119,9 +120,9 @@ fn random_turn(edit rng: random.Rng, angle: F64) -> Rotation {
 pub fn weighted_squared_error(graph: Graph, orientations: Map<CameraId, Rotation>) -> F64 {
   var total = 0.0
   for id in graph.edges() {
-    edge = graph.edge(id) else panic("a listed edge is present")
-    from = orientations.get(edge.from) else panic("every camera is oriented")
-    to = orientations.get(edge.to) else panic("every camera is oriented")
+    edge = edge_of(graph, id)
+    from = orientation_of(orientations, edge.from)
+    to = orientation_of(orientations, edge.to)
     total += edge.weight * angle_between(from.times(edge.rotation), to).powi(2)
   }
 

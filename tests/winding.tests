@@ -3,6 +3,7 @@
 // most of those are far from the truth.
 
 import rotationgraph { Options, Solution }
+import ./lookups { orientation_of }
 import ./scenes { Scene, angle_between, weighted_squared_error }
 
 // The first 160 cameras are a robot's, which goes out and comes back. Its route drifts, and lighter
@@ -19,7 +20,7 @@ fn measure_round_trip(edit scene: Scene, scale: F64 = 1.0) {
 fn degrees_out(scene: Scene, solution: Solution, first: Size, count: Size) -> F64 {
   var worst = 0.0
   for number in first..first + count {
-    found = solution.orientations.get(scene.cameras[number]) else panic("every camera is oriented")
+    found = orientation_of(solution.orientations, scene.cameras[number])
     worst = max(worst, angle_between(found, scene.true_rotation(first, number)))
   }
 

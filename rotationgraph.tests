@@ -1,3 +1,5 @@
+import ./tests/lookups { edge_of }
+
 const identity: Rotation = Quat.identity()
 
 test "removing a camera removes its edges, and the other ids stay valid" {
@@ -39,6 +41,28 @@ test "an edge that makes no sense is refused" {
   expect graph.edges().is_empty()
 }
 
+test "an edge with several faults is refused for the first" {
+  var graph = Graph.new()
+  [a, b, c, d] = List.filled_by(4, _ => graph.add_camera()) else panic("there are four cameras")
+  graph.remove_camera(b)
+  graph.remove_camera(c)
+  zero: Rotation = Quat { parts: [0.0; 4] }
+
+  expect graph.add_edge(c, b, zero, weight: 0.0) fails EdgeError.unknown_camera(c)
+  expect graph.add_edge(a, b, zero, weight: 0.0) fails EdgeError.unknown_camera(b)
+  expect graph.add_edge(a, a, zero, weight: 0.0) fails :same_camera
+  expect graph.add_edge(a, d, zero, weight: 0.0) fails :invalid_rotation
+  expect graph.add_edge(a, d, identity, weight: 0.0) fails :invalid_weight
+}
+
+test "each of solve's errors says what's wrong" {
+  expect "{SolveError.invalid_threshold}" == "the threshold has to be an angle of zero or more"
+  expect "{SolveError.invalid_tolerance}" == "the tolerance has to be an angle above zero"
+  expect "{SolveError.invalid_drift}" == "the drift has to be an angle of zero or more"
+  expect "{SolveError.not_converged}"
+    == "the orientations didn't settle within the tolerance in max_rounds rounds"
+}
+
 test "a rotation is scaled to unit length" {
   var graph = Graph.new()
   id = graph.add_edge(graph.add_camera(), graph.add_camera(), Quat { parts: [0.0, 0.0, 0.0, 4.0] })
@@ -62,7 +86,7 @@ test "a quaternion of any length is stored as the same rotation at unit length, 
       continue
     }
 
-    stored = graph.edge(id) else panic("the edge was just added")
+    stored = edge_of(graph, id)
     for i, part in parts {
       expect (stored.rotation.parts[i] - F64(part) / length).abs() < 1e-15
     }

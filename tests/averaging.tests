@@ -119,6 +119,14 @@ test "orientations that haven't settled aren't returned" {
   expect scene.graph.solve(Options { max_rounds: 1, tolerance: 0.1 }) succeeds
 }
 
+test "nothing settles in no rounds, even with no edges" {
+  graph = Scene(each(0, 2), seed: 1).graph
+  options = Options { sift: each(false, true), max_rounds: 0 }
+  expect graph.solve(options) fails :not_converged
+  expect graph.solve(Options { ..options, max_rounds: 1 }) succeeds
+  expect graph.solve(Options { ..options, drift: -1.0 }) fails :invalid_drift
+}
+
 test "a tolerance has to be above zero" {
   expect Graph.new()
     .solve(Options { tolerance: each(0.0, -1.0, 0.0 / 0.0) }) fails :invalid_tolerance

@@ -15,6 +15,20 @@ test "a triangle that doesn't close loses all its edges, but an edge on no cycle
   expect solution.residuals.keys() == [tail]
 }
 
+test "outliers are listed in the order that the cycles reach them" {
+  var scene = Scene(3, seed: 1)
+  [a, b, c] = scene.cameras else panic("there are three cameras")
+  ab = scene.turn(0, 1, 30.0)
+  bc = scene.turn(1, 2, 30.0)
+  ac = scene.turn(0, 2, 100.0)
+
+  solution = scene.graph.solve()
+  expect solution.cycles is [cycle] and cycle.steps.map(step => step.from) == [b, c, a]
+  expect solution.outliers.keys() == [bc, ac, ab]
+  expect solution.outliers.all((_, positions) => positions == [0])
+  expect solution.residuals.is_empty()
+}
+
 test "a cycle fails only if it's over the threshold, and not at it" {
   var scene = Scene(2, seed: 1)
   scene.measure(0, 1)

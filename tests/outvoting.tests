@@ -1,7 +1,7 @@
 // What becomes of a camera or a group that's outvoted.
 
 import rotationgraph { EdgeId, Options }
-import ./scenes { Scene, is_degrees }
+import ./scenes { Scene, about_z, is_degrees }
 
 const sifting = Options { sift: true }
 
@@ -43,13 +43,13 @@ test "a survey's wrong edges are still outvoted when all its edges come twice" {
     == Set.of([originals[2], originals[6], copies[2], copies[6]])
 }
 
-// Returns the angles in the order with this number. The first is the one that they're given in.
-fn in_order(take angles: List<F64>, order: Int) -> List<F64> {
+// Returns the items in the order with this number. The first is the one that they're given in.
+fn in_order<T>(take items: List<T>, order: Int) -> List<T> {
   var rest = order
-  List.filled_by(angles.size, _ => {
-    position = rest % angles.size
-    rest /= angles.size
-    angles.remove(position)
+  List.filled_by(items.size, _ => {
+    position = rest % items.size
+    rest /= items.size
+    items.remove(position)
   })
 }
 
@@ -75,13 +75,44 @@ test "two edges tie with two, in any order" {
   }
 }
 
+test "two trusted pairs stay apart if the edges between them tie, in any order" {
+  edges: List<(Size, Size, F64, Bool)> = [
+    (0, 1, 0.0, true),
+    (2, 3, 0.0, true),
+    (1, 2, 60.0, false),
+    (1, 2, 60.0, false),
+    (0, 2, 0.0, false),
+    (1, 3, 0.0, false),
+  ]
+
+  for order in 0..720 {
+    var scene = Scene(4, seed: 1), untrusted = Set<EdgeId>()
+    for (from, to, degrees, is_trusted) in in_order(edges, order) {
+      edge = scene.turn(from, to, degrees, is_trusted)
+      if not is_trusted { untrusted.add(edge) }
+    }
+
+    solution = scene.graph.solve(sifting)
+    expect Set.of(solution.outliers.keys()) == untrusted
+    expect not untrusted.any(edge => solution.residuals.has(edge))
+    expect solution.parts is [first, second]
+      and first.cameras == scene.cameras[..2]
+      and second.cameras == scene.cameras[2..]
+    expect solution.isolated_cameras().is_empty()
+  }
+}
+
 test "a camera goes with its three good edges, and not with two wrong ones that came first" {
+  weight = each(1.0, 1000.0)
   var scene = Scene(6, seed: 1)
   for (from, to) in [(0, 1), (0, 2), (1, 2), (1, 3), (2, 3), (2, 4), (3, 4), (4, 5)] {
     scene.turn(from, to, 0.0)
   }
 
-  wrong = [scene.turn(3, 5, 60.0), scene.turn(1, 5, 60.0)]
+  wrong = [3, 1].map(from => {
+    scene.graph.add_edge(scene.cameras[from], scene.cameras[5], about_z(60.0.to_radians()), weight)
+  })
+
   scene.turn(0, 5, 0.0)
   scene.turn(2, 5, 0.0)
 

@@ -75,3 +75,21 @@ test "a later cycle of trusted edges flags nothing, and isn't reported" {
   solution = scene.graph.solve(sifting)
   expect solution.outliers.keys() == [wrong] and solution.later_cycles.is_empty()
 }
+
+test "later cycles are listed a part at a time, in the order of the parts' first cameras" {
+  var scene = Scene(4, seed: 1)
+  scene.turn(2, 3, 0.0, is_trusted: true)
+  scene.turn(2, 3, 4.0)
+  far_cd = scene.turn(2, 3, 8.0)
+  scene.turn(0, 1, 0.0, is_trusted: true)
+  scene.turn(0, 1, 4.0)
+  far_ab = scene.turn(0, 1, 8.5)
+
+  solution = scene.graph.solve(sifting)
+  expect solution.parts.size == 2 and scene.faces(solution, [0.0, 2.0, 0.0, 2.0])
+  expect solution.cycles.size == 4
+  expect solution.later_cycles is [first, second]
+    and is_degrees(first.error, 8.5)
+    and is_degrees(second.error, 8.0)
+  expect solution.outliers.keys() == [far_ab, far_cd] and solution.outliers.values() == [[4], [5]]
+}

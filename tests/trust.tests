@@ -1,4 +1,4 @@
-import rotationgraph { EdgeId, Options }
+import rotationgraph { EdgeId, Options, Step }
 import ./scenes { Pairs, Scene, is_degrees, without_loops }
 
 test "an edge is only trusted if it was added so" {
@@ -64,4 +64,23 @@ test "errors that creep are flagged against a trusted edge, in any order" {
 
   solution = scene.graph.solve(Options { sift: true })
   expect Set.of(solution.outliers.keys()) == wrong and scene.faces(solution, [0.0, 2.0])
+}
+
+test "a contradicted edge that fits the answer is cleared, and a drift can spare it altogether" {
+  var scene = Scene(2, seed: 1)
+  [a, b] = scene.cameras else panic("there are two cameras")
+  trusted = scene.turn(0, 1, 0.0, is_trusted: true)
+  scene.turns(0, 1, [4.0; 4])
+  far = scene.turn(0, 1, 7.0)
+
+  solution = scene.graph.solve(Options { sift: true })
+  expect scene.faces(solution, [0.0, 23.0 / 6.0])
+  expect solution.outliers.is_empty() and solution.cleared == [far]
+  expect solution.later_cycles is [cycle]
+    and cycle.steps == [Step { edge: far, from: a, to: b }, Step { edge: trusted, from: b, to: a }]
+    and is_degrees(cycle.error, 7.0)
+
+  spared = scene.graph.solve(Options { sift: true, drift: 5.0.to_radians() })
+  expect scene.faces(spared, [0.0, 23.0 / 6.0])
+  expect spared.outliers.is_empty() and spared.cleared.is_empty() and spared.later_cycles.is_empty()
 }

@@ -1,127 +1,46 @@
 // Sifts graphs of realistic sizes and shapes, and compares the answers with the truth.
 
-import random
-import rotationgraph { CameraId, EdgeId, Graph, Options, Rotation, Solution }
+import rotationgraph { CameraId, Graph, Options }
 import vectors { vec3 }
-import extra/space { Quat }
-import ../tests/lookups { edge_of, orientation_of }
+import ../tests/lookups { edge_of }
+import ../tests/runs { exit_code, score }
+import ../tests/scenes { Scene }
+import ../tests/shapes { Pair, chain_pairs, nearest_pairs, random_pairs }
 
-// `noise` is the root mean square of a good edge's error.
-type Survey {
-  graph: Graph,
-  cameras: List<CameraId>,
-  truth: List<Rotation>,
-  noise: F64,
-  wrong: List<EdgeId> = [],
-  rng: random.Rng,
-}
+const sifting = Options { sift: true }
+const drifting = Options { sift: true, drift: 0.6.to_radians() }
 
-fn Survey.new(camera_count: Size, noise_degrees: F64, seed: Int) -> Survey {
-  var graph = Graph.new(), rng = random.new(seed)
-  cameras = List.filled_by(camera_count, _ => graph.add_camera())
-  truth = List.filled_by(camera_count, _ => random_turn(edit rng, 0.0, 180.0))
-  Survey { graph, cameras, truth, noise: noise_degrees.to_radians(), rng }
-}
-
-fn random_turn(edit rng: random.Rng, least_degrees: F64, most_degrees: F64) -> Rotation {
-  axis = vec3(rng.normal(), rng.normal(), rng.normal())
-  degrees = least_degrees + (most_degrees - least_degrees) * rng.float()
-  Quat.from_axis_angle(axis, degrees.to_radians()) else panic("a random axis isn't zero")
-}
-
-fn Survey.measure(edit self, from: Size, to: Size, wrong_share: F64, is_trusted: Bool = false) {
-  is_wrong = @rng.chance(wrong_share)
-  error = if is_wrong {
-    random_turn(edit @rng, 20.0, 180.0)
-  } else {
-    Quat.from_rotation_vector(
-      vec3(@rng.normal(), @rng.normal(), @rng.normal()) * (@noise / 3.0.sqrt())
-    )
-  }
-
-  rotation = @truth[from].inverse().times(@truth[to]).times(error)
-  edge = @graph.add_edge(@cameras[from], @cameras[to], rotation, is_trusted: is_trusted)
-  if is_wrong { @wrong.push(edge) }
-}
-
-// `degrees_out` is how far from the truth the worst camera of the largest part is.
-type Outcome {
-  part_count: Size,
-  largest_part: Size,
-  missed: Int,
-  good_flagged: Int,
-  degrees_out: F64,
-  elapsed: Duration,
-}
-
-fn Survey.sift(self, name: Str, drift_degrees: F64 = 0.0) -> Outcome {
-  start = Clock.monotonic()
-  solution = @graph.solve(Options { sift: true, drift: drift_degrees.to_radians() })
-  elapsed = Clock.monotonic() - start
-
-  largest = solution.parts.max_by(part => part.cameras.size) else panic("there are cameras")
-  truth = Map.of_pairs(List.filled_by(@cameras.size, i => (@cameras[i], @truth[i])))
-  frame = truth.get(largest.fixed) else panic("every camera has a true orientation")
-  var worst = 0.0
-  for camera in largest.cameras {
-    found = orientation_of(solution.orientations, camera)
-    expected = truth.get(camera) else panic("every camera has a true orientation")
-    worst = max(worst, expected.inverse().times(frame).times(found).to_rotation_vector().length())
-  }
-
-  missed = @wrong.count(edge => not solution.outliers.has(edge))
-  good_flagged = solution.outliers.size - (@wrong.size - missed)
-  Console.print(
-    "{name}: {elapsed}, {solution.parts.size} parts, {missed} of {@wrong.size} wrong edges missed, {good_flagged} good ones flagged, out by at most {worst.to_degrees().to_fixed(2)} degrees"
-  )
-  Outcome {
-    part_count: solution.parts.size,
-    largest_part: largest.cameras.size,
-    missed,
-    good_flagged,
-    degrees_out: worst.to_degrees(),
-    elapsed,
-  }
-}
-
-// Scatters 500 photos over a square, and joins each to its 20 nearest. Returns how far east each
+// Scatters the photos over a square, and joins each to its 20 nearest. Returns how far east each
 // is.
-fn Survey.measure_photos(edit self) -> List<F64> {
-  places = List.filled_by(500, _ => vec3(@rng.float(), @rng.float(), 0.0))
-  numbers = List<Size>.filled_by(500, number => number)
-  var pairs = Set<(Size, Size)>()
-  for from, place in places {
-    nearest = numbers.sorted_by(to => (places[to] - place).length())
-    for to in nearest[1..=20] { pairs.add((min(from, to), max(from, to))) }
-  }
-
-  for (from, to) in pairs { @measure(from, to, wrong_share: 0.3) }
+fn survey_photos(edit scene: Scene) -> List<F64> {
+  places = scene.cameras.map(_ => vec3(scene.rng.float(), scene.rng.float(), 0.0))
+  scene.survey(nearest_pairs(places, degree: 20), noise_degrees: 1.0, wrong_share: 0.3)
   places.map(place => place.x)
 }
 
-fn Survey.is_right_about_photos(self, name: Str) -> Bool {
-  outcome = @sift(name)
-  outcome.part_count == 1
-    and outcome.missed == 0
-    and outcome.good_flagged * 100 < @graph.edges().size - @wrong.size
-    and outcome.degrees_out < 2.0
+fn is_right_about_photos(name: Str, scene: Scene) -> Bool {
+  found = score(name, scene, sifting)
+  found.solution.parts.size == 1
+    and found.missed == 0
+    and found.good_flagged * 100 < scene.graph.edges().size - scene.wrong.size
+    and found.degrees_out < 2.0
 }
 
 fn sifts_photos(seed: Int) -> Bool {
-  var survey = Survey(500, noise_degrees: 1.0, seed)
-  _ = survey.measure_photos()
-  survey.is_right_about_photos("photos")
+  var scene = Scene(500, seed)
+  _ = survey_photos(edit scene)
+  is_right_about_photos("photos", scene)
 }
 
 // One survey has the 300 photos furthest west, and another the 300 furthest east. So the middle 100
 // come twice, and so do the matches among them.
 fn sifts_merged_photos(seed: Int) -> Bool {
-  var source = Survey(500, noise_degrees: 1.0, seed)
-  eastings = source.measure_photos()
+  var source = Scene(500, seed)
+  eastings = survey_photos(edit source)
   west_to_east = List<Size>.filled_by(500, number => number).sorted_by(number => eastings[number])
   wrong = Set.of(source.wrong)
 
-  var merged = Survey { ..source, graph: Graph.new(), cameras: [], truth: [], wrong: [] }
+  var merged = Scene { ..source, graph: Graph.new(), cameras: [], truth: [], wrong: [] }
   var originals = Map<Size, CameraId>()
   for photos in [west_to_east[..300], west_to_east[200..]] {
     var cameras = Map<CameraId, CameraId>()
@@ -146,51 +65,56 @@ fn sifts_merged_photos(seed: Int) -> Bool {
     }
   }
 
-  merged.is_right_about_photos("merged photos")
+  is_right_about_photos("merged photos", merged)
 }
 
-// A robot with trusted odometry goes four times around a loop of 500 poses.
+// A robot goes four times around a loop of 500 poses, and matches every 20th with the lap before.
+fn robot_run(seed: Int, wrong_share: F64, trusts_odometry: Bool) -> Scene {
+  var scene = Scene(2000, seed)
+  scene.survey(chain_pairs(2000), noise_degrees: 0.3, is_trusted: trusts_odometry)
+  closures = List<Pair>.filled_by(75, i => (500 + 20 * i, 20 * i))
+  scene.survey(closures, noise_degrees: 0.3, wrong_share)
+  scene
+}
+
 fn sifts_robot(seed: Int) -> Bool {
-  var survey = Survey(2000, noise_degrees: 0.3, seed)
-  for pose in 1..2000 {
-    survey.measure(pose - 1, pose, wrong_share: 0.0, is_trusted: true)
-  }
-
-  for pose in 500..2000 by 20 { survey.measure(pose, pose - 500, wrong_share: 0.2) }
-  outcome = survey.sift("robot", drift_degrees: 0.6)
-  outcome.part_count == 1 and outcome.missed == 0 and outcome.good_flagged == 0
+  scene = robot_run(seed, wrong_share: 0.2, trusts_odometry: true)
+  found = score("robot", scene, drifting)
+  scene.wrong.size >= 10
+    and found.solution.parts.size == 1
+    and found.missed == 0
+    and found.good_flagged == 0
 }
 
-// With no trust and no drift, honest noise would break this run into hundreds of parts.
+// With no trust and no drift, honest noise breaks this run into hundreds of parts.
 fn keeps_clean_run(seed: Int) -> Bool {
-  var survey = Survey(2000, noise_degrees: 0.3, seed)
-  for pose in 1..2000 { survey.measure(pose - 1, pose, wrong_share: 0.0) }
-  for pose in 500..2000 by 20 { survey.measure(pose, pose - 500, wrong_share: 0.0) }
-  outcome = survey.sift("clean run", drift_degrees: 0.6)
-  outcome.part_count == 1 and outcome.good_flagged == 0
+  scene = robot_run(seed, wrong_share: 0.0, trusts_odometry: false)
+  found = score("clean run", scene, drifting)
+  found.solution.parts.size == 1
+    and found.good_flagged == 0
+    and score("clean run with no drift", scene, sifting).solution.parts.size >= 200
 }
 
 // A plain solve flags 99% of these edges.
 fn sifts_collection(seed: Int) -> Bool {
-  var survey = Survey(10_000, noise_degrees: 0.5, seed)
-  for _ in 0..100_000 {
-    from = survey.rng.below(10_000)
-    survey.measure(from, (from + 1 + survey.rng.below(9999)) % 10_000, wrong_share: 0.3)
-  }
-
-  outcome = survey.sift("collection")
-  outcome.missed == 0 and outcome.largest_part >= 9900 and outcome.elapsed < 10s
+  var scene = Scene(10_000, seed)
+  pairs = random_pairs(10_000, 100_000, edit scene.rng)
+  scene.survey(pairs, noise_degrees: 0.5, wrong_share: 0.3)
+  found = score("collection", scene, sifting)
+  found.missed == 0
+    and found.largest_part >= 9900
+    and found.elapsed < 10s
+    and found.solution.outliers.size + found.solution.cleared.size >= 98_000
 }
 
 fn main() -> u8 {
   merged_count = List.filled_by(20, seed => sifts_merged_photos(seed)).count(is_right => is_right)
   Console.print("merged photos: {merged_count} of 20 right")
-  results = [
+  exit_code([
     sifts_photos(seed: 1),
     merged_count >= 19,
     sifts_robot(seed: 1),
     keeps_clean_run(seed: 1),
     sifts_collection(seed: 1),
-  ]
-  if results.all(is_right => is_right) { 0 } else { 1 }
+  ])
 }

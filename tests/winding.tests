@@ -2,9 +2,8 @@
 // turn into a cycle. They have many places where each camera is at its neighbours' average, and
 // most of those are far from the truth.
 
-import rotationgraph { Options, Solution }
-import ./lookups { orientation_of }
-import ./scenes { Scene, angle_between, weighted_squared_error }
+import rotationgraph { Options }
+import ./scenes { Scene, weighted_squared_error }
 
 // The first 160 cameras are a robot's, which goes out and comes back. Its route drifts, and lighter
 // edges join the two legs.
@@ -16,23 +15,12 @@ fn measure_round_trip(edit scene: Scene, scale: F64 = 1.0) {
   }
 }
 
-// Returns how far from the truth the worst of these cameras is, if the first of them is fixed.
-fn degrees_out(scene: Scene, solution: Solution, first: Size, count: Size) -> F64 {
-  var worst = 0.0
-  for number in first..first + count {
-    found = orientation_of(solution.orientations, scene.cameras[number])
-    worst = max(worst, angle_between(found, scene.true_rotation(first, number)))
-  }
-
-  worst.to_degrees()
-}
-
 test "a robot that drifts as it goes out and back is put right by lighter edges across its route" {
   var scene = Scene(160, seed: 1)
   measure_round_trip(edit scene, scale: each(1.0, 5e307, 5e-324))
   solution = scene.graph.solve()
   expect solution.outliers.is_empty()
-  expect degrees_out(scene, solution, first: 0, count: 160) < 5.0
+  expect scene.degrees_out(solution, scene.cameras[..160]) < 5.0
 }
 
 test "two robots that set out side by side and drift apart are put right, with equal weights" {
@@ -43,14 +31,14 @@ test "two robots that set out side by side and drift apart are put right, with e
   }
 
   for camera in 1..=80 { scene.measure(camera, camera + 80, error: 0.001) }
-  expect degrees_out(scene, scene.graph.solve(), first: 0, count: 161) < 5.0
+  expect scene.degrees_out(scene.graph.solve(), scene.cameras) < 5.0
 }
 
 test "a very heavy cycle doesn't keep a drifting route from being put right" {
   var scene = Scene(160, seed: each(1..9))
   measure_round_trip(edit scene)
   for _ in 0..3 { scene.measure(100, 101, error: 0.01, weight: 1e40) }
-  expect degrees_out(scene, scene.graph.solve(), first: 0, count: 160) < 5.0
+  expect scene.degrees_out(scene.graph.solve(), scene.cameras[..160]) < 5.0
 }
 
 test "wrong edges that are very light don't wind up a ring, even beside a part that drifts" {
@@ -61,8 +49,8 @@ test "wrong edges that are very light don't wind up a ring, even beside a part t
   scene.measure_route([160, 180], drift: 240.0.to_radians(), weight: 1e-6)
 
   solution = scene.graph.solve(Options { threshold: F64.infinity() })
-  expect degrees_out(scene, solution, first: 0, count: 160) < 5.0
-  expect degrees_out(scene, solution, first: 160, count: 30) < 0.01
+  expect scene.degrees_out(solution, scene.cameras[..160]) < 5.0
+  expect scene.degrees_out(solution, scene.cameras[160..]) < 0.01
 }
 
 const width = 12

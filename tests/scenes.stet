@@ -1,10 +1,11 @@
-// Helpers that build graphs whose true orientations are known.
+// Builds graphs whose true orientations are known, for the tests and for the large runs.
 
 import random
 import rotationgraph { CameraId, EdgeId, Graph, Rotation, Solution }
 import vectors { vec3 }
 import extra/space { Quat }
 import ./lookups { edge_of, orientation_of }
+import ./shapes { Pair, grid_pairs, video_pairs }
 
 pub const identity: Rotation = Quat.identity()
 
@@ -19,7 +20,14 @@ pub fn is_degrees(angle: F64?, degrees: F64) -> Bool {
   angle is some(radians) and (radians.to_degrees() - degrees).abs() < 1e-6
 }
 
-pub data Scene { graph: Graph, cameras: List<CameraId>, truth: List<Rotation>, rng: random.Rng }
+pub data Scene {
+  graph: Graph,
+  cameras: List<CameraId>,
+  truth: List<Rotation>,
+  rng: random.Rng,
+  // The edges that a large run made wrong on purpose.
+  wrong: List<EdgeId> = [],
+}
 
 // Returns cameras that point every way, and no edges.
 pub fn Scene.new(camera_count: Size, seed: Int) -> Scene {
@@ -27,6 +35,19 @@ pub fn Scene.new(camera_count: Size, seed: Int) -> Scene {
   cameras = List.filled_by(camera_count, _ => graph.add_camera())
   truth = List.filled_by(camera_count, _ => random_turn(edit rng, 3.14 * rng.float()))
   Scene { graph, cameras, truth, rng }
+}
+
+// Adds an edge that gives the true rotation followed by `error`.
+pub fn Scene.add_edge(
+  edit self,
+  from: Size,
+  to: Size,
+  error: Rotation,
+  weight: F64 = 1.0,
+  is_trusted: Bool = false,
+) -> ignorable EdgeId {
+  rotation = @true_rotation(from, to).times(error)
+  @graph.add_edge(@cameras[from], @cameras[to], rotation, weight, is_trusted)
 }
 
 // Adds an edge that's wrong by the angle `error`, about a random axis.
@@ -38,8 +59,26 @@ pub fn Scene.measure(
   weight: F64 = 1.0,
   is_trusted: Bool = false,
 ) -> ignorable EdgeId {
-  rotation = @true_rotation(from, to).times(random_turn(edit @rng, error))
-  @graph.add_edge(@cameras[from], @cameras[to], rotation, weight, is_trusted)
+  @add_edge(from, to, random_turn(edit @rng, error), weight, is_trusted)
+}
+
+// Adds an edge for each pair. A share of them are wrong by 20 to 180 degrees, and the errors of the
+// rest have a root mean square of `noise_degrees`.
+pub fn Scene.survey(
+  edit self,
+  pairs: [Pair],
+  noise_degrees: F64,
+  wrong_share: F64 = 0.0,
+  is_trusted: Bool = false,
+) {
+  for (from, to) in pairs {
+    if wrong_share > 0.0 and @rng.chance(wrong_share) {
+      error = (20.0 + 160.0 * @rng.float()).to_radians()
+      @wrong.push(@measure(from, to, error, is_trusted: is_trusted))
+    } else {
+      @add_edge(from, to, noise(edit @rng, noise_degrees), is_trusted: is_trusted)
+    }
+  }
 }
 
 // Adds an edge that turns about the z axis, whatever the truth is.
@@ -83,6 +122,19 @@ pub fn Scene.faces(self, solution: Solution, degrees: [F64]) -> Bool {
   true
 }
 
+// Returns how far from the truth the worst of these cameras is, if the first of them is fixed.
+pub fn Scene.degrees_out(self, solution: Solution, cameras: [CameraId]) -> F64 {
+  truth = Map.of_pairs(List.filled_by(@cameras.size, i => (@cameras[i], @truth[i])))
+  frame = orientation_of(truth, cameras[0])
+  var worst = 0.0
+  for camera in cameras {
+    found = frame.times(orientation_of(solution.orientations, camera))
+    worst = max(worst, angle_between(found, orientation_of(truth, camera)))
+  }
+
+  worst.to_degrees()
+}
+
 // Joins a video's last five frames to its first five, by edges that all claim that its end is
 // turned by the same angle from where it is.
 pub fn Scene.close_falsely(edit self, degrees: F64) -> List<EdgeId> {
@@ -97,24 +149,23 @@ pub fn Scene.true_rotation(self, from: Size, to: Size) -> Rotation {
   @truth[from].inverse().times(@truth[to])
 }
 
-// Joins each camera to the next `reach` cameras, as the frames of a video are.
 pub fn Scene.measure_strip(edit self, reach: Size, error: F64) {
-  for from in 0..@cameras.size {
-    for to in from + 1..min(from + reach + 1, @cameras.size) { @measure(from, to, error) }
-  }
+  for (from, to) in video_pairs(@cameras.size, reach) { @measure(from, to, error) }
 }
 
-// Lays the cameras out in rows, and joins each to the ones beside it.
 pub fn Scene.measure_grid(edit self, width: Size, error: F64) {
-  for camera in 0..@cameras.size {
-    if camera % width > 0 { @measure(camera - 1, camera, error) }
-    if camera >= width { @measure(camera, camera - width, error) }
-  }
+  for (from, to) in grid_pairs(@cameras.size, width) { @measure(from, to, error) }
 }
 
-fn random_turn(edit rng: random.Rng, angle: F64) -> Rotation {
+pub fn random_turn(edit rng: random.Rng, angle: F64) -> Rotation {
   axis = vec3(rng.normal(), rng.normal(), rng.normal())
   Quat.from_axis_angle(axis, angle) else panic("a random axis isn't zero")
+}
+
+// Returns a random rotation whose angle has a root mean square of `degrees`.
+pub fn noise(edit rng: random.Rng, degrees: F64) -> Rotation {
+  normal = vec3(rng.normal(), rng.normal(), rng.normal())
+  Quat.from_rotation_vector(normal * (degrees.to_radians() / 3.0.sqrt()))
 }
 
 pub fn weighted_squared_error(graph: Graph, orientations: Map<CameraId, Rotation>) -> F64 {

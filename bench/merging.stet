@@ -1,11 +1,13 @@
 // Times merges in large graphs. test/merging.sh builds and runs it.
 
 import rotationgraph { CameraId, Graph, Rotation }
+import ../tests/runs { exit_code }
+import ../tests/shapes { chain_pairs }
 
 fn add_chain(edit graph: Graph, count: Size) -> List<CameraId> {
   cameras = List.filled_by(count, _ => graph.add_camera())
-  for i in 1..count {
-    graph.add_edge(cameras[i - 1], cameras[i], Rotation.identity())
+  for (from, to) in chain_pairs(count) {
+    graph.add_edge(cameras[from], cameras[to], Rotation.identity())
   }
 
   cameras
@@ -52,7 +54,4 @@ fn merges_hubs() -> Bool {
   graph.edges().size == 200_000 and elapsed < 2s
 }
 
-fn main() -> u8 {
-  results = [merges_chains(), merges_hubs()]
-  if results.all(is_right => is_right) { 0 } else { 1 }
-}
+fn main() -> u8 { exit_code([merges_chains(), merges_hubs()]) }

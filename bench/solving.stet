@@ -1,78 +1,29 @@
 // Times solves of large graphs. test/solving.sh builds and runs it.
 
 import random
-import rotationgraph { CameraId, Graph, Options, Rotation, Solution }
-import vectors { vec3 }
+import rotationgraph { Options }
+import ../tests/runs { exit_code, timed }
+import ../tests/scenes { Scene, noise }
+import ../tests/shapes { chain_pairs, loop_pairs, photo_pairs, video_pairs }
 
 const sifting = Options { sift: true }
 
-// Cameras that all face the same way, and noisy edges between them.
-type Survey { graph: Graph = Graph.new(), rng: random.Rng }
-
-fn Survey.new(seed: Int) -> Survey { Survey { rng: random.new(seed) } }
-
-fn Survey.add_cameras(edit self, count: Size) -> List<CameraId> {
-  List.filled_by(count, _ => @graph.add_camera())
-}
-
-// `noise` is the root mean square of the edge's error, in degrees.
-fn Survey.measure(edit self, from: CameraId, to: CameraId, noise: F64) {
-  error = vec3(@rng.normal(), @rng.normal(), @rng.normal()) * (noise.to_radians() / 3.0.sqrt())
-  @graph.add_edge(from, to, Rotation.from_rotation_vector(error))
-}
-
-// Joins each frame of a loop to the next five.
-fn Survey.add_loop(edit self, count: Size, noise: F64) {
-  frames = @add_cameras(count)
-  for a in 0..count {
-    for b in a + 1..=a + 5 { @measure(frames[a], frames[b % count], noise) }
-  }
-}
-
-fn Survey.add_chain(edit self, count: Size, noise: F64) {
-  cameras = @add_cameras(count)
-  for i in 1..count { @measure(cameras[i - 1], cameras[i], noise) }
-}
-
-// Joins each frame to the next `reach`, and returns the frames.
-fn Survey.add_video(edit self, count: Size, reach: Size, noise: F64) -> List<CameraId> {
-  frames = @add_cameras(count)
-  for a in 0..count {
-    for b in a + 1..min(a + reach + 1, count) { @measure(frames[a], frames[b], noise) }
-  }
-
-  frames
-}
-
 // Matches each photo with ten at random. 30% of the matches are wrong, and each comes twice.
-fn Survey.add_repeated_photos(edit self, count: Size) {
-  photos = @add_cameras(count)
-  for number in 0..10 * count {
-    (from, to) = (number / 10, (number / 10 + 1 + @rng.below(count - 1)) % count)
-    error = vec3(@rng.normal(), @rng.normal(), @rng.normal())
-      * if @rng.chance(0.3) { 1.5 } else { 0.005 }
-    for _ in 0..2 {
-      @graph.add_edge(photos[from], photos[to], Rotation.from_rotation_vector(error))
-    }
+fn add_repeated_photos(edit scene: Scene, count: Size) {
+  first = scene.add_aligned_cameras(count)
+  for (from, to) in photo_pairs(count, 10, edit scene.rng) {
+    degrees = if scene.rng.chance(0.3) { 150.0 } else { 0.5 }
+    error = noise(edit scene.rng, degrees)
+    for _ in 0..2 { scene.add_edge(first + from, first + to, error) }
   }
-}
-
-fn about_z(degrees: F64) -> Rotation {
-  Rotation.from_rotation_vector(vec3(0.0, 0.0, degrees.to_radians()))
-}
-
-fn timed(graph: Graph, options: Options) -> (Solution, Duration) {
-  start = Clock.monotonic()
-  solution = graph.solve(options)
-  (solution, Clock.monotonic() - start)
 }
 
 fn solves_loop_beside_chain() -> Bool {
-  var ring = Survey(seed: 1), chain = Survey(seed: 2)
-  ring.add_loop(10_000, noise: 0.05)
-  chain.add_chain(100_000, noise: 0.05)
-  var both = Survey { graph: ring.graph, rng: random.new(2) }
-  both.add_chain(100_000, noise: 0.05)
+  var ring = Scene(0, seed: 1), chain = Scene(0, seed: 2)
+  ring.add_part(10_000, loop_pairs(10_000, reach: 5), noise_degrees: 0.05)
+  chain.add_part(100_000, chain_pairs(100_000), noise_degrees: 0.05)
+  var both = Scene { ..ring, rng: random.new(2) }
+  both.add_part(100_000, chain_pairs(100_000), noise_degrees: 0.05)
 
   apart = timed(ring.graph, Options {}).1 + timed(chain.graph, Options {}).1
   (solution, together) = timed(both.graph, Options {})
@@ -82,11 +33,11 @@ fn solves_loop_beside_chain() -> Bool {
 
 // The clean loop is slow to average, and the photos need many passes.
 fn sifts_loop_beside_photos() -> Bool {
-  var ring = Survey(seed: 1), photos = Survey(seed: 2)
-  ring.add_loop(5000, noise: 0.01)
-  photos.add_repeated_photos(1000)
-  var both = Survey { graph: ring.graph, rng: random.new(2) }
-  both.add_repeated_photos(1000)
+  var ring = Scene(0, seed: 1), photos = Scene(0, seed: 2)
+  ring.add_part(5000, loop_pairs(5000, reach: 5), noise_degrees: 0.01)
+  add_repeated_photos(edit photos, 1000)
+  var both = Scene { ..ring, rng: random.new(2) }
+  add_repeated_photos(edit both, 1000)
 
   apart = timed(ring.graph, sifting).1 + timed(photos.graph, sifting).1
   (solution, together) = timed(both.graph, sifting)
@@ -95,19 +46,12 @@ fn sifts_loop_beside_photos() -> Bool {
 }
 
 fn sifts_false_closure() -> Bool {
-  var survey = Survey(seed: 1)
-  frames = survey.add_cameras(5000)
-  for a in 0..5000 {
-    for b in a + 1..min(a + 6, 5000) {
-      survey.graph.add_edge(frames[a], frames[b], about_z(0.01 * F64((a + b) % 3 - 1)))
-    }
-  }
+  var scene = Scene(0, seed: 1)
+  scene.add_aligned_cameras(5000)
+  for (a, b) in video_pairs(5000, reach: 5) { scene.turn(a, b, 0.01 * F64((a + b) % 3 - 1)) }
+  for i in 0..20 { scene.turn(i, 4980 + i, 60.0) }
 
-  for i in 0..20 {
-    survey.graph.add_edge(frames[i], frames[4980 + i], about_z(60.0))
-  }
-
-  (solution, elapsed) = timed(survey.graph, sifting)
+  (solution, elapsed) = timed(scene.graph, sifting)
   Console.print(
     "a false closure: {elapsed}, {solution.parts.size} parts, {solution.outliers.size} flagged"
   )
@@ -117,35 +61,33 @@ fn sifts_false_closure() -> Bool {
 }
 
 fn sifts_true_closure(seed: Int) -> Bool {
-  var survey = Survey(seed)
-  frames = survey.add_video(2500, reach: 5, noise: 1.0)
-  for i in 0..20 { survey.measure(frames[i], frames[2480 + i], noise: 1.0) }
-  (solution, elapsed) = timed(survey.graph, sifting)
+  var scene = Scene(0, seed)
+  scene.add_part(2500, video_pairs(2500, reach: 5), noise_degrees: 1.0)
+  for i in 0..20 { scene.survey([(i, 2480 + i)], noise_degrees: 1.0) }
+  (solution, elapsed) = timed(scene.graph, sifting)
   Console.print(
     "a true closure: {elapsed}, {solution.parts.size} parts, {solution.outliers.size} flagged"
   )
   elapsed < 3s
     and solution.parts.size == 1
-    and solution.outliers.size * 100 < survey.graph.edges().size
+    and solution.outliers.size * 100 < scene.graph.edges().size
 }
 
 // The time to average a video grows with the square of its length. So that of sifting does too, if
 // it's never more than a few times as much.
 fn sifts_any_video(seed: Int) -> Bool {
-  var survey = Survey(seed)
-  (count, reach) = (2000 + survey.rng.below(1000), 2 + survey.rng.below(5))
-  noise = 10.0.pow(-2.0 * survey.rng.float())
-  frames = survey.add_video(count, reach, noise)
-  for _ in 0..=survey.rng.below(3) {
-    (from, to) = (survey.rng.below(200), count - 200 + survey.rng.below(150))
-    degrees = if survey.rng.chance(0.3) { 0.0 } else { 180.0 * survey.rng.float() }
-    for i in 0..survey.rng.below(40) {
-      survey.graph.add_edge(frames[from + i], frames[to + i], about_z(degrees))
-    }
+  var scene = Scene(0, seed)
+  (count, reach) = (2000 + scene.rng.below(1000), 2 + scene.rng.below(5))
+  noise_degrees = 10.0.pow(-2.0 * scene.rng.float())
+  scene.add_part(count, video_pairs(count, reach), noise_degrees)
+  for _ in 0..=scene.rng.below(3) {
+    (from, to) = (scene.rng.below(200), count - 200 + scene.rng.below(150))
+    degrees = if scene.rng.chance(0.3) { 0.0 } else { 180.0 * scene.rng.float() }
+    for i in 0..scene.rng.below(40) { scene.turn(from + i, to + i, degrees) }
   }
 
-  averaging = timed(survey.graph, Options { threshold: F64.infinity() }).1
-  elapsed = timed(survey.graph, sifting).1
+  averaging = timed(scene.graph, Options { threshold: F64.infinity() }).1
+  elapsed = timed(scene.graph, sifting).1
   Console.print("video {seed}: {averaging} to average, and {elapsed} to sift")
   elapsed < averaging * 10 + 1s
 }
@@ -155,27 +97,27 @@ type Closure { from: Int, to: Int, length: Int, degrees: F64, width: Int }
 
 // Where closures overlap, the break between two stretches can slide along by a frame at a time.
 fn sifts_long_closures(seed: Int) -> Bool {
-  var survey = Survey(seed)
-  reach = 2 + survey.rng.below(5)
-  noise = 10.0.pow(-2.0 * survey.rng.float())
-  closures = List.filled_by(1 + survey.rng.below(4), _ => Closure {
-    from: (600.0 * survey.rng.float()).to_int_clamped(0, 600),
-    to: (800.0 + 600.0 * survey.rng.float()).to_int_clamped(800, 1400),
-    length: (580.0 * survey.rng.float()).to_int_clamped(0, 580),
-    degrees: if survey.rng.chance(0.4) { 0.0 } else { 180.0 * survey.rng.float() },
-    width: 1 + survey.rng.below(2),
+  var scene = Scene(0, seed)
+  reach = 2 + scene.rng.below(5)
+  noise_degrees = 10.0.pow(-2.0 * scene.rng.float())
+  closures = List.filled_by(1 + scene.rng.below(4), _ => Closure {
+    from: (600.0 * scene.rng.float()).to_int_clamped(0, 600),
+    to: (800.0 + 600.0 * scene.rng.float()).to_int_clamped(800, 1400),
+    length: (580.0 * scene.rng.float()).to_int_clamped(0, 580),
+    degrees: if scene.rng.chance(0.4) { 0.0 } else { 180.0 * scene.rng.float() },
+    width: 1 + scene.rng.below(2),
   })
 
-  frames = survey.add_video(2000, reach, noise)
+  scene.add_part(2000, video_pairs(2000, reach), noise_degrees)
   for closure in closures {
     for i in 0..closure.length {
-      for to in frames[closure.to + i..][..closure.width] {
-        survey.graph.add_edge(frames[closure.from + i], to, about_z(closure.degrees))
+      for across in 0..closure.width {
+        scene.turn(closure.from + i, closure.to + i + across, closure.degrees)
       }
     }
   }
 
-  elapsed = timed(survey.graph, sifting).1
+  elapsed = timed(scene.graph, sifting).1
   Console.print("long closures {seed}: {elapsed}")
   elapsed < 3s
 }
@@ -189,5 +131,5 @@ fn main() -> u8 {
   for seed in 1..=10 { results.push(sifts_true_closure(seed)) }
   for seed in 10..=15 { results.push(sifts_long_closures(seed)) }
   for seed in 1..=12 { results.push(sifts_any_video(seed)) }
-  if results.all(is_right => is_right) { 0 } else { 1 }
+  exit_code(results)
 }

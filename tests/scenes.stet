@@ -37,6 +37,20 @@ pub fn Scene.new(camera_count: Size, seed: Int) -> Scene {
   Scene { graph, cameras, truth, rng }
 }
 
+// Adds cameras that all face the same way, and returns the first one's number.
+pub fn Scene.add_aligned_cameras(edit self, count: Size) -> ignorable Size {
+  first = @cameras.size
+  for _ in 0..count { @cameras.push(@graph.add_camera()) }
+  @truth.grow_by(count, identity)
+  first
+}
+
+// Adds such cameras, and noisy edges between them. `pairs` numbers the new cameras from 0.
+pub fn Scene.add_part(edit self, count: Size, pairs: [Pair], noise_degrees: F64) {
+  first = @add_aligned_cameras(count)
+  @survey(pairs.map(((from, to)) => (first + from, first + to)), noise_degrees)
+}
+
 // Adds an edge that gives the true rotation followed by `error`.
 pub fn Scene.add_edge(
   edit self,

@@ -174,3 +174,11 @@ The proofs also take the libraries as they are. They say which of extra/space's 
 - After merges among nine cameras, the solution is exactly that of a graph that named the kept cameras from the start, with or without sifting.
 - 50,000 merges between two chains take under 2 seconds, and so does one merge of a camera with 200,000 edges.
 - Five graphs of 3,000 to 100,000 cameras settle, have all their wrong edges flagged, and come out about as near the truth as their noise allows.
+
+## Working on the package
+
+`stet test` runs the tests in rotationgraph.tests and tests/, and `stet test --scripts` adds the large runs.
+
+- tests/ has the quick tests, in a file for each subject. Its .stet files build and score the graphs for all three folders.
+- test/ has the scripts. Its .stet programs solve large graphs in a development build, and compare the answers with the truth.
+- bench/ has the programs whose time limits need an optimized build. test/timing.sh builds and runs each of them.

@@ -1,4 +1,4 @@
-// Times merges in large graphs. test/merging.sh builds and runs it.
+// Times merges in large graphs. test/timing.sh builds and runs it.
 
 import rotationgraph { CameraId, Graph, Rotation }
 import ../tests/runs { exit_code }

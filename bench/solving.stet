@@ -1,4 +1,4 @@
-// Times solves of large graphs. test/solving.sh builds and runs it.
+// Times solves of large graphs. test/timing.sh builds and runs it.
 
 import random
 import rotationgraph { Options }

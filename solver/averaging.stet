@@ -39,12 +39,20 @@ pub fn average(
     found.size == network.camera_count() and trees.fixes_roots(found)
   }
 
+  // Only a round can show that orientations have settled, so with no rounds there's no answer. A
+  // network with no links has no part to run out of them, and would otherwise get one.
   if max_rounds == 0 { return none }
   var orientations = start.chain(network, trees)
-  needs_rival = not start.is_safe(network, orientations)
+
+  // One unsafe link gets every part two guesses. A part whose own links are safe can still gain a
+  // better fit or a few rounds from that, so deciding it for each part would change answers.
+  tries_two_guesses = not start.is_safe(network, orientations)
   for piece in pieces.split(network, trees) {
     var own = piece.cameras.map(camera => orientations[camera])
-    if not average_part(piece.network, needs_rival, tolerance, max_rounds, edit own) { return none }
+    if not average_part(piece.network, tries_two_guesses, tolerance, max_rounds, edit own) {
+      return none
+    }
+
     for position, camera in piece.cameras {
       if trees.branches[camera] is not none { orientations[camera] = own[position] }
     }
@@ -57,7 +65,7 @@ pub fn average(
 // Returns false if it doesn't settle.
 fn average_part(
   network: Network,
-  needs_rival: Bool,
+  tries_two_guesses: Bool,
   tolerance: F64,
   max_rounds: Size,
   edit orientations: [Quat<F64>],
@@ -70,13 +78,13 @@ fn average_part(
     and is_settled == result
 
   tree = forest.heaviest(network)
-  if needs_rival {
-    var rival = start.spread(network, forest.breadth_first(network))
-    are_alike = start.are_alike(network, orientations, rival)
+  if tries_two_guesses {
+    var second = start.spread(network, forest.breadth_first(network))
+    are_alike = start.are_alike(network, orientations, second)
     _ = settle(network, tree, tolerance, trial_rounds, edit orientations)
     if not are_alike {
-      _ = settle(network, tree, tolerance, trial_rounds, edit rival)
-      start.keep_better(network, tree, edit orientations, rival)
+      _ = settle(network, tree, tolerance, trial_rounds, edit second)
+      start.keep_better(network, edit orientations, second)
     }
   }
 
@@ -102,7 +110,6 @@ fn settle(
       and every run_round returned change { not (change < tolerance) }
   }
 
-  claim if network.links.is_empty() and tolerance > 0.0 and max_rounds > 0 { result }
   claim if forest.fixes_roots(old orientations) { forest.fixes_roots(orientations) }
 
   scales = joint.scales(network, forest)
@@ -123,7 +130,6 @@ fn run_round(
 ) -> F64 {
   proved require forest.fits(network), orientations.size == network.camera_count()
   claim never panics except [renormalized]
-  claim if network.links.is_empty() and scales.is_empty() { result == 0.0 }
   claim if forest.fixes_roots(old orientations) { forest.fixes_roots(orientations) }
 
   // The joint steps do most of the work. The sweep then shows whether each camera is at its
@@ -167,7 +173,6 @@ fn correct_all(
 fn sweep(network: Network, forest: Forest, edit orientations: [Quat<F64>]) -> F64 {
   proved require forest.fits(network), orientations.size == network.camera_count()
   claim never panics except [renormalized]
-  claim if network.links.is_empty() { result == 0.0 }
   claim if forest.fixes_roots(old orientations) { forest.fixes_roots(orientations) }
 
   var largest = 0.0

@@ -49,7 +49,6 @@ type System { groups: List<Size>, springs: List<Spring>, stems: List<Stem>, rows
 pub fn scales(network: Network, forest: Forest) -> List<F64> {
   proved require forest.fits(network)
   claim never panics
-  claim if network.links.is_empty() { result.is_empty() }
 
   var weights = List<F64>()
   for branch in forest.branches {

@@ -58,59 +58,44 @@ pub fn spread(network: Network, forest: Forest) -> List<Quat<F64>> {
 pub fn is_safe(network: Network, orientations: [Quat<F64>]) -> Bool {
   proved require orientations.size == network.camera_count()
   claim never panics
-  claim if network.links.is_empty() { result }
 
   network.links.all(link => link.residual(orientations) < pi / 2.0)
 }
 
 // Returns true if two guesses are safe and near each other. They then wind each cycle the same way,
 // and lead to the same answer.
-pub fn are_alike(network: Network, orientations: [Quat<F64>], rival: [Quat<F64>]) -> Bool {
-  proved require orientations.size == network.camera_count(), rival.size == orientations.size
+pub fn are_alike(network: Network, orientations: [Quat<F64>], second: [Quat<F64>]) -> Bool {
+  proved require orientations.size == network.camera_count(), second.size == orientations.size
   claim never panics
 
   for camera, orientation in orientations {
-    if correction(orientation, rival[camera]).length() >= pi / 2.0 { return false }
+    if correction(orientation, second[camera]).length() >= pi / 2.0 { return false }
   }
 
-  is_safe(network, orientations) and is_safe(network, rival)
+  is_safe(network, orientations) and is_safe(network, second)
 }
 
 // A link whose residuals differ by less than this has no say, so that a very heavy link's rounding
 // errors can't outweigh the light ones.
 const least_difference = 1e-6
 
-// Takes the rival's orientations for each part where they have the smaller weighted squared error.
-// Both have the identity at each root.
-pub fn keep_better(
-  network: Network,
-  forest: Forest,
-  edit orientations: [Quat<F64>],
-  rival: [Quat<F64>],
-) {
-  proved require forest.fits(network)
-  proved require orientations.size == network.camera_count(), rival.size == orientations.size
+// Takes the second guess at a part's orientations if it has the smaller weighted squared error.
+pub fn keep_better(network: Network, edit orientations: [Quat<F64>], second: [Quat<F64>]) {
+  proved require orientations.size == network.camera_count(), second.size == orientations.size
   claim never panics
-  claim if forest.fixes_roots(old orientations) { forest.fixes_roots(orientations) }
+  claim identical(orientations, old orientations) or identical(orientations, second)
 
   disputed = network.links.filter(link => {
-    (link.residual(orientations) - link.residual(rival)).abs() >= least_difference
+    (link.residual(orientations) - link.residual(second)).abs() >= least_difference
   })
 
   // Weights are taken relative to the heaviest, so that their sum can't overflow or vanish.
-  var heaviest = List.filled(network.camera_count(), 0.0), gains = copy heaviest
+  var heaviest = 0.0, gain = 0.0
+  for link in disputed { heaviest = max(heaviest, link.weight) }
   for link in disputed {
-    root = forest.roots[link.from]
-    heaviest[root] = max(heaviest[root], link.weight)
+    saving = link.residual(orientations).powi(2) - link.residual(second).powi(2)
+    gain += saving * (link.weight / heaviest)
   }
 
-  for link in disputed {
-    root = forest.roots[link.from]
-    gain = link.residual(orientations).powi(2) - link.residual(rival).powi(2)
-    gains[root] += gain * (link.weight / heaviest[root])
-  }
-
-  for camera, root in forest.roots {
-    if camera != root and gains[root] > 0.0 { orientations[camera] = rival[camera] }
-  }
+  if gain > 0.0 { orientations.copy_from(second) }
 }

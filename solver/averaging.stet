@@ -77,29 +77,29 @@ fn average_part(
     and asked_rounds == max_rounds
     and is_settled == result
 
-  tree = forest.heaviest(network)
+  trees = forest.heaviest(network)
   if tries_two_guesses {
     var second = start.spread(network, forest.breadth_first(network))
     are_alike = start.are_alike(network, orientations, second)
-    _ = settle(network, tree, tolerance, trial_rounds, edit orientations)
+    _ = settle(network, trees, tolerance, trial_rounds, edit orientations)
     if not are_alike {
-      _ = settle(network, tree, tolerance, trial_rounds, edit second)
+      _ = settle(network, trees, tolerance, trial_rounds, edit second)
       start.keep_better(network, edit orientations, second)
     }
   }
 
-  settle(network, tree, tolerance, max_rounds, edit orientations)
+  settle(network, trees, tolerance, max_rounds, edit orientations)
 }
 
 // Returns false if the orientations are still moving after `max_rounds`.
 fn settle(
   network: Network,
-  forest: Forest,
+  trees: Forest,
   tolerance: F64,
   max_rounds: Size,
   edit orientations: [Quat<F64>],
 ) -> Bool {
-  proved require forest.fits(network), orientations.size == network.camera_count()
+  proved require trees.fits(network), orientations.size == network.camera_count()
   claim never panics except [renormalized]
 
   // It only answers after a round that moves less than the tolerance, and only gives up after
@@ -110,11 +110,11 @@ fn settle(
       and every run_round returned change { not (change < tolerance) }
   }
 
-  claim if forest.fixes_roots(old orientations) { forest.fixes_roots(orientations) }
+  claim if trees.fixes_roots(old orientations) { trees.fixes_roots(orientations) }
 
-  scales = joint.scales(network, forest)
+  scales = joint.scales(network, trees)
   for _ in 0..max_rounds {
-    if run_round(network, forest, scales, tolerance, edit orientations) < tolerance { return true }
+    if run_round(network, trees, scales, tolerance, edit orientations) < tolerance { return true }
   }
 
   false
@@ -123,14 +123,14 @@ fn settle(
 // Returns an angle that no camera moved by more than.
 fn run_round(
   network: Network,
-  forest: Forest,
+  trees: Forest,
   scales: [F64],
   tolerance: F64,
   edit orientations: [Quat<F64>],
 ) -> F64 {
-  proved require forest.fits(network), orientations.size == network.camera_count()
+  proved require trees.fits(network), orientations.size == network.camera_count()
   claim never panics except [renormalized]
-  claim if forest.fixes_roots(old orientations) { forest.fixes_roots(orientations) }
+  claim if trees.fixes_roots(old orientations) { trees.fixes_roots(orientations) }
 
   // The joint steps do most of the work. The sweep then shows whether each camera is at its
   // neighbours' average, since it's accurate whatever the weights are.
@@ -139,28 +139,28 @@ fn run_round(
   // Steps that are skipped add up to under the tolerance.
   negligible = tolerance / F64(scales.size)
   for scale in scales {
-    change += correct_all(network, forest, scale, negligible, edit orientations)
+    change += correct_all(network, trees, scale, negligible, edit orientations)
   }
 
-  change + sweep(network, forest, edit orientations)
+  change + sweep(network, trees, edit orientations)
 }
 
 // Corrects all the cameras but the roots together, and returns the largest angle that any moved by.
 fn correct_all(
   network: Network,
-  forest: Forest,
+  trees: Forest,
   scale: F64,
   negligible: F64,
   edit orientations: [Quat<F64>],
 ) -> F64 {
-  proved require forest.fits(network), orientations.size == network.camera_count()
+  proved require trees.fits(network), orientations.size == network.camera_count()
   claim never panics except [renormalized]
-  claim if forest.fixes_roots(old orientations) { forest.fixes_roots(orientations) }
+  claim if trees.fixes_roots(old orientations) { trees.fixes_roots(orientations) }
 
-  changes = joint.corrections(network, forest, orientations, scale, negligible) else return 0.0
+  changes = joint.corrections(network, trees, orientations, scale, negligible) else return 0.0
   var largest = 0.0
   for camera, change in changes {
-    if forest.branches[camera] is none { continue }
+    if trees.branches[camera] is none { continue }
     orientations[camera] = corrected(orientations[camera], change)
     largest = max(largest, change.length())
   }
@@ -170,14 +170,14 @@ fn correct_all(
 
 // Moves each camera but the roots in turn to the average of its neighbours' estimates, and returns
 // the largest angle that any moved by.
-fn sweep(network: Network, forest: Forest, edit orientations: [Quat<F64>]) -> F64 {
-  proved require forest.fits(network), orientations.size == network.camera_count()
+fn sweep(network: Network, trees: Forest, edit orientations: [Quat<F64>]) -> F64 {
+  proved require trees.fits(network), orientations.size == network.camera_count()
   claim never panics except [renormalized]
-  claim if forest.fixes_roots(old orientations) { forest.fixes_roots(orientations) }
+  claim if trees.fixes_roots(old orientations) { trees.fixes_roots(orientations) }
 
   var largest = 0.0
-  for camera in forest.order {
-    if forest.branches[camera] is none { continue }
+  for camera in trees.order {
+    if trees.branches[camera] is none { continue }
     change = mean_correction(network, orientations, camera)
     orientations[camera] = corrected(orientations[camera], change)
     largest = max(largest, change.length())

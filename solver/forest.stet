@@ -48,7 +48,7 @@ fn grow(network: Network, priority_of: fn(Link) -> F64) -> Forest {
   claim result.spans(network)
 
   count = network.camera_count()
-  var forest = Forest {
+  var trees = Forest {
     order: [],
     branches: List<Hop?>.filled(count, none),
     roots: List<Size>.filled_by(count, camera => camera),
@@ -59,8 +59,8 @@ fn grow(network: Network, priority_of: fn(Link) -> F64) -> Forest {
   var is_placed = List.filled(count, false), best_priority = List.filled(count, 0.0)
   var candidates = Heap<Candidate>(), serial = 0
   for root in 0..count {
-    invariant forest.fits(network) and forest.covers_only(network, is_placed)
-    invariant every depth in forest.depths { depth <= forest.order.size }
+    invariant trees.fits(network) and trees.covers_only(network, is_placed)
+    invariant every depth in trees.depths { depth <= trees.order.size }
     invariant every earlier in 0..root { is_placed[earlier] }
     invariant candidates.items().size == 0
     invariant every link in network.links { is_placed[link.from] == is_placed[link.to] }
@@ -70,23 +70,23 @@ fn grow(network: Network, priority_of: fn(Link) -> F64) -> Forest {
     var camera: Size = root
     is_placed[root] = true
     loop {
-      invariant forest.fits(network) and forest.covers_only(network, is_placed)
-      invariant every depth in forest.depths { depth <= forest.order.size }
-      invariant is_placed[camera] and forest.roots[camera] == root
+      invariant trees.fits(network) and trees.covers_only(network, is_placed)
+      invariant every depth in trees.depths { depth <= trees.order.size }
+      invariant is_placed[camera] and trees.roots[camera] == root
       invariant every earlier in 0..=root { is_placed[earlier] }
-      invariant forest.leave_tree(candidates.items(), network, is_placed, root)
+      invariant trees.leave_tree(candidates.items(), network, is_placed, root)
       invariant are_queued(candidates.items(), best_priority, is_placed)
       invariant every link in network.links {
-        forest.has_seen(link.from, link.to, camera, best_priority, is_placed)
-          and forest.has_seen(link.to, link.from, camera, best_priority, is_placed)
+        trees.has_seen(link.from, link.to, camera, best_priority, is_placed)
+          and trees.has_seen(link.to, link.from, camera, best_priority, is_placed)
       }
 
       decreases is_placed.count(is_done => not is_done)
 
-      forest.order.push(camera)
+      trees.order.push(camera)
       spec earlier_priority = best_priority
       for done, hop in network.exits[camera] {
-        invariant forest.leave_tree(candidates.items(), network, is_placed, root)
+        invariant trees.leave_tree(candidates.items(), network, is_placed, root)
         invariant are_queued(candidates.items(), best_priority, is_placed)
         invariant every other in 0..count {
           if earlier_priority[other] > 0.0 { best_priority[other] > 0.0 }
@@ -107,14 +107,14 @@ fn grow(network: Network, priority_of: fn(Link) -> F64) -> Forest {
       branch = next_branch(edit candidates, is_placed) else break
       camera = branch.to
       is_placed[camera] = true
-      forest.roots[camera] = root
-      forest.branches[camera] = branch
-      forest.is_branch[branch.link] = true
-      forest.depths = proof_only(forest.depths.with_item_at(camera, forest.order.size))
+      trees.roots[camera] = root
+      trees.branches[camera] = branch
+      trees.is_branch[branch.link] = true
+      trees.depths = proof_only(trees.depths.with_item_at(camera, trees.order.size))
     }
   }
 
-  forest
+  trees
 }
 
 fn next_branch(edit candidates: Heap<Candidate>, is_placed: [Bool]) -> Hop? {

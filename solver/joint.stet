@@ -46,12 +46,12 @@ type System { groups: List<Size>, springs: List<Spring>, stems: List<Stem>, rows
   claim every row in @rows { row.parent < @rows.size }
 
 // Returns the scales that it takes to bend every branch of the heaviest forest, from the top down.
-pub fn scales(network: Network, forest: Forest) -> List<F64> {
-  proved require forest.fits(network)
+pub fn scales(network: Network, trees: Forest) -> List<F64> {
+  proved require trees.fits(network)
   claim never panics
 
   var weights = List<F64>()
-  for branch in forest.branches {
+  for branch in trees.branches {
     if branch is some(hop) { weights.push(network.links[hop.link].weight) }
   }
 
@@ -67,19 +67,19 @@ pub fn scales(network: Network, forest: Forest) -> List<F64> {
 
 // Returns a correction for each camera that brings its group at this scale close to the average of
 // that group's neighbours, or none if it's clear that none would reach the angle `negligible`.
-// `forest` has to be the heaviest one.
+// `trees` has to be the heaviest forest.
 pub fn corrections(
   network: Network,
-  forest: Forest,
+  trees: Forest,
   orientations: [Quat<F64>],
   scale: F64,
   negligible: F64,
 ) -> List<Vector>? {
-  proved require forest.fits(network), orientations.size == network.camera_count()
+  proved require trees.fits(network), orientations.size == network.camera_count()
   claim never panics
   claim if result is some(changes) { changes.size == orientations.size }
 
-  system = System(network, forest, scale)
+  system = System(network, trees, scale)
   var forces = List.filled(system.rows.size, Vector.zero())
   for link in network.links {
     (from, to) = (system.groups[link.from], system.groups[link.to])
@@ -94,17 +94,17 @@ pub fn corrections(
   system.groups.map(group => moves[group])
 }
 
-fn System.new(network: Network, forest: Forest, scale: F64) -> System {
-  proved require forest.fits(network)
+fn System.new(network: Network, trees: Forest, scale: F64) -> System {
+  proved require trees.fits(network)
   claim never panics
   claim result.groups.size == network.camera_count()
 
   var groups = List<Size>.filled(network.camera_count(), 0)
   var stems: List<Stem> = [Stem { parent: 0, weight: 0.0 }]
-  for camera in forest.order {
+  for camera in trees.order {
     invariant every group in groups { group < stems.size }
 
-    branch = forest.branches[camera] else continue
+    branch = trees.branches[camera] else continue
     weight = network.links[branch.link].weight / scale
     if lightest_bent <= weight <= 1.0 {
       stems.push(Stem { parent: groups[branch.from], weight })
@@ -122,7 +122,7 @@ fn System.new(network: Network, forest: Forest, scale: F64) -> System {
     if from == to { continue }
     weight = link.weight / scale
     springs.push(Spring { from, to, weight })
-    if not forest.is_branch[number] {
+    if not trees.is_branch[number] {
       ties[from] += weight
       ties[to] += weight
     }

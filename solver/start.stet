@@ -12,14 +12,14 @@ import ./rotations { corrected, correction, renormalized }
 
 // Returns the orientations that the forest's links give. With the heaviest forest, no light link
 // can spoil them. But errors add up along it, however far it winds between two neighbours.
-pub fn chain(network: Network, forest: Forest) -> List<Quat<F64>> {
-  proved require forest.fits(network)
+pub fn chain(network: Network, trees: Forest) -> List<Quat<F64>> {
+  proved require trees.fits(network)
   claim never panics except [renormalized]
-  claim result.size == network.camera_count() and forest.fixes_roots(result)
+  claim result.size == network.camera_count() and trees.fixes_roots(result)
 
   var orientations = List.filled(network.camera_count(), Quat<F64>.identity())
-  for camera in forest.order {
-    branch = forest.branches[camera] else continue
+  for camera in trees.order {
+    branch = trees.branches[camera] else continue
     orientations[camera] =
       renormalized(orientations[branch.from].times(network.rotation_along(branch)))
   }
@@ -30,16 +30,16 @@ pub fn chain(network: Network, forest: Forest) -> List<Quat<F64>> {
 // Places each camera in the forest's order, at the plain average of its placed neighbours'
 // estimates. With a breadth-first forest, that keeps neighbours together as errors add up. But a
 // wrong link misleads it, however light that is.
-pub fn spread(network: Network, forest: Forest) -> List<Quat<F64>> {
-  proved require forest.fits(network)
+pub fn spread(network: Network, trees: Forest) -> List<Quat<F64>> {
+  proved require trees.fits(network)
   claim never panics except [renormalized]
-  claim result.size == network.camera_count() and forest.fixes_roots(result)
+  claim result.size == network.camera_count() and trees.fixes_roots(result)
 
   var orientations = List.filled(network.camera_count(), Quat<F64>.identity())
   var is_placed = List.filled(network.camera_count(), false)
-  for camera in forest.order {
+  for camera in trees.order {
     is_placed[camera] = true
-    branch = forest.branches[camera] else continue
+    branch = trees.branches[camera] else continue
     guess = orientations[branch.from].times(network.rotation_along(branch))
     var sum = Vec3<F64>.zero(), count = 0.0
     for hop in network.exits[camera] {

@@ -108,7 +108,7 @@ pub fn Graph.solve(self, options: Options = Options {}) -> Solution fails SolveE
   }
 
   claim if succeeds {
-    every cycle in result.cycles { @has_closed_walk(cycle.steps) }
+    every cycle in result.cycles { @is_measured(cycle, options) }
   }
 
   // These parts are those of the whole graph, flagged edges included.
@@ -117,16 +117,6 @@ pub fn Graph.solve(self, options: Options = Options {}) -> Solution fails SolveE
   }
 
   claim if succeeds { are_independent(result.cycles) }
-  claim if succeeds {
-    every cycle in result.cycles {
-      identical(cycle.error, @composed(cycle.steps).to_rotation_vector().length())
-    }
-  }
-
-  claim if succeeds {
-    every cycle in result.cycles { has_limit(cycle, options) }
-  }
-
   claim if succeeds {
     every cycle in result.later_cycles { @is_measured(cycle, options) and @flags_an_edge(cycle) }
   }
@@ -287,10 +277,7 @@ fn Graph.cycles_of(
   claim terminates
   claim every camera in cameras { @has_share_of(result, cameras, edges, camera) }
   claim are_independent(result)
-  claim every cycle in result { @has_closed_walk(cycle.steps) and has_limit(cycle, options) }
-  claim every cycle in result {
-    identical(cycle.error, @composed(cycle.steps).to_rotation_vector().length())
-  }
+  claim every cycle in result { @is_measured(cycle, options) }
 
   trees = forest.breadth_first(network)
   walks = basis.walk_cycles(network, trees, options.threshold, options.drift)

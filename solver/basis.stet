@@ -39,16 +39,8 @@ pub fn walk_cycles(network: Network, trees: Forest, threshold: F64, drift: F64) 
   proved require trees.spans(network)
   claim never panics except [counts.plus]
   claim terminates
-  claim every walk in result { walk.is_closed(network.links) }
+  claim every walk in result { walk.is_measured(network.links, threshold, drift) }
   claim have_own_links(result)
-  claim every walk in result {
-    identical(walk.error, composed(network.links, walk.hops).to_rotation_vector().length())
-  }
-
-  claim every walk in result {
-    identical(walk.limit, max(threshold, drift * F64(walk.hops.size).sqrt()))
-  }
-
   claim every root: Size {
     result.count(walk => walk.starts_under(trees, root)) == trees.chord_count(network.links, root)
   }

@@ -16,21 +16,15 @@ type Suspect {
 
 // The cycles that will be reported, and the edges that they implicate.
 type Findings {
-  cycles: List<Cycle>,
+  cycles: [Cycle],
   later_cycles: List<Cycle> = [],
   suspects: Map<EdgeId, Suspect> = Map(),
 }
 
-// Some cameras and all their edges, which `network` numbers in this order.
-type Scope { cameras: List<CameraId>, edges: List<EdgeId>, network: Network }
-
-// What the unflagged edges of a scope give. `kept` has just those.
-type Average { kept: Network, trees: Forest, orientations: List<Rotation> }
-
 // Starts from the basis, with its outliers flagged.
-fn Findings.new(take cycles: List<Cycle>, outliers: Map<EdgeId, List<Size>>) -> Findings {
+fn Findings.new(cycles: [Cycle], outliers: Map<EdgeId, List<Size>>) -> Findings {
   claim never panics
-  claim identical(result.cycles, old cycles) and result.later_cycles.is_empty()
+  claim identical(result.cycles, cycles) and result.later_cycles.is_empty()
   claim every id: EdgeId {
     result.suspects.has(id) == outliers.has(id) and result.is_flagged(id) == outliers.has(id)
   }
@@ -85,11 +79,9 @@ fn Graph.report(self, take cycle: Cycle, edit findings: Findings, options: Optio
   findings.later_cycles.push(cycle)
 }
 
-// Checks each connected part by itself. If there are several, it also makes each one's passes, so
-// that the whole graph then needs just one, however many the worst part took.
-fn Graph.sift_parts(self, whole: Scope, edit findings: Findings, options: Options)
-    fails SolveError {
-  proved require @has_scope(whole), @backs(findings, options)
+// Checks each connected part, and then revises the flags in passes.
+fn Graph.sift(self, whole: Scope, cycles: [Cycle], options: Options) -> Outcome fails SolveError {
+  proved require @has_scope(whole)
   claim never panics except [counts.plus, rotations.renormalized]
   claim terminates
   claim if fails {
@@ -99,21 +91,62 @@ fn Graph.sift_parts(self, whole: Scope, edit findings: Findings, options: Option
       and max_rounds == options.max_rounds
   }
 
-  claim if whole.edges.is_empty() { succeeds }
-  claim @backs(findings, options)
-
+  var findings = Findings(cycles, @find_outliers(cycles))
   parts = @split(whole)
   for part in parts {
     @check_trust(part, edit findings, options)
     @check_again(part, edit findings, options)
   }
 
-  if parts.size == 1 { return }
+  // Several parts get passes of their own first, so that the whole graph then needs just one,
+  // however many the worst part took.
   for part in parts {
-    if part.edges.any(id => findings.is_flagged(id)) {
+    if parts.size > 1 and part.edges.any(id => findings.is_flagged(id)) {
       _ = @run_passes(part, edit findings, options)
     }
   }
+
+  average = @run_passes(whole, edit findings, options)
+  (outliers, cleared) = @conclude(findings, whole.edges, options)
+  Outcome { later_cycles: findings.later_cycles, outliers, cleared, average }
+}
+
+// Returns the edges that end up flagged, with their cycles, and those that were cleared.
+fn Graph.conclude(
+  self,
+  findings: Findings,
+  edges: [EdgeId],
+  options: Options,
+) -> (Map<EdgeId, List<Size>>, List<EdgeId>) {
+  proved require @backs(findings, options)
+  proved require every id: EdgeId {
+    if @is_implicated(id, findings.cycles + findings.later_cycles) { edges.has(id) }
+  }
+
+  claim never panics
+  claim @reports_failing_cycles(result.0, findings.cycles + findings.later_cycles, result.1)
+  claim every id: EdgeId { result.0.has(id) == findings.is_flagged(id) }
+  claim every id: EdgeId {
+    result.1.has(id)
+      == (@is_implicated(id, findings.cycles + findings.later_cycles)
+        and not findings.is_flagged(id))
+  }
+
+  claim every id: EdgeId {
+    if result.0.has(id) { @is_implicated(id, findings.cycles + findings.later_cycles) }
+  }
+
+  claim result.1 == edges.filter(id => result.1.has(id))
+
+  var outliers = @find_outliers(copy findings.cycles + findings.later_cycles)
+  proof flags_the_implicated(self, outliers, findings.cycles + findings.later_cycles)
+  cleared = edges.filter(id => outliers.has(id) and not findings.is_flagged(id))
+  prove every id: EdgeId {
+    cleared.has(id) == (outliers.has(id) and not findings.is_flagged(id))
+  }
+
+  outliers.retain((id, _) => findings.is_flagged(id))
+  (outliers, cleared)
 }
 
 // Returns the connected parts that have edges, counting the flagged ones.
@@ -190,8 +223,7 @@ fn Graph.flags_an_edge(self, cycle: Cycle) -> Bool {
   cycle.error > cycle.limit and cycle.steps.any(step => not @trusts(step.edge))
 }
 
-// Averages the unflagged edges. When sifting, it then revises the flags and starts again, until a
-// pass changes none.
+// Averages the unflagged edges and revises the flags, until a pass changes none.
 fn Graph.run_passes(self, scope: Scope, edit findings: Findings, options: Options) -> Average
     fails SolveError {
   proved require @has_scope(scope), @backs(findings, options)
@@ -209,7 +241,6 @@ fn Graph.run_passes(self, scope: Scope, edit findings: Findings, options: Option
   }
 
   claim @backs(findings, options)
-  claim if not options.sift { identical(findings, old findings) }
   claim if succeeds {
     @is_numbered(result.kept.links, scope.cameras, findings.unflagged(scope.edges))
       and result.kept.camera_count() == scope.cameras.size
@@ -226,7 +257,7 @@ fn Graph.run_passes(self, scope: Scope, edit findings: Findings, options: Option
     )
   }
 
-  claim if succeeds and options.sift {
+  claim if succeeds {
     every number, link in scope.network.links {
       if findings.is_flagged(scope.edges[number])
           and result.trees.roots[link.from] == result.trees.roots[link.to] {
@@ -241,11 +272,8 @@ fn Graph.run_passes(self, scope: Scope, edit findings: Findings, options: Option
 
     spec before = findings
     kept = @numbered(scope.cameras, findings.unflagged(scope.edges))
-    trees = forest.heaviest(kept)
-    orientations =
-      averaging.average(kept, trees, options.tolerance, options.max_rounds) else fail :not_converged
-
-    if not options.sift { return Average { kept, trees, orientations } }
+    average = Average.of(kept, options.tolerance, options.max_rounds) else fail :not_converged
+    Average { trees, orientations, .. } = average
     standings = scope.edges.map(id => @standing_of(id, findings))
     if revise(scope, standings, trees, orientations, edit findings, options) {
       proof runs_down(findings, before, scope.edges)
@@ -259,7 +287,7 @@ fn Graph.run_passes(self, scope: Scope, edit findings: Findings, options: Option
         filter_same(scope.edges, id => not findings.is_flagged(id), id => not before.is_flagged(id))
       }
 
-      return Average { kept, trees, orientations }
+      return average
     }
 
     proof runs_down(findings, before, scope.edges)

@@ -2,7 +2,7 @@
 
 part of rotationgraph
 
-import ./solver/averaging
+import ./solver/averaging { Average }
 import ./solver/basis { Walk }
 import ./solver/contradictions
 import ./solver/counts
@@ -85,6 +85,17 @@ pub fn Solution.isolated_cameras(self) -> List<CameraId> {
   }
 
   @parts.filter(part => part.cameras.size == 1).map(part => part.fixed)
+}
+
+// Some cameras and all their edges, which `network` numbers in this order.
+type Scope { cameras: List<CameraId>, edges: List<EdgeId>, network: Network }
+
+// What a plain solve or sifting makes of the basis. `average` is that of the unflagged edges.
+type Outcome {
+  later_cycles: List<Cycle> = [],
+  outliers: Map<EdgeId, List<Size>>,
+  cleared: List<EdgeId> = [],
+  average: Average,
 }
 
 // Flags the untrusted edges on cycles that don't close, and averages the rest into orientations.
@@ -196,71 +207,37 @@ pub fn Graph.solve(self, options: Options = Options {}) -> Solution fails SolveE
   edges = @edges()
   whole = Scope { cameras, edges, network: @numbered(cameras, edges) }
   cycles = @cycles_of(whole.network, whole.cameras, whole.edges, options)
-  first_outliers = @find_outliers(cycles)
-  proof flags_the_implicated(self, first_outliers, cycles)
-  var findings = Findings(cycles, first_outliers)
-  if options.sift { @sift_parts(whole, edit findings, options) }
-  Average { kept, trees, orientations } = @run_passes(whole, edit findings, options)
-  (outliers, cleared) = @conclude(findings, first_outliers, whole.edges, options)
-
-  spec kept_edges = @unflagged_edges(outliers)
-  prove identical(kept_edges, findings.unflagged(whole.edges)) by {
-    filter_same(whole.edges, id => not outliers.has(id), id => not findings.is_flagged(id))
+  Outcome { later_cycles, outliers, cleared, average } = if options.sift {
+    @sift(whole, cycles, options)
+  } else {
+    @solve_plainly(whole, cycles, options)
   }
 
-  proof trees_are_parts(self, kept, whole.cameras, kept_edges, trees)
+  proof trees_are_parts(
+    self,
+    average.kept,
+    whole.cameras,
+    @unflagged_edges(outliers),
+    average.trees,
+  )
   Solution {
-    orientations: by_id(whole.cameras, orientations),
-    residuals: residuals_of(whole.network, whole.edges, trees, orientations),
-    cycles: findings.cycles,
-    later_cycles: findings.later_cycles,
+    orientations: by_id(whole.cameras, average.orientations),
+    residuals: residuals_of(whole.network, whole.edges, average.trees, average.orientations),
+    cycles,
+    later_cycles,
     outliers,
     cleared,
-    parts: @parts_of(trees, whole.cameras),
+    parts: @parts_of(average.trees, whole.cameras),
   }
 }
 
-// Returns the edges that end up flagged, with their cycles, and those that were cleared.
-// `outliers` is what the basis alone gave.
-fn Graph.conclude(
-  self,
-  findings: Findings,
-  take outliers: Map<EdgeId, List<Size>>,
-  edges: [EdgeId],
-  options: Options,
-) -> (Map<EdgeId, List<Size>>, List<EdgeId>) {
-  proved require @backs(findings, options), @reports_failing_cycles(outliers, findings.cycles, [])
-  proved require every id: EdgeId {
-    if @is_implicated(id, findings.cycles + findings.later_cycles) { edges.has(id) }
-  }
-
-  claim never panics
-  claim @reports_failing_cycles(result.0, findings.cycles + findings.later_cycles, result.1)
-  claim every id: EdgeId { result.0.has(id) == findings.is_flagged(id) }
-  claim every id: EdgeId {
-    result.1.has(id)
-      == (@is_implicated(id, findings.cycles + findings.later_cycles)
-        and not findings.is_flagged(id))
-  }
-
-  claim every id: EdgeId {
-    if result.0.has(id) { @is_implicated(id, findings.cycles + findings.later_cycles) }
-  }
-
-  claim result.1 == edges.filter(id => result.1.has(id))
-
-  if not findings.later_cycles.is_empty() {
-    outliers = @find_outliers(findings.cycles + findings.later_cycles)
-  }
-
-  proof flags_the_implicated(self, outliers, findings.cycles + findings.later_cycles)
-  cleared = edges.filter(id => outliers.has(id) and not findings.is_flagged(id))
-  prove every id: EdgeId {
-    cleared.has(id) == (outliers.has(id) and not findings.is_flagged(id))
-  }
-
-  outliers.retain((id, _) => findings.is_flagged(id))
-  (outliers, cleared)
+// Flags every untrusted edge of the basis's failing cycles, and averages the rest.
+fn Graph.solve_plainly(self, whole: Scope, cycles: [Cycle], options: Options) -> Outcome
+    fails SolveError {
+  outliers = @find_outliers(cycles)
+  kept = @numbered(whole.cameras, whole.edges.filter(id => not outliers.has(id)))
+  average = Average.of(kept, options.tolerance, options.max_rounds) else fail :not_converged
+  Outcome { outliers, average }
 }
 
 fn Graph.cycles_of(

@@ -13,6 +13,16 @@ import ./start
 // The rounds that each of two first guesses gets before they're compared.
 const trial_rounds = 8
 
+// The parts and orientations that some links give. `kept` has just those links.
+pub data Average { kept: Network, trees: Forest, orientations: List<Quat<F64>> }
+
+// Returns none if any part doesn't settle in `max_rounds`.
+pub fn Average.of(take kept: Network, tolerance: F64, max_rounds: Size) -> Average? {
+  trees = forest.heaviest(kept)
+  orientations = try average(kept, trees, tolerance, max_rounds)
+  Average { kept, trees, orientations }
+}
+
 // Returns orientations in which each root has the identity, and each other camera is at the
 // weighted average of its neighbours' estimates. Returns none if any part doesn't settle in
 // `max_rounds`.

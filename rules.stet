@@ -39,6 +39,10 @@ spec fn Graph.is_measured(self, cycle: Cycle, options: Options) -> Bool {
     and has_limit(cycle, options)
 }
 
+spec fn Graph.flags_an_edge(self, cycle: Cycle) -> Bool {
+  cycle.error > cycle.limit and any step in cycle.steps { not @trusts(step.edge) }
+}
+
 spec fn has_limit(cycle: Cycle, options: Options) -> Bool {
   identical(cycle.limit, max(options.threshold, options.drift * F64(cycle.steps.size).sqrt()))
 }

@@ -4,14 +4,14 @@ part of rotationgraph
 
 import ./solver/averaging { Average }
 import ./solver/basis { Walk }
-import ./solver/contradictions
+import ./solver/checks
 import ./solver/counts
+import ./solver/flags { Flags, Standing }
 import ./solver/forest { Forest }
-import ./solver/joins
-import ./solver/network { Hop, Link, Network, Standing }
-import ./solver/pieces
+import ./solver/network { Hop, Link, Network }
+import ./solver/pieces { Piece }
+import ./solver/revision
 import ./solver/rotations
-import ./solver/rulings { Ruling }
 
 // Angles are in radians.
 pub data Options {
@@ -234,7 +234,7 @@ pub fn Graph.solve(self, options: Options = Options {}) -> Solution fails SolveE
 // Flags every untrusted edge of the basis's failing cycles, and averages the rest.
 fn Graph.solve_plainly(self, whole: Scope, cycles: [Cycle], options: Options) -> Outcome
     fails SolveError {
-  outliers = @find_outliers(cycles)
+  outliers = @find_outliers(cycles, later_cycles: [])
   kept = @numbered(whole.cameras, whole.edges.filter(id => not outliers.has(id)))
   average = Average.of(kept, options.tolerance, options.max_rounds) else fail :not_converged
   Outcome { outliers, average }
@@ -282,12 +282,20 @@ fn Graph.unflagged_edges(self, outliers: Map<EdgeId, List<Size>>) -> List<EdgeId
   @edges().filter(id => not outliers.has(id))
 }
 
-fn Graph.find_outliers(self, cycles: [Cycle]) -> Map<EdgeId, List<Size>> {
-  claim @reports_failing_cycles(result, cycles, [])
+// Returns each untrusted edge of a failing cycle, with the positions of those that it's on. The
+// later cycles can be huge, so the two lists aren't copied into one.
+fn Graph.find_outliers(self, cycles: [Cycle], later_cycles: [Cycle]) -> Map<EdgeId, List<Size>> {
+  claim @reports_failing_cycles(result, cycles + later_cycles, [])
 
   var outliers = Map<EdgeId, List<Size>>()
-  for position, cycle in cycles {
-    invariant @reports_failing_cycles(outliers, cycles[..position], [])
+  for position in 0..cycles.size + later_cycles.size {
+    invariant @reports_failing_cycles(outliers, (cycles + later_cycles)[..position], [])
+
+    cycle = if position < cycles.size {
+      cycles[position]
+    } else {
+      later_cycles[position - cycles.size]
+    }
 
     if cycle.error > cycle.limit {
       spec before = outliers

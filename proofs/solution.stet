@@ -224,12 +224,3 @@ proof fn connects_ends(graph: Graph, edges: [EdgeId], number: Int) {
     connects_itself(graph, rest, edge.to)
   }
 }
-
-// A pass that changes a flag leaves fewer changes to be made.
-proof fn runs_down(after: Findings, before: Findings, edges: [EdgeId]) {
-  require after.follows(before, edges, true)
-  claim edges.sum(id => after.changes_left(id)) < edges.sum(id => before.changes_left(id))
-
-  rest = edges[..edges.size - 1]
-  if after.follows(before, rest, true) { runs_down(after, before, rest) }
-}

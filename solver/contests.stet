@@ -2,8 +2,9 @@
 
 import extra/space { Quat }
 import ./counts
+import ./flags { Standing }
 import ./forest { Forest }
-import ./network { Hop, Network, Standing }
+import ./network { Hop, Network }
 import ./tally { Tally }
 import ./votes { Vote }
 

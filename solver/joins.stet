@@ -4,8 +4,9 @@
 // averages nothing, and only looks at the links that the round before has moved.
 
 import extra/space { Quat }
+import ./flags { Standing }
 import ./forest { Forest }
-import ./network { Hop, Network, Standing }
+import ./network { Hop, Network }
 import ./rotations { renormalized }
 import ./votes { Majority }
 

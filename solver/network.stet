@@ -10,18 +10,6 @@ pub data Link { from: Size, to: Size, rotation: Quat<F64>, weight: F64 }
 // A move along a link, in either direction.
 pub data Hop { link: Size, from: Size, to: Size }
 
-// How a link stands in a pass of sifting.
-pub data Standing {
-  is_trusted: Bool,
-  is_flagged: Bool,
-  // It's untrusted and on a reported cycle that fails, so it can be flagged with no other reason.
-  is_suspect: Bool,
-  // How many more times it can be flagged.
-  flaggings_left: Int,
-}
-
-pub fn Standing.is_worn_out(self) -> Bool { @flaggings_left == 0 }
-
 // `exits` has the hops that leave each camera.
 pub type Network { pub readonly links: List<Link>, pub readonly exits: List<List<Hop>> }
   claim every link in @links { link.from < @exits.size and link.to < @exits.size }

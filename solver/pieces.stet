@@ -1,9 +1,11 @@
 // Splits a network into its connected parts, so that the work on one takes no time for the others.
 
+import ./basis { Walk }
 import ./forest { Forest }
-import ./network { Link, Network }
+import ./network { Hop, Link, Network }
 
-// A part as a network of its own. `cameras` and `links` have their numbers in the whole, in order.
+// Some of a network, such as a connected part, as a network of its own. `cameras` and `links` have
+// their numbers in the whole, in order.
 pub data Piece { network: Network, cameras: List<Size>, links: List<Size> }
 
 // Returns a piece for each tree that has links.
@@ -76,6 +78,38 @@ fn Piece.new(whole: Network, cameras: [Size], links: [Size], positions: [Size]) 
   })
 
   Piece { network: Network(cameras.size, renumbered), cameras: copy cameras, links: copy links }
+}
+
+pub fn Piece.all_of(whole: Network) -> Piece {
+  Piece {
+    network: whole,
+    cameras: List<Size>.filled_by(whole.camera_count(), camera => camera),
+    links: List<Size>.filled_by(whole.links.size, link => link),
+  }
+}
+
+// Returns a piece with the same cameras, and the links whose numbers in the whole pass a test.
+pub fn Piece.with_only(self, keeps: fn(Size) -> Bool) -> Piece {
+  var links = List<Size>(), kept = List<Link>()
+  for position, number in @links {
+    if keeps(number) {
+      links.push(number)
+      kept.push(@network.links[position])
+    }
+  }
+
+  Piece { network: Network(@cameras.size, kept), cameras: @cameras, links }
+}
+
+// Returns one of the piece's walks, with the numbers that its cameras and links have in the whole.
+pub fn Piece.in_whole(self, walk: Walk) -> Walk {
+  hops = walk.hops.map(hop => Hop {
+    link: @links[hop.link],
+    from: @cameras[hop.from],
+    to: @cameras[hop.to],
+  })
+
+  Walk { hops, error: walk.error, limit: walk.limit }
 }
 
 // Each of the piece's links is the one with its number in the whole network.

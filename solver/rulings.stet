@@ -5,8 +5,9 @@ import extra/space { Quat }
 import ./basis { Walk }
 import ./contests { Contest }
 import ./counts
+import ./flags { Standing }
 import ./forest { Forest }
-import ./network { Hop, Network, Standing, is_walk }
+import ./network { Hop, Network, is_walk }
 import ./paths { Filter, PathFinder }
 import ./rotations { correction, renormalized }
 import ./votes { Majority }
@@ -312,7 +313,7 @@ fn Hearing.flag(edit self, hop: Hop) {
   claim never panics except [counts.plus]
 
   @standings[hop.link].is_flagged = true
-  @standings[hop.link].flaggings_left = counts.plus(@standings[hop.link].flaggings_left, -1)
+  @standings[hop.link].flaggings_left = @standings[hop.link].flaggings_left - 1
   @barriers[hop.link] = 1
   @ruling.changes.push(Change { link: hop.link, is_flagged: true })
 }

@@ -85,6 +85,21 @@ pub fn walk_cycles(network: Network, trees: Forest, threshold: F64, drift: F64) 
   walks
 }
 
+// Lets through the links whose suspicion is below the limit, or all of them if there's no limit.
+type LessSuspect { suspicion: [Int], limit: Int? }
+
+LessSuspect is Filter {
+  spec fn link_count(self) -> Int { @suspicion.size }
+
+  spec fn allows(self, link: Size) -> Bool {
+    link < @suspicion.size and if @limit is some(limit) { @suspicion[link] < limit }
+  }
+
+  fn passes(self, link: Size) -> Bool {
+    if @limit is some(limit) { @suspicion[link] < limit } else { true }
+  }
+}
+
 // Returns a path from a chord's end to its start. Every cycle through a bad link gets its good
 // links flagged too, so the path makes a short detour if that avoids the most suspect ones.
 fn way_back(edit finder: PathFinder, chord: Hop, suspicion: [Int]) -> List<Hop> {
@@ -94,7 +109,7 @@ fn way_back(edit finder: PathFinder, chord: Hop, suspicion: [Int]) -> List<Hop> 
   claim terminates
   claim is_walk(finder.links, result, chord.to, chord.from) and finder.are_open(result)
 
-  var filter = Filter { scores: suspicion, limit: none }
+  var filter = LessSuspect { suspicion, limit: none }
   var path = finder.shortest(chord.to, chord.from, finder.marks.size, filter)
     else panic("the forest joins a chord's ends")
 

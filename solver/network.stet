@@ -10,7 +10,7 @@ pub data Link { from: Size, to: Size, rotation: Quat<F64>, weight: F64 }
 // A move along a link, in either direction.
 pub data Hop { link: Size, from: Size, to: Size }
 
-// `exits` has the hops that leave each camera.
+// `exits` has the hops that leave each camera, in the order of their links.
 pub type Network { pub readonly links: List<Link>, pub readonly exits: List<List<Hop>> }
   claim every link in @links { link.from < @exits.size and link.to < @exits.size }
   claim every link in @links { link.from != link.to and link.weight > 0.0 }

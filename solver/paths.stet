@@ -42,11 +42,13 @@ pub type PathFinder {
     }
   }
 
-// Lets through the links whose scores are below the limit, or all of them if there's no limit.
-pub data Filter { scores: [Int], limit: Int? }
-
-fn Filter.passes(self, link: Size) -> Bool {
-  if @limit is some(limit) { @scores[link] < limit } else { true }
+// Says which links a search may cross.
+pub trait Filter {
+  spec link_count(self) -> Int
+  spec allows(self, link: Size) -> Bool
+  passes(self, link: Size) -> Bool
+    proved require link < @link_count()
+    claim result == @allows(link)
 }
 
 spec data Depth { hops: Int }
@@ -85,9 +87,12 @@ pub fn PathFinder.shortest(
   from: Size,
   to: Size,
   max_hops: Int,
-  filter: Filter,
+  filter: any Filter,
 ) -> List<Hop>? {
-  proved require from != to, from < @marks.size, to < @marks.size, filter.scores.size == @links.size
+  proved require from != to,
+    from < @marks.size,
+    to < @marks.size,
+    filter.link_count() == @links.size
   claim never panics except [counts.plus]
   claim terminates
   claim if result is some(path) { is_walk(@links, path, from, to) and @are_open(path) }
@@ -96,7 +101,7 @@ pub fn PathFinder.shortest(
   }
 
   // If nothing limits it, it finds a path wherever there is one.
-  claim if max_hops >= @marks.size and filter.limit is none {
+  claim if max_hops >= @marks.size and (every link in 0..@links.size { filter.allows(link) }) {
     if (old self).joins(from, to) { result is not none }
   }
 
@@ -124,7 +129,7 @@ pub fn PathFinder.shortest(
   }
 
   proof counts_overlap(@marks, mark => mark == forward.mark, mark => mark == backward.mark)
-  prove if max_hops >= @marks.size and filter.limit is none {
+  prove if max_hops >= @marks.size and (every link in 0..@links.size { filter.allows(link) }) {
     (old self).respects(@marks, forward.mark) or (old self).respects(@marks, backward.mark)
   }
 
@@ -138,9 +143,9 @@ fn PathFinder.start_wave(edit self, camera: Size) -> Wave {
 }
 
 // Moves a wave on by one hop. If it meets the other wave, returns the hop that joins them.
-fn PathFinder.spread(edit self, edit wave: Wave, other_mark: Int, filter: Filter) -> Hop? {
+fn PathFinder.spread(edit self, edit wave: Wave, other_mark: Int, filter: any Filter) -> Hop? {
   proved require wave.mark != other_mark, wave.mark <= @last_mark, @has_front(wave, filter)
-  proved require filter.scores.size == @links.size
+  proved require filter.link_count() == @links.size
   claim never panics except [counts.plus]
   claim terminates
   claim wave.mark == old wave.mark and @has_spread(old self, wave.mark, other_mark, filter)
@@ -228,10 +233,6 @@ fn PathFinder.path_through(self, from: Size, meeting: Hop, to: Size) -> List<Hop
 
 fn PathFinder.arrival_at(self, camera: Size) -> Hop {
   @arrivals[camera] else panic("a wave records how it reached each camera")
-}
-
-pub spec fn Filter.allows(self, link: Size) -> Bool {
-  link < @scores.size and if @limit is some(limit) { @scores[link] < limit }
 }
 
 pub spec fn PathFinder.are_open(self, hops: [Hop]) -> Bool {

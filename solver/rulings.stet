@@ -29,13 +29,11 @@ type Hearing {
   parts: List<Size?>,
   ruling: Ruling = Ruling {},
   finder: PathFinder,
-  // 1 for a flagged link and 0 for any other, which keeps the finder off the flagged ones.
-  barriers: List<Int>,
   // Whether each link was a rival of a group, or is known to lie between two parts by now.
   is_spent: List<Bool>,
 }
   claim @standings.size == @network.links.size and @orientations.size == @network.camera_count()
-  claim @barriers.size == @standings.size and @is_spent.size == @standings.size
+  claim @is_spent.size == @standings.size
   claim identical(@finder.links, @network.links[..]) and @finder.marks.size == @orientations.size
   claim @parts.size == @orientations.size
   claim every change in @ruling.changes { change.link < @standings.size }
@@ -107,7 +105,6 @@ fn Hearing.new(
       }
     }),
     finder,
-    barriers: standings.map(each => Int(each.is_flagged)),
     is_spent: List.filled(network.links.size, false),
   }
 }
@@ -250,12 +247,11 @@ fn Hearing.cut_loose(edit self, contest: Contest) -> Bool {
   proved require contest.fits(@network)
   claim never panics except [counts.plus]
 
-  for holder in contest.holders { @barriers[holder.link] = 1 }
-  verdicts = contest.holders.map(holder => @weigh(holder, contest.rivals))
+  verdicts = contest.holders.map(holder => @weigh(holder, contest))
 
   // An unopposed holder leads to cameras that only hang from this one, and so can go with it.
   for position, holder in contest.holders {
-    if verdicts[position] == :overruled { @flag(holder) } else { @barriers[holder.link] = 0 }
+    if verdicts[position] == :overruled { @flag(holder) }
   }
 
   // Nothing shows that such a holder and the rivals can't both be right, so they're all averaged.
@@ -270,14 +266,14 @@ fn Hearing.cut_loose(edit self, contest: Contest) -> Bool {
 // flagged.
 type Verdict = overruled | unopposed | upheld
 
-// The holders have to be barred, so that a cycle crosses no other.
-fn Hearing.weigh(edit self, holder: Hop, rivals: [Hop]) -> Verdict {
-  proved require holder.follows(@network.links), @network.has_hops(rivals)
+// A cycle crosses no other holder.
+fn Hearing.weigh(edit self, holder: Hop, contest: Contest) -> Verdict {
+  proved require holder.follows(@network.links), contest.fits(@network)
   claim never panics except [counts.plus]
 
   var verdict = Verdict.unopposed
-  for rival in rivals {
-    walk = @cycle(rival, holder) else continue
+  for rival in contest.rivals {
+    walk = @cycle(rival, holder, avoided: contest.holders) else continue
     if @standings[holder.link].is_worn_out() { return :upheld }
     if @standings[holder.link].is_suspect { return :overruled }
     if walk.is_failing() {
@@ -314,7 +310,6 @@ fn Hearing.flag(edit self, hop: Hop) {
 
   @standings[hop.link].is_flagged = true
   @standings[hop.link].flaggings_left = @standings[hop.link].flaggings_left - 1
-  @barriers[hop.link] = 1
   @ruling.changes.push(Change { link: hop.link, is_flagged: true })
 }
 
@@ -323,7 +318,6 @@ fn Hearing.clear(edit self, hop: Hop) {
   claim never panics
 
   @standings[hop.link].is_flagged = false
-  @barriers[hop.link] = 0
   @ruling.changes.push(Change { link: hop.link, is_flagged: false })
 }
 
@@ -338,8 +332,25 @@ fn Hearing.report(edit self, take walk: Walk) {
   @ruling.walks.push(walk)
 }
 
+// Lets through the unflagged links, apart from some that are listed in order.
+type Unflagged { standings: [Standing], avoided: [Hop] }
+
+Unflagged is Filter {
+  spec fn link_count(self) -> Int { @standings.size }
+
+  spec fn allows(self, link: Size) -> Bool {
+    link < @standings.size and not @standings[link].is_flagged and not @avoids(link)
+  }
+
+  fn passes(self, link: Size) -> Bool { not @standings[link].is_flagged and not @avoids(link) }
+}
+
+fn Unflagged.avoids(self, link: Size) -> Bool {
+  @avoided.get(@avoided.partition_point(hop => hop.link < link))?.link == link
+}
+
 // Returns a shortest way along unflagged links.
-fn Hearing.way(edit self, from: Size, to: Size) -> List<Hop>? {
+fn Hearing.way(edit self, from: Size, to: Size, avoided: [Hop] = []) -> List<Hop>? {
   proved require from < @network.camera_count(), to < @network.camera_count()
   claim never panics except [counts.plus]
   claim if result is some(hops) {
@@ -347,19 +358,19 @@ fn Hearing.way(edit self, from: Size, to: Size) -> List<Hop>? {
   }
 
   if from == to { return [] }
-  @finder.shortest(from, to, @network.camera_count(), Filter { scores: @barriers, limit: 1 })
+  @finder.shortest(from, to, @network.camera_count(), Unflagged { standings: @standings, avoided })
 }
 
 // Returns a cycle that goes out by one hop and comes back against another, and is otherwise along
 // unflagged links.
-fn Hearing.cycle(edit self, out: Hop, back: Hop) -> Walk? {
+fn Hearing.cycle(edit self, out: Hop, back: Hop, avoided: [Hop] = []) -> Walk? {
   proved require out.follows(@network.links), back.follows(@network.links)
   claim never panics except [counts.plus]
   claim if result is some(walk) { walk.is_measured(@network.links, @threshold, @drift) }
 
   var hops: List<Hop> = [out]
-  hops.append(try @way(out.to, back.to))
+  hops.append(try @way(out.to, back.to, avoided))
   hops.push(back.reversed())
-  hops.append(try @way(back.from, out.from))
+  hops.append(try @way(back.from, out.from, avoided))
   basis.measure(@network, hops, @threshold, @drift)
 }

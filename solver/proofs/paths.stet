@@ -20,7 +20,7 @@ spec fn PathFinder.leads_back(self, wave_mark: Int, start: Size) -> Bool {
 }
 
 // The wave has only crossed links that may be used.
-spec fn PathFinder.came_by(self, wave_mark: Int, start: Size, filter: Filter) -> Bool {
+spec fn PathFinder.came_by(self, wave_mark: Int, start: Size, filter: any Filter) -> Bool {
   every camera, arrival in @arrivals {
     if @marks[camera] == wave_mark and camera != start and arrival is some(hop) {
       filter.allows(hop.link)
@@ -35,7 +35,7 @@ spec fn PathFinder.is_arrival(self, link: Size, wave_mark: Int, start: Size) -> 
 }
 
 // The front is part of the wave, and no other part of it has anywhere left to go.
-spec fn PathFinder.has_front(self, wave: Wave, filter: Filter) -> Bool {
+spec fn PathFinder.has_front(self, wave: Wave, filter: any Filter) -> Bool {
   (every camera in wave.front { @marks.get(camera) == wave.mark })
     and every camera, mark in @marks {
       if mark == wave.mark and not wave.front.has(camera) {
@@ -44,7 +44,7 @@ spec fn PathFinder.has_front(self, wave: Wave, filter: Filter) -> Bool {
     }
 }
 
-spec fn PathFinder.stay_within(self, hops: [Hop], mark: Int, filter: Filter) -> Bool {
+spec fn PathFinder.stay_within(self, hops: [Hop], mark: Int, filter: any Filter) -> Bool {
   every hop in hops {
     if filter.allows(hop.link) { @marks.get(hop.to) == mark }
   }
@@ -64,7 +64,7 @@ spec fn PathFinder.has_spread(
   before: PathFinder,
   wave_mark: Int,
   other_mark: Int,
-  filter: Filter,
+  filter: any Filter,
 ) -> Bool {
   @marks.size == before.marks.size and every camera, mark in @marks {
     if mark == before.marks[camera] {

@@ -20,24 +20,19 @@ fn Graph.sift(self, whole: Scope, cycles: [Cycle], options: Options) -> Outcome 
   is_split = parts.size > 1
   for part in take parts {
     if is_split and part.links.any(link => flags.is_flagged(link)) {
-      _ = revision.run_passes(edit flags, part, options.tolerance, options.max_rounds)
-        else fail :not_converged
+      revised = revision.run_passes(flags, part, options.tolerance, options.max_rounds)
+      flags = (revised else fail :not_converged).flags
     }
   }
 
-  average = revision.run_passes(
-    edit flags,
-    Piece.all_of(whole.network),
-    options.tolerance,
-    options.max_rounds,
-  ) else fail :not_converged
-  @conclude(whole, cycles, flags, average)
+  all = Piece.all_of(whole.network)
+  revised =
+    revision.run_passes(flags, all, options.tolerance, options.max_rounds) else fail :not_converged
+  @conclude(whole, cycles, revised.flags, revised.average)
 }
 
 // Starts with the edges flagged that a plain solve would leave so.
 fn Graph.first_flags(self, whole: Scope, cycles: [Cycle], options: Options) -> Flags {
-  from whole
-
   outliers = @find_outliers(cycles, later_cycles: [])
   standings = whole.edges.map(id => Standing(@trusts(id), is_flagged: outliers.has(id)))
   Flags(whole.network, standings, options.threshold, options.drift)

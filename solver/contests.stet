@@ -1,12 +1,9 @@
 // Finds the cameras that are outvoted, and the outvoted groups that hang by one pair of cameras.
 
-import extra/space { Quat }
 import ./counts
-import ./flags { Standing }
-import ./forest { Forest }
 import ./network { Hop, Network }
+import ./pass { Pass }
 import ./tally { Tally }
-import ./votes { Vote }
 
 // A camera or group that's outvoted. Each hop leads from it to the rest of its part.
 pub data Contest {
@@ -22,33 +19,24 @@ pub spec fn Contest.fits(self, network: Network) -> Bool {
   network.has_hops(@holders) and network.has_hops(@rivals)
 }
 
-// Returns none unless the camera is outvoted. `parts` has each camera's part, if it's in one.
-pub fn of_camera(
-  network: Network,
-  standings: [Standing],
-  parts: [Size?],
-  orientations: [Quat<F64>],
-  camera: Size,
-  threshold: F64,
-) -> Contest? {
-  proved require standings.size == network.links.size, parts.size == network.camera_count()
-  proved require orientations.size == parts.size, camera < parts.size
+// Returns none unless the camera is outvoted.
+pub fn of_camera(pass: Pass, camera: Size) -> Contest? {
+  proved require camera < pass.parts.size
   claim never panics except [counts.plus]
-  claim if result is some(contest) { contest.fits(network) }
+  claim if result is some(contest) { contest.fits(pass.network) }
 
-  holders = network.exits[camera].filter(hop => not standings[hop.link].is_flagged)
+  holders = pass.network.exits[camera].filter(hop => not pass.standing(hop.link).is_flagged)
 
   // A camera with one neighbour is counted among the groups.
-  if holders.all(hop => hop.to == holders[0].to) or has_trusted(holders, standings) { return none }
-  if network.exits[camera].size < 2 * holders.size { return none }
+  if holders.all(hop => hop.to == holders[0].to) or has_trusted(pass, holders) { return none }
+  if pass.network.exits[camera].size < 2 * holders.size { return none }
 
-  var tally = Tally(threshold)
-  for hop in network.exits[camera] {
-    invariant tally.is_over(network)
+  var tally = Tally(pass.threshold())
+  for hop in pass.network.exits[camera] {
+    invariant tally.is_over(pass.network)
 
-    if parts[hop.to] == parts[camera]
-        and objects(hop, network, standings, orientations, threshold) {
-      tally.toggle(Vote(network, hop, orientations))
+    if pass.parts[hop.to] == pass.parts[camera] and objects(pass, hop) {
+      tally.toggle(pass.vote(hop))
     }
   }
 
@@ -59,44 +47,36 @@ pub fn of_camera(
 // Returns the outvoted groups, with the widest margins first. The trees are those of the unflagged
 // links, and a group is a camera and all that's below it. The other side of its pair would have the
 // same votes, reversed.
-pub fn of_groups(
-  network: Network,
-  standings: [Standing],
-  trees: Forest,
-  orientations: [Quat<F64>],
-  threshold: F64,
-) -> List<Contest> {
-  proved require standings.size == network.links.size, trees.has_cameras(network.camera_count())
-  proved require orientations.size == network.camera_count()
+pub fn of_groups(pass: Pass) -> List<Contest> {
   claim never panics except [counts.plus]
-  claim every contest in result { contest.fits(network) }
+  claim every contest in result { contest.fits(pass.network) }
 
-  tops = find_tops(network, standings, trees)
+  tops = find_tops(pass)
 
   // From the leaves up, each group's tally comes to have the links that leave it.
-  var tallies = List.filled(network.camera_count(), Tally(threshold)), contests = List<Contest>()
-  for camera in reverse trees.order {
-    invariant every tally in tallies { tally.is_over(network) }
-    invariant every contest in contests { contest.fits(network) }
+  var tallies = List.filled(pass.parts.size, Tally(pass.threshold())), contests = List<Contest>()
+  for camera in reverse pass.trees.order {
+    invariant every tally in tallies { tally.is_over(pass.network) }
+    invariant every contest in contests { contest.fits(pass.network) }
 
     top = tops[camera]
-    parent = (trees.branches[top] else continue).from
-    for hop in network.exits[camera] {
-      invariant every tally in tallies { tally.is_over(network) }
+    parent = (pass.trees.branches[top] else continue).from
+    for hop in pass.network.exits[camera] {
+      invariant every tally in tallies { tally.is_over(pass.network) }
 
       if tops[hop.to] != top
-          and trees.roots[hop.to] == trees.roots[camera]
-          and objects(hop, network, standings, orientations, threshold) {
-        tallies[top].toggle(Vote(network, hop, orientations))
+          and pass.trees.roots[hop.to] == pass.trees.roots[camera]
+          and objects(pass, hop) {
+        tallies[top].toggle(pass.vote(hop))
       }
     }
 
     if camera != top { continue }
-    tally = replace(edit tallies[top], Tally(threshold))
-    prove tally.is_over(network)
-    holders = holders_between(top, parent, network, standings)
-    if of_group(holders, tally, network) is some(contest) { contests.push(contest) }
-    if tops[parent] != trees.roots[top] { tallies[tops[parent]].absorb(tally) }
+    tally = replace(edit tallies[top], Tally(pass.threshold()))
+    prove tally.is_over(pass.network)
+    holders = holders_between(pass, top, parent)
+    if of_group(holders, tally, pass.network) is some(contest) { contests.push(contest) }
+    if tops[parent] != pass.trees.roots[top] { tallies[tops[parent]].absorb(tally) }
   }
 
   contests.sort_by(contest => -contest.margin)
@@ -119,56 +99,39 @@ fn of_group(take holders: List<Hop>, tally: Tally, network: Network) -> Contest?
 }
 
 // Returns the two largest sets of these hops that agree, if they're of one size and at least two.
-pub fn tied_sides(
-  network: Network,
-  hops: [Hop],
-  orientations: [Quat<F64>],
-  threshold: F64,
-) -> (List<Hop>, List<Hop>)? {
-  proved require network.has_hops(hops), orientations.size == network.camera_count()
+pub fn tied_sides(pass: Pass, hops: [Hop]) -> (List<Hop>, List<Hop>)? {
+  proved require pass.network.has_hops(hops)
   claim never panics except [counts.plus]
   claim if result is some((one, other)) {
-    one.size > 0 and other.size > 0 and network.has_hops(one) and network.has_hops(other)
+    one.size > 0 and other.size > 0 and pass.network.has_hops(one) and pass.network.has_hops(other)
   }
 
   if hops.size < 4 { return none }
-  var tally = Tally(threshold)
-  for hop in hops { tally.toggle(Vote(network, hop, orientations)) }
-  prove tally.is_over(network)
+  var tally = Tally(pass.threshold())
+  for hop in hops { tally.toggle(pass.vote(hop)) }
+  prove tally.is_over(pass.network)
   one = try tally.leaders(2)
-  for hop in one { tally.toggle(Vote(network, hop, orientations)) }
-  prove tally.is_over(network)
+  for hop in one { tally.toggle(pass.vote(hop)) }
+  prove tally.is_over(pass.network)
   other = try tally.leaders(one.size)
   (one, other)
 }
 
 // Returns true if a link within a part is flagged, and asks for another place.
-fn objects(
-  hop: Hop,
-  network: Network,
-  standings: [Standing],
-  orientations: [Quat<F64>],
-  threshold: F64,
-) -> Bool {
-  proved require standings.size == network.links.size, orientations.size == network.camera_count()
-  proved require hop.follows(network.links)
-  claim never panics
-
-  standings[hop.link].is_flagged and network.links[hop.link].residual(orientations) > threshold
+fn objects(pass: Pass, hop: Hop) -> Bool {
+  pass.standing(hop.link).is_flagged and pass.residual(hop.link) > pass.threshold()
 }
 
 // Returns the top camera of the smallest group that each camera is in, or else its root.
-fn find_tops(network: Network, standings: [Standing], trees: Forest) -> List<Size> {
-  proved require standings.size == network.links.size, trees.has_cameras(network.camera_count())
+fn find_tops(pass: Pass) -> List<Size> {
   claim never panics except [counts.plus]
-  claim result.size == network.camera_count() and every top in result { top < result.size }
+  claim result.size == pass.parts.size and every top in result { top < result.size }
 
-  var tops = List<Size>.filled_by(network.camera_count(), camera => camera)
-  hangs_alone = find_lone_branches(network, standings, trees)
-  for camera in trees.order {
-    parent = (trees.branches[camera] else continue).from
-    if not hangs_alone[camera]
-        or has_trusted(holders_between(camera, parent, network, standings), standings) {
+  var tops = List<Size>.filled_by(pass.parts.size, camera => camera)
+  hangs_alone = find_lone_branches(pass)
+  for camera in pass.trees.order {
+    parent = (pass.trees.branches[camera] else continue).from
+    if not hangs_alone[camera] or has_trusted(pass, holders_between(pass, camera, parent)) {
       tops[camera] = tops[parent]
     }
   }
@@ -178,22 +141,21 @@ fn find_tops(network: Network, standings: [Standing], trees: Forest) -> List<Siz
 
 // Returns whether each camera, with all that's below it, is only tied on by its links to its
 // parent.
-fn find_lone_branches(network: Network, standings: [Standing], trees: Forest) -> List<Bool> {
-  proved require standings.size == network.links.size, trees.has_cameras(network.camera_count())
+fn find_lone_branches(pass: Pass) -> List<Bool> {
   claim never panics except [counts.plus]
-  claim result.size == network.camera_count()
+  claim result.size == pass.parts.size
 
-  count = network.camera_count()
+  count = pass.parts.size
   var sizes = List.filled(count, 1)
-  for camera in reverse trees.order {
-    parent = (trees.branches[camera] else continue).from
+  for camera in reverse pass.trees.order {
+    parent = (pass.trees.branches[camera] else continue).from
     sizes[parent] = counts.plus(sizes[parent], sizes[camera])
   }
 
   // Each tree is ranked so that a camera and those below it have the ranks from its own to its end.
   var ranks = List.filled(count, 0), ends = List.filled(count, 1)
-  for camera in trees.order {
-    parent = (trees.branches[camera] else continue).from
+  for camera in pass.trees.order {
+    parent = (pass.trees.branches[camera] else continue).from
     ranks[camera] = ends[parent]
     ends[camera] = counts.plus(ranks[camera], 1)
     ends[parent] = counts.plus(ends[parent], sizes[camera])
@@ -201,10 +163,10 @@ fn find_lone_branches(network: Network, standings: [Standing], trees: Forest) ->
 
   // The lowest and highest ranks that their other links reach.
   var lowest = copy ranks, highest = copy ranks
-  for camera in reverse trees.order {
-    parent = (trees.branches[camera] else continue).from
-    for hop in network.exits[camera] {
-      if hop.to == parent or standings[hop.link].is_flagged { continue }
+  for camera in reverse pass.trees.order {
+    parent = (pass.trees.branches[camera] else continue).from
+    for hop in pass.network.exits[camera] {
+      if hop.to == parent or pass.standing(hop.link).is_flagged { continue }
       lowest[camera] = min(lowest[camera], ranks[hop.to])
       highest[camera] = max(highest[camera], ranks[hop.to])
     }
@@ -218,14 +180,14 @@ fn find_lone_branches(network: Network, standings: [Standing], trees: Forest) ->
   })
 }
 
-fn holders_between(from: Size, to: Size, network: Network, standings: [Standing]) -> List<Hop> {
-  proved require from < network.camera_count(), standings.size == network.links.size
+fn holders_between(pass: Pass, from: Size, to: Size) -> List<Hop> {
+  proved require from < pass.parts.size
   claim never panics
-  claim network.has_hops(result)
+  claim pass.network.has_hops(result)
 
-  network.exits[from].filter(hop => hop.to == to and not standings[hop.link].is_flagged)
+  pass.network.exits[from].filter(hop => hop.to == to and not pass.standing(hop.link).is_flagged)
 }
 
-fn has_trusted(hops: [Hop], standings: [Standing]) -> Bool {
-  hops.any(hop => standings[hop.link].is_trusted)
+fn has_trusted(pass: Pass, hops: [Hop]) -> Bool {
+  hops.any(hop => pass.standing(hop.link).is_trusted)
 }

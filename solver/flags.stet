@@ -31,7 +31,7 @@ pub fn Standing.is_worn_out(self) -> Bool { @flaggings_left == 0 }
 
 // Links have their numbers in the whole network.
 pub type Flags {
-  pub readonly network: read Network,
+  pub readonly network: ProofOnly<Network>,
   pub readonly threshold: F64,
   pub readonly drift: F64,
   pub readonly standings: List<Standing>,
@@ -51,7 +51,7 @@ pub fn Flags.new(
   proved require standings.size == network.links.size
 
   changes_left = standings.sum(standing => standing.changes_left())
-  Flags { network, threshold, drift, standings, changes_left }
+  Flags { network: proof_only(network), threshold, drift, standings, changes_left }
 }
 
 fn Standing.changes_left(self) -> Int { 2 * @flaggings_left + Int(@is_flagged) }

@@ -4,9 +4,8 @@
 // averages nothing, and only looks at the links that the round before has moved.
 
 import extra/space { Quat }
-import ./flags { Standing }
-import ./forest { Forest }
 import ./network { Hop, Network }
+import ./pass { Pass }
 import ./rotations { renormalized }
 import ./votes { Majority }
 
@@ -15,6 +14,7 @@ type Pair = (Size, Size)
 
 // The parts as the joins so far have left them.
 type Assembly {
+  network: read Network,
   // Each camera's part, and each part's cameras.
   parts: List<Size>,
   members: List<List<Size>>,
@@ -24,37 +24,33 @@ type Assembly {
   // The pairs that have gained a link since their last vote.
   unvoted: Set<Pair> = Set(),
 }
+  claim @parts.size == @network.camera_count()
+  claim @members.size == @parts.size and @orientations.size == @parts.size
+  claim every part in @parts { part < @parts.size }
+  claim every cameras in @members {
+    every camera in cameras { camera < @parts.size }
+  }
+  claim every _, hops in @between { @network.has_hops(hops) }
 
 // Makes rounds of joins until there are none to make, and returns whether each link supports one.
-// The parts start as the forest's trees, and `network` also has the links between them.
-pub fn find_supporters(
-  network: Network,
-  standings: [Standing],
-  trees: Forest,
-  orientations: [Quat<F64>],
-  threshold: F64,
-) -> List<Bool> {
-  proved require trees.roots.size == network.camera_count(), orientations.size == trees.roots.size
-  proved require every root in trees.roots { root < trees.roots.size }
-  proved require standings.size == network.links.size
+// The parts start as the pass's trees.
+pub fn find_supporters(pass: Pass) -> List<Bool> {
   claim never panics except [renormalized]
   claim terminates
-  claim result.size == network.links.size
+  claim result.size == pass.network.links.size
 
-  var assembly = Assembly(network, trees, orientations)
-  var is_supporter = List.filled(network.links.size, false)
+  var assembly = Assembly(pass)
+  var is_supporter = List.filled(pass.network.links.size, false)
 
   // Each round leaves fewer parts.
-  for _ in 0..network.camera_count() {
-    joins = assembly.hold_votes(network, threshold)
+  for _ in 0..pass.parts.size {
+    joins = assembly.hold_votes(pass.threshold())
     if joins.is_empty() { break }
     for join in joins {
       // The parts were compared two at a time, so a loop of joins might not close.
       if assembly.parts[join.winner.from] == assembly.parts[join.winner.to] { continue }
-
-      // Such a join couldn't be undone if it were outvoted.
-      if join.supporters.any(hop => standings[hop.link].is_worn_out()) { continue }
-      assembly.make(network, join)
+      if not pass.can_join_by(join.supporters) { continue }
+      assembly.make(join)
       for hop in join.supporters { is_supporter[hop.link] = true }
     }
   }
@@ -62,28 +58,32 @@ pub fn find_supporters(
   is_supporter
 }
 
-fn Assembly.new(network: Network, trees: Forest, orientations: [Quat<F64>]) -> Assembly {
-  proved require trees.roots.size == network.camera_count(), orientations.size == trees.roots.size
-  proved require every root in trees.roots { root < trees.roots.size }
+fn Assembly.new(pass: Pass) -> Assembly {
   claim never panics
-  claim result.fits(network)
+  claim identical(result.network, pass.network)
 
+  network = pass.network
   var members = List.filled(network.camera_count(), List<Size>())
-  for camera, root in trees.roots { members[root].push(camera) }
+  for camera, root in pass.trees.roots { members[root].push(camera) }
 
-  var assembly = Assembly { parts: trees.roots, members, orientations: copy orientations }
+  var assembly = Assembly {
+    network,
+    parts: pass.trees.roots,
+    members,
+    orientations: pass.orientations,
+  }
+
   for number, link in network.links {
-    assembly.file(network, Hop { link: number, from: link.from, to: link.to })
+    assembly.file(Hop { link: number, from: link.from, to: link.to })
   }
 
   assembly
 }
 
 // Lists a link under the parts that it's between, if there are two.
-fn Assembly.file(edit self, network: Network, hop: Hop) {
-  proved require @fits(network), hop.follows(network.links)
+fn Assembly.file(edit self, hop: Hop) {
+  proved require hop.follows(@network.links)
   claim never panics
-  claim @fits(network)
 
   (from, to) = (@parts[hop.from], @parts[hop.to])
   if from == to { return }
@@ -93,15 +93,14 @@ fn Assembly.file(edit self, network: Network, hop: Hop) {
 }
 
 // Returns the joins that the unvoted pairs choose, in the order that they're to be made.
-fn Assembly.hold_votes(edit self, network: Network, threshold: F64) -> List<Majority> {
-  proved require @fits(network)
+fn Assembly.hold_votes(edit self, threshold: F64) -> List<Majority> {
   claim never panics
-  claim @fits(network) and every join in result { join.fits(network) }
+  claim every join in result { join.fits(@network) }
 
   var joins = List<Majority>()
   for pair in replace(edit @unvoted, Set()) {
     hops = (@between.get(pair) else continue).sorted_by(hop => hop.link)
-    if votes.hold(network, hops, @orientations, threshold) is some(join) { joins.push(join) }
+    if votes.hold(@network, hops, @orientations, threshold) is some(join) { joins.push(join) }
   }
 
   joins.sort_by(join => (-join.supporters.size, join.winner.link))
@@ -109,24 +108,22 @@ fn Assembly.hold_votes(edit self, network: Network, threshold: F64) -> List<Majo
 }
 
 // Moves the smaller of a join's two parts into the other, so that no camera is moved often.
-fn Assembly.make(edit self, network: Network, join: Majority) {
-  proved require @fits(network), join.fits(network)
+fn Assembly.make(edit self, join: Majority) {
+  proved require join.fits(@network)
   claim never panics except [renormalized]
-  claim @fits(network)
 
   (from, to) = (@parts[join.winner.from], @parts[join.winner.to])
-  turn = votes.mean_turn(network, join.winner, join.supporters, @orientations)
+  turn = votes.mean_turn(@network, join.winner, join.supporters, @orientations)
   if @members[from].size <= @members[to].size {
-    @move(network, from, to, turn)
+    @move(from, to, turn)
   } else {
-    @move(network, to, from, turn.inverse())
+    @move(to, from, turn.inverse())
   }
 }
 
-fn Assembly.move(edit self, network: Network, part: Size, into: Size, turn: Quat<F64>) {
-  proved require @fits(network), part < @parts.size, into < @parts.size
+fn Assembly.move(edit self, part: Size, into: Size, turn: Quat<F64>) {
+  proved require part < @parts.size, into < @parts.size
   claim never panics except [renormalized]
-  claim @fits(network)
 
   cameras = replace(edit @members[part], [])
   for camera in cameras {
@@ -135,23 +132,12 @@ fn Assembly.move(edit self, network: Network, part: Size, into: Size, turn: Quat
   }
 
   for camera in cameras {
-    for hop in network.exits[camera] {
+    for hop in @network.exits[camera] {
       other = @parts[hop.to]
       _ = @between.swap_remove((min(part, other), max(part, other)))
-      @file(network, hop)
+      @file(hop)
     }
   }
 
   @members[into].append(cameras)
-}
-
-spec fn Assembly.fits(self, network: Network) -> Bool {
-  @parts.size == network.camera_count()
-    and @members.size == @parts.size
-    and @orientations.size == @parts.size
-    and (every part in @parts { part < @parts.size })
-    and (every cameras in @members {
-      every camera in cameras { camera < @parts.size }
-    })
-    and every _, hops in @between { network.has_hops(hops) }
 }

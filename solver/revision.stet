@@ -4,13 +4,16 @@ import ./averaging { Average }
 import ./counts
 import ./flags { Flags }
 import ./joins
+import ./pass { Pass }
 import ./pieces { Piece }
 import ./rotations { renormalized }
 import ./rulings
 
-// Makes passes over a piece until one changes no flag, and returns that one's average. Returns none
-// if an averaging doesn't settle.
-pub fn run_passes(edit flags: Flags, piece: Piece, tolerance: F64, max_rounds: Size) -> Average? {
+// The flags that a pass no longer changes, and the average that it judged them by.
+pub data Revised { flags: Flags, average: Average }
+
+// Makes passes over a piece until one changes no flag. Returns none if an averaging doesn't settle.
+pub fn run_passes(take flags: Flags, piece: Piece, tolerance: F64, max_rounds: Size) -> Revised? {
   proved require piece.is_from(flags.network)
   claim never panics except [counts.plus, renormalized]
   claim terminates
@@ -19,43 +22,31 @@ pub fn run_passes(edit flags: Flags, piece: Piece, tolerance: F64, max_rounds: S
     decreases flags.changes_left
 
     average = try Average.of(flags.unflagged(piece).network, tolerance, max_rounds)
-    changes_left = flags.changes_left
-    revise(edit flags, piece, average)
-    if flags.changes_left < changes_left { continue }
-
-    standings = piece.links.map(link => flags.standings[link])
-    Average { trees, orientations, .. } = average
-    ruling =
-      rulings.rule(piece.network, standings, trees, orientations, flags.threshold, flags.drift)
-    for walk in ruling.walks { flags.report(piece, walk) }
-    for change in ruling.changes {
-      link = piece.links[change.link]
-      if change.is_flagged { flags.flag(link) } else { flags.clear(link) }
-    }
-
-    if flags.changes_left == changes_left { return average }
+    var pass = Pass(flags, piece, average)
+    revise(edit pass)
+    if not pass.has_changed() { rulings.rule(edit pass) }
+    is_last = not pass.has_changed()
+    flags = pass.into_flags()
+    if is_last { return Revised { flags, average } }
   }
 }
 
 // Clears the links that agree with the average or join two parts, and flags the contradicted ones
 // that don't agree.
-fn revise(edit flags: Flags, piece: Piece, average: Average) {
-  Average { trees, orientations, .. } = average
-  standings = piece.links.map(link => flags.standings[link])
-  is_supporter =
-    joins.find_supporters(piece.network, standings, trees, orientations, flags.threshold)
-  for number, link in piece.network.links {
-    if not standings[number].is_suspect { continue }
-    agrees = if trees.roots[link.from] == trees.roots[link.to] {
-      link.residual(orientations) <= flags.threshold
+fn revise(edit pass: Pass) {
+  is_supporter = joins.find_supporters(pass)
+  for number, link in pass.network.links {
+    if not pass.standing(number).is_suspect { continue }
+    agrees = if pass.trees.roots[link.from] == pass.trees.roots[link.to] {
+      pass.residual(number) <= pass.threshold()
     } else {
       is_supporter[number]
     }
 
     if agrees {
-      flags.clear(piece.links[number])
-    } else if standings[number].is_contradicted {
-      flags.flag(piece.links[number])
+      pass.clear(number)
+    } else if pass.standing(number).is_contradicted {
+      pass.flag(number)
     }
   }
 }

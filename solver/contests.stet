@@ -98,25 +98,6 @@ fn of_group(take holders: List<Hop>, tally: Tally, network: Network) -> Contest?
   Contest { holders, rivals, margin }
 }
 
-// Returns the two largest sets of these hops that agree, if they're of one size and at least two.
-pub fn tied_sides(pass: Pass, hops: [Hop]) -> (List<Hop>, List<Hop>)? {
-  proved require pass.network.has_hops(hops)
-  claim never panics except [counts.plus]
-  claim if result is some((one, other)) {
-    one.size > 0 and other.size > 0 and pass.network.has_hops(one) and pass.network.has_hops(other)
-  }
-
-  if hops.size < 4 { return none }
-  var tally = Tally(pass.threshold())
-  for hop in hops { tally.toggle(pass.vote(hop)) }
-  prove tally.is_over(pass.network)
-  one = try tally.leaders(2)
-  for hop in one { tally.toggle(pass.vote(hop)) }
-  prove tally.is_over(pass.network)
-  other = try tally.leaders(one.size)
-  (one, other)
-}
-
 // Returns true if a link within a part is flagged, and asks for another place.
 fn objects(pass: Pass, hop: Hop) -> Bool {
   pass.standing(hop.link).is_flagged and pass.residual(hop.link) > pass.threshold()

@@ -3,6 +3,7 @@
 import ./averaging { Average }
 import ./counts
 import ./flags { Flags }
+import ./gaps
 import ./joins
 import ./pass { Pass }
 import ./pieces { Piece }
@@ -25,6 +26,7 @@ pub fn run_passes(take flags: Flags, piece: Piece, tolerance: F64, max_rounds: S
     var pass = Pass(flags, piece, average)
     revise(edit pass)
     if not pass.has_changed() { rulings.rule(edit pass) }
+    if not pass.has_changed() { gaps.close_all(edit pass) }
     is_last = not pass.has_changed()
     flags = pass.into_flags()
     if is_last { return Revised { flags, average } }

@@ -1,12 +1,11 @@
 // Changes flags so that nothing stays outvoted. A link can only be flagged if it's on a failing
 // cycle, so this also finds those.
 
-import ./basis { Walk }
 import ./contests { Contest }
 import ./counts
 import ./network { Hop }
 import ./pass { Pass }
-import ./rotations { correction, renormalized }
+import ./rotations { renormalized }
 import ./votes { Majority }
 
 pub fn rule(edit pass: Pass) {
@@ -27,8 +26,6 @@ pub fn rule(edit pass: Pass) {
     hear_cameras(edit pass, least_margin, edit spent)
     if pass.has_changed() { return }
   }
-
-  for camera in 0..pass.parts.size { hear_gap(edit pass, camera) }
 }
 
 // Cuts a group loose, so that the next votes between parts place it or leave it apart.
@@ -102,43 +99,6 @@ fn place(edit pass: Pass, camera: Size) -> Bool {
   }
 
   false
-}
-
-// Honest noise opens a gap wherever a long loop is cut, and a camera in that gap has a tie between
-// its two sides. If the loop's own noise explains the gap, this joins the camera to both.
-fn hear_gap(edit pass: Pass, camera: Size) {
-  proved require camera < pass.parts.size
-  claim never panics except [counts.plus, renormalized]
-
-  for _, hops in pass.loose_hops(camera) {
-    (one, other) = contests.tied_sides(pass, hops) else continue
-    walk = pass.cycle(one[0], other[0]) else continue
-    one_turn = votes.mean_turn(pass.network, one[0], one, pass.orientations)
-    other_turn = votes.mean_turn(pass.network, other[0], other, pass.orientations)
-    gap = correction(one_turn, other_turn).length()
-    both = one + other
-    if gap <= noise_along(pass, walk) and pass.can_join_by(both) {
-      for hop in both { pass.clear(hop.link) }
-      return
-    }
-  }
-}
-
-// Returns the error that a walk's unflagged links can be expected to gather, going by their
-// residuals. One over the threshold isn't noise.
-fn noise_along(pass: Pass, walk: Walk) -> F64 {
-  proved require pass.network.has_hops(walk.hops)
-  claim never panics
-
-  var squares = 0.0
-  for hop in walk.hops {
-    residual = pass.residual(hop.link)
-    if not pass.standing(hop.link).is_flagged and residual <= pass.threshold() {
-      squares += residual.powi(2)
-    }
-  }
-
-  squares.sqrt()
 }
 
 // Returns false if an earlier contest has used one of these rivals, or parted its cameras.

@@ -5,6 +5,9 @@ import extra/space { Quat }
 import ./network { Hop, Network }
 import ./rotations { corrected, correction, renormalized }
 
+// One link alone joins nothing, since no other confirms it.
+pub const least_supporters = 2
+
 // What a link says of the cameras that its hop leaves: that they should all be turned by `turn`.
 pub data Vote { hop: Hop, turn: Quat<F64> }
 
@@ -80,7 +83,7 @@ fn find_winner(votes: [Vote], reach: F64) -> Size? {
 
   supporter_counts = votes.map(vote => votes.count(other => other.supports(vote, reach)))
   best = try supporter_counts.find_max_by(count => count)
-  if supporter_counts[best] < 2 { return none }
+  if supporter_counts[best] < least_supporters { return none }
   for position, vote in votes {
     if supporter_counts[position] == supporter_counts[best]
         and not vote.supports(votes[best], reach) {

@@ -7,16 +7,16 @@ import ./tally { Tally }
 
 // A camera or group that's outvoted. Each hop leads from it to the rest of its part.
 pub data Contest {
-  // All the unflagged links.
-  holders: List<Hop>,
+  // All its unflagged links, in order.
+  unflagged: List<Hop>,
   // At least as many flagged links, which agree on another place.
   rivals: List<Hop>,
-  // How many more flagged links agree on that place than there are holders.
+  // How many more flagged links agree on that place than there are unflagged ones.
   margin: Int,
 }
 
 pub spec fn Contest.fits(self, network: Network) -> Bool {
-  network.has_hops(@holders) and network.has_hops(@rivals)
+  network.has_hops(@unflagged) and network.has_hops(@rivals)
 }
 
 // Returns none unless the camera is outvoted.
@@ -25,11 +25,11 @@ pub fn of_camera(pass: Pass, camera: Size) -> Contest? {
   claim never panics except [counts.plus]
   claim if result is some(contest) { contest.fits(pass.network) }
 
-  holders = pass.network.exits[camera].filter(hop => not pass.standing(hop.link).is_flagged)
+  unflagged = pass.network.exits[camera].filter(hop => not pass.standing(hop.link).is_flagged)
 
   // A camera with one neighbour is counted among the groups.
-  if holders.all(hop => hop.to == holders[0].to) or has_trusted(pass, holders) { return none }
-  if pass.network.exits[camera].size < 2 * holders.size { return none }
+  if unflagged.all(hop => hop.to == unflagged[0].to) or has_trusted(pass, unflagged) { return none }
+  if pass.network.exits[camera].size < 2 * unflagged.size { return none }
 
   var tally = Tally(pass.threshold())
   for hop in pass.network.exits[camera] {
@@ -40,8 +40,8 @@ pub fn of_camera(pass: Pass, camera: Size) -> Contest? {
     }
   }
 
-  rivals = try tally.leaders(holders.size)
-  Contest { holders, rivals, margin: rivals.size - holders.size }
+  rivals = try tally.leaders(unflagged.size)
+  Contest { unflagged, rivals, margin: rivals.size - unflagged.size }
 }
 
 // Returns the outvoted groups, with the widest margins first. The trees are those of the unflagged
@@ -74,8 +74,8 @@ pub fn of_groups(pass: Pass) -> List<Contest> {
     if camera != top { continue }
     tally = replace(edit tallies[top], Tally(pass.threshold()))
     prove tally.is_over(pass.network)
-    holders = holders_between(pass, top, parent)
-    if of_group(holders, tally, pass.network) is some(contest) { contests.push(contest) }
+    unflagged = unflagged_between(pass, top, parent)
+    if of_group(unflagged, tally, pass.network) is some(contest) { contests.push(contest) }
     if tops[parent] != pass.trees.roots[top] { tallies[tops[parent]].absorb(tally) }
   }
 
@@ -83,19 +83,19 @@ pub fn of_groups(pass: Pass) -> List<Contest> {
   contests
 }
 
-// Returns none unless the tally of a group's flagged links outvotes its holders.
-fn of_group(take holders: List<Hop>, tally: Tally, network: Network) -> Contest? {
-  proved require network.has_hops(holders), tally.is_over(network)
+// Returns none unless the tally of a group's flagged links outvotes its unflagged ones.
+fn of_group(take unflagged: List<Hop>, tally: Tally, network: Network) -> Contest? {
+  proved require network.has_hops(unflagged), tally.is_over(network)
   claim never panics
   claim if result is some(contest) { contest.fits(network) }
 
-  all_rivals = try tally.leaders(holders.size)
+  all_rivals = try tally.leaders(unflagged.size)
   prove network.has_hops(all_rivals)
-  margin = all_rivals.size - holders.size
+  margin = all_rivals.size - unflagged.size
 
   // The same links can outvote every group along a chain, so just enough of them are kept.
-  rivals = copy all_rivals.first_items(holders.size + 1)
-  Contest { holders, rivals, margin }
+  rivals = copy all_rivals.first_items(unflagged.size + 1)
+  Contest { unflagged, rivals, margin }
 }
 
 // Returns true if a link within a part is flagged, and asks for another place.
@@ -112,7 +112,7 @@ fn find_tops(pass: Pass) -> List<Size> {
   hangs_alone = find_lone_branches(pass)
   for camera in pass.trees.order {
     parent = (pass.trees.branches[camera] else continue).from
-    if not hangs_alone[camera] or has_trusted(pass, holders_between(pass, camera, parent)) {
+    if not hangs_alone[camera] or has_trusted(pass, unflagged_between(pass, camera, parent)) {
       tops[camera] = tops[parent]
     }
   }
@@ -161,7 +161,7 @@ fn find_lone_branches(pass: Pass) -> List<Bool> {
   })
 }
 
-fn holders_between(pass: Pass, from: Size, to: Size) -> List<Hop> {
+fn unflagged_between(pass: Pass, from: Size, to: Size) -> List<Hop> {
   proved require from < pass.parts.size
   claim never panics
   claim pass.network.has_hops(result)

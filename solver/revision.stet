@@ -5,10 +5,10 @@ import ./counts
 import ./flags { Flags }
 import ./gaps
 import ./joins
+import ./outvoting
 import ./pass { Pass }
 import ./pieces { Piece }
 import ./rotations { renormalized }
-import ./rulings
 
 // The flags that a pass no longer changes, and the average that it judged them by.
 pub data Revised { flags: Flags, average: Average }
@@ -25,7 +25,7 @@ pub fn run_passes(take flags: Flags, piece: Piece, tolerance: F64, max_rounds: S
     average = try Average.of(flags.unflagged(piece).network, tolerance, max_rounds)
     var pass = Pass(flags, piece, average)
     revise(edit pass)
-    if not pass.has_changed() { rulings.rule(edit pass) }
+    if not pass.has_changed() { outvoting.move_all(edit pass) }
     if not pass.has_changed() { gaps.close_all(edit pass) }
     is_last = not pass.has_changed()
     flags = pass.into_flags()

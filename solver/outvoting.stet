@@ -1,5 +1,5 @@
-// Changes flags so that nothing stays outvoted. A link can only be flagged if it's on a failing
-// cycle, so this also finds those.
+// Cuts loose the cameras and groups that are outvoted, so that they go where most of their links
+// agree. A link can only be flagged if it's on a failing cycle, so this also finds those.
 
 import ./contests { Contest }
 import ./counts
@@ -8,39 +8,40 @@ import ./pass { Pass }
 import ./rotations { renormalized }
 import ./votes { Majority }
 
-pub fn rule(edit pass: Pass) {
+pub fn move_all(edit pass: Pass) {
   claim never panics except [counts.plus, renormalized]
   claim terminates
 
   groups = contests.of_groups(pass)
 
-  // The links that were rivals of a group, or are known to lie between two parts by now.
-  var spent = Set<Size>()
+  // The rivals that have been used against a group, or whose cameras a cut has parted.
+  var past_rivals = Set<Size>()
 
-  // A tie is only heard when there are no wins, since a win may break it.
+  // Ties are left for a pass with no wins, since a win may break them.
   for least_margin in [1, 0] {
     for contest in groups {
-      if contest.margin >= least_margin { hear_group(edit pass, contest, edit spent) }
+      if contest.margin >= least_margin { cut_group(edit pass, contest, edit past_rivals) }
     }
 
-    hear_cameras(edit pass, least_margin, edit spent)
+    move_cameras(edit pass, least_margin, edit past_rivals)
     if pass.has_changed() { return }
   }
 }
 
 // Cuts a group loose, so that the next votes between parts place it or leave it apart.
-fn hear_group(edit pass: Pass, contest: Contest, edit spent: Set<Size>) {
+fn cut_group(edit pass: Pass, contest: Contest, edit past_rivals: Set<Size>) {
   proved require contest.fits(pass.network)
   claim never panics except [counts.plus]
 
-  if not still_count(edit pass, contest.rivals, edit spent) { return }
-  for hop in contest.rivals { spent.add(hop.link) }
+  if not still_count(edit pass, contest.rivals, edit past_rivals) { return }
+  for hop in contest.rivals { past_rivals.add(hop.link) }
   _ = cut_loose(edit pass, contest)
 }
 
 // Cuts each outvoted camera loose, and places it where most of its links agree. That can change the
-// count for a neighbour, and so on along a whole video, so those are heard again in the same pass.
-fn hear_cameras(edit pass: Pass, least_margin: Int, edit spent: Set<Size>) {
+// count for a neighbour, and so on along a whole video, so those are counted again in the same
+// pass.
+fn move_cameras(edit pass: Pass, least_margin: Int, edit past_rivals: Set<Size>) {
   claim never panics except [counts.plus, renormalized]
   claim terminates
 
@@ -57,7 +58,7 @@ fn hear_cameras(edit pass: Pass, least_margin: Int, edit spent: Set<Size>) {
     decreases (can_cut.count(can => can) + can_place.count(can => can), waiting.size)
 
     is_waiting[camera] = false
-    is_cut = can_cut[camera] and cut_camera(edit pass, camera, least_margin, edit spent)
+    is_cut = can_cut[camera] and cut_camera(edit pass, camera, least_margin, edit past_rivals)
     if is_cut { can_cut[camera] = false }
     is_placed = can_place[camera] and place(edit pass, camera)
     if is_placed { can_place[camera] = false }
@@ -69,13 +70,18 @@ fn hear_cameras(edit pass: Pass, least_margin: Int, edit spent: Set<Size>) {
 }
 
 // Returns false unless the camera is outvoted by this margin.
-fn cut_camera(edit pass: Pass, camera: Size, least_margin: Int, edit spent: Set<Size>) -> Bool {
+fn cut_camera(
+  edit pass: Pass,
+  camera: Size,
+  least_margin: Int,
+  edit past_rivals: Set<Size>,
+) -> Bool {
   proved require camera < pass.parts.size
   claim never panics except [counts.plus]
 
   contest = contests.of_camera(pass, camera) else return false
   if contest.margin < least_margin { return false }
-  if not still_count(edit pass, contest.rivals, edit spent) { return false }
+  if not still_count(edit pass, contest.rivals, edit past_rivals) { return false }
   if cut_loose(edit pass, contest) { pass.mark_loose(camera) }
   true
 }
@@ -101,14 +107,15 @@ fn place(edit pass: Pass, camera: Size) -> Bool {
   false
 }
 
-// Returns false if an earlier contest has used one of these rivals, or parted its cameras.
-fn still_count(edit pass: Pass, rivals: [Hop], edit spent: Set<Size>) -> Bool {
+// Returns false if one of these rivals has been used against a group, or a cut has parted its
+// cameras.
+fn still_count(edit pass: Pass, rivals: [Hop], edit past_rivals: Set<Size>) -> Bool {
   proved require pass.network.has_hops(rivals)
   claim never panics except [counts.plus]
 
   for hop in rivals {
-    if spent.has(hop.link) or pass.way(hop.from, hop.to) is none {
-      spent.add(hop.link)
+    if past_rivals.has(hop.link) or pass.way(hop.from, hop.to) is none {
+      past_rivals.add(hop.link)
       return false
     }
   }
@@ -116,47 +123,41 @@ fn still_count(edit pass: Pass, rivals: [Hop], edit spent: Set<Size>) -> Bool {
   true
 }
 
-// Flags the holders that the rivals oppose, and returns true if that's all of them.
+// Flags the unflagged links of a camera or group, and returns true if it could flag them all.
 fn cut_loose(edit pass: Pass, contest: Contest) -> Bool {
   proved require contest.fits(pass.network)
   claim never panics except [counts.plus]
 
-  verdicts = contest.holders.map(holder => weigh(edit pass, holder, contest))
+  attempts = contest.unflagged.map(hop => flag_by_rivals(edit pass, hop, contest))
 
-  // An unopposed holder leads to cameras that only hang from this one, and so can go with it.
-  for position, holder in contest.holders {
-    if verdicts[position] == :overruled { pass.flag(holder.link) }
-  }
-
-  // Nothing shows that such a holder and the rivals can't both be right, so they're all averaged.
-  if verdicts.has(:upheld) {
+  // Nothing shows that such a link and the rivals can't both be right, so they're all averaged.
+  if attempts.has(:cannot_be_flagged) {
     for rival in contest.rivals { pass.clear(rival.link) }
   }
 
-  verdicts.all(verdict => verdict == :overruled)
+  attempts.all(attempt => attempt == :flagged)
 }
 
-// A holder is unopposed if it's on no cycle with a rival. If it is, it's overruled if it can be
-// flagged.
-type Verdict = overruled | unopposed | upheld
+// A link that's on no cycle with a rival leads to cameras that only hang from the outvoted one, and
+// so can go with it. One can't be flagged if it's worn out, or if all its cycles pass.
+type Attempt = flagged | on_no_cycle | cannot_be_flagged
 
-// A cycle crosses no other holder.
-fn weigh(edit pass: Pass, holder: Hop, contest: Contest) -> Verdict {
-  proved require holder.follows(pass.network.links), contest.fits(pass.network)
+// Flags one of the unflagged links, by a cycle that has a rival and none of the others.
+fn flag_by_rivals(edit pass: Pass, hop: Hop, contest: Contest) -> Attempt {
+  proved require hop.follows(pass.network.links), contest.fits(pass.network)
   claim never panics except [counts.plus]
 
-  var verdict = Verdict.unopposed
+  var attempt = Attempt.on_no_cycle
   for rival in contest.rivals {
-    walk = pass.cycle(rival, holder, avoided: contest.holders) else continue
-    if pass.standing(holder.link).is_worn_out() { return :upheld }
-    if pass.standing(holder.link).is_suspect { return :overruled }
-    if walk.is_failing() {
-      pass.report(walk)
-      return :overruled
+    walk = pass.cycle(rival, hop, avoided: contest.unflagged) else continue
+    attempt = :cannot_be_flagged
+    if pass.standing(hop.link).is_worn_out() { break }
+    if not pass.standing(hop.link).is_suspect and walk.is_failing() { pass.report(walk) }
+    if pass.standing(hop.link).is_suspect {
+      pass.flag(hop.link)
+      return :flagged
     }
-
-    verdict = :upheld
   }
 
-  verdict
+  attempt
 }

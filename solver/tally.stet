@@ -1,5 +1,6 @@
 // Keeps count of each vote's supporters as votes come and go, which is much quicker than counting
-// them afresh for each of many nested groups.
+// them afresh for each of many nested groups. votes.stet says how this differs from a vote between
+// two parts.
 
 import ./counts
 import ./network { Hop, Network }
@@ -11,8 +12,12 @@ type Entry { vote: Vote, supporter_count: Int }
 // only compared with those in the cells around it.
 type Cell = (Int, Int, Int)
 
-// This keeps the grid to a sensible size when the threshold is near zero.
-const least_cell_width = 0.01
+// No part of a unit quaternion is over 1, so no vote is filed past this index. A search that would
+// go off either end of the grid stops there.
+const last_index = 100
+
+// This keeps the grid to that size when the threshold is near zero.
+const least_cell_width = 1.0 / F64(last_index)
 
 pub type Tally { reach: F64, cells: Map<Cell, List<Entry>> = Map(), cast: Map<Size, Vote> = Map() }
 
@@ -75,7 +80,7 @@ fn Tally.cell_near(self, vote: Vote, offset: F64) -> Cell {
 }
 
 fn index_of(part: F64, offset: F64, width: F64) -> Int {
-  ((part.abs() + offset) / width).to_int_clamped(0, 100)
+  ((part.abs() + offset) / width).to_int_clamped(0, last_index)
 }
 
 // Takes in another group's votes. It goes through the smaller tally, so that no vote moves often.
@@ -113,6 +118,7 @@ pub fn Tally.leaders(self, least: Size) -> List<Hop>? {
   if supporters.size >= least { supporters } else { none }
 }
 
+// A quaternion's last part is larger the less that it turns.
 fn Entry.rank(self) -> (Int, F64) { (@supporter_count, @vote.turn.parts[3].abs()) }
 
 // Each vote is of one of this network's links.

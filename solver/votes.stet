@@ -1,4 +1,12 @@
 // What links say about where some cameras belong, and which of them agree.
+//
+// `Vote.supports` alone says who supports whom, but supporters are counted for two questions:
+// - Should two parts be joined? `hold` compares every pair of votes, and is proved to count them
+//   right. The parts share no frame yet, so no place is nearer than another. A tie joins nothing,
+//   and of leaders that support each other the earliest wins.
+// - Where else might cameras that have a place belong? A `Tally` keeps its counts as votes come and
+//   go, which nested groups need for speed. A tie doesn't save an outvoted camera, so there's
+//   always a leader, and it's the one that asks for the least turn.
 
 import vectors { Vec3 }
 import extra/space { Quat }

@@ -33,7 +33,12 @@ fn Graph.sift(self, whole: Scope, cycles: [Cycle], options: Options) -> Outcome 
 
 // Starts with the edges flagged that a plain solve would leave so.
 fn Graph.first_flags(self, whole: Scope, cycles: [Cycle], options: Options) -> Flags {
+  proved require @has_scope(whole)
+  claim never panics
+  claim @is_sifted_by(result, whole, cycles, options)
+
   outliers = @find_outliers(cycles, later_cycles: [])
+  proof flags_the_implicated(self, outliers, cycles)
   standings = whole.edges.map(id => Standing(@trusts(id), is_flagged: outliers.has(id)))
   Flags(whole.network, standings, options.threshold, options.drift)
 }
@@ -64,4 +69,22 @@ spec fn Graph.has_scope(self, scope: Scope) -> Bool {
     and are_distinct(scope.edges)
     and scope.network.camera_count() == scope.cameras.size
     and @is_numbered(scope.network.links, scope.cameras, scope.edges)
+}
+
+// The flags are those of this graph and these options, and began with what the basis implicates.
+spec fn Graph.is_sifted_by(
+  self,
+  flags: Flags,
+  whole: Scope,
+  cycles: [Cycle],
+  options: Options,
+) -> Bool {
+  identical(flags.network, whole.network)
+    and identical(flags.threshold, options.threshold)
+    and identical(flags.drift, options.drift)
+    and flags.first_standings.size == whole.edges.size
+    and every link, standing in flags.first_standings {
+      standing.is_trusted == @trusts(whole.edges[link])
+        and if standing.is_suspect { @is_implicated(whole.edges[link], cycles) }
+    }
 }

@@ -18,9 +18,33 @@ pub data Average { kept: Network, trees: Forest, orientations: List<Quat<F64>> }
 
 // Returns none if any part doesn't settle in `max_rounds`.
 pub fn Average.of(take kept: Network, tolerance: F64, max_rounds: Size) -> Average? {
+  claim never panics except [renormalized, counts.plus]
+  claim if result is some(found) {
+    identical(found.kept, old kept) and found.is_settled(tolerance, max_rounds)
+  }
+
+  claim if result is none {
+    last average(_, _, asked_tolerance, asked_rounds) returned none
+      and identical(asked_tolerance, tolerance)
+      and asked_rounds == max_rounds
+  }
+
+  claim if (old kept).links.is_empty() and tolerance > 0.0 and max_rounds > 0 { result is not none }
+
   trees = forest.heaviest(kept)
   orientations = try average(kept, trees, tolerance, max_rounds)
   Average { kept, trees, orientations }
+}
+
+// The trees are the parts of the kept links, and the orientations are what `average` gives them.
+pub spec fn Average.is_settled(self, tolerance: F64, max_rounds: Size) -> Bool {
+  @trees.spans(@kept)
+    and @orientations.size == @kept.camera_count()
+    and @trees.fixes_roots(@orientations)
+    and identical(
+      average(@kept, forest.heaviest(@kept), tolerance, max_rounds),
+      some(@orientations),
+    )
 }
 
 // Returns orientations in which each root has the identity, and each other camera is at the

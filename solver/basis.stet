@@ -196,6 +196,10 @@ pub spec fn Walk.is_measured(self, links: [Link], threshold: F64, drift: F64) ->
     and identical(@limit, max(threshold, drift * F64(@hops.size).sqrt()))
 }
 
+pub spec fn Walk.crosses(self, link: Int) -> Bool {
+  any hop in @hops { hop.link == link }
+}
+
 pub spec fn Walk.starts_under(self, trees: Forest, root: Int) -> Bool {
   @hops.first() is some(first) and trees.is_under(root, first.from)
 }

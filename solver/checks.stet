@@ -11,6 +11,7 @@ import ./pieces { Piece }
 pub fn check_trust(edit flags: Flags, piece: Piece) {
   proved require piece.is_from(flags.network)
   claim never panics
+  claim flags.follows(old flags)
 
   is_trusted = piece.links.map(link => flags.standings[link].is_trusted)
   for walk in take contradictions.find(piece.network, is_trusted, flags.threshold, flags.drift) {
@@ -26,6 +27,7 @@ pub fn check_again(edit flags: Flags, piece: Piece) {
   proved require piece.is_from(flags.network)
   claim never panics except [counts.plus]
   claim terminates
+  claim flags.follows(old flags)
 
   var checked_count = piece.links.size
   loop {

@@ -14,7 +14,9 @@ pub fn find(network: Network, is_trusted: [Bool], threshold: F64, drift: F64) ->
   proved require is_trusted.size == network.links.size
   claim never panics
   claim terminates
-  claim every walk in result { walk.is_measured(network.links, threshold, drift) }
+  claim every walk in result {
+    walk.is_measured(network.links, threshold, drift) and walk.is_failing()
+  }
 
   references = references_by_ends(network, is_trusted)
   var walks = List<Walk>()

@@ -23,10 +23,13 @@ pub type Pass {
   pub readonly orientations: List<Quat<F64>>,
   // The root of each camera's tree, or none while it's loose, with no unflagged links.
   pub readonly parts: List<Size?>,
+  // The flags as they were when the pass began.
+  pub readonly flags_before: ProofOnly<Flags>,
   changes_left_before: Int,
   finder: PathFinder,
 }
   claim @piece.is_from(@flags.network) and identical(@network, @piece.network)
+  claim @flags.follows(@flags_before) and @changes_left_before == @flags_before.changes_left
   claim @parts.size == @network.camera_count() and @orientations.size == @parts.size
   claim @trees.has_cameras(@parts.size)
   claim identical(@finder.links, @network.links[..]) and @finder.marks.size == @parts.size
@@ -36,6 +39,9 @@ pub fn Pass.new(take flags: Flags, piece: Piece, average: Average) -> Pass {
   proved require piece.is_from(flags.network), average.trees.has_cameras(piece.cameras.size)
   proved require average.orientations.size == piece.cameras.size
   claim never panics
+  claim identical(result.flags_before, old flags) and identical(result.piece, piece)
+  claim identical(result.trees, average.trees)
+  claim identical(result.orientations, average.orientations)
 
   var finder = PathFinder(piece.network.camera_count(), piece.network.links)
   for number, link in piece.network.links {
@@ -49,6 +55,7 @@ pub fn Pass.new(take flags: Flags, piece: Piece, average: Average) -> Pass {
 
   changes_left_before = flags.changes_left
   Pass {
+    flags_before: proof_only(flags),
     flags,
     piece,
     network: piece.network,
@@ -67,17 +74,41 @@ pub fn Pass.has_changed(self) -> Bool { @flags.changes_left < @changes_left_befo
 
 pub fn Pass.threshold(self) -> F64 { @flags.threshold }
 
-pub fn Pass.standing(self, link: Size) -> Standing { @flags.standings[@piece.links[link]] }
+pub fn Pass.standing(self, link: Size) -> Standing {
+  proved require link < @network.links.size
 
-pub fn Pass.residual(self, link: Size) -> F64 { @network.links[link].residual(@orientations) }
+  @flags.standings[@piece.links[link]]
+}
 
-pub fn Pass.vote(self, hop: Hop) -> Vote { Vote(@network, hop, @orientations) }
+pub fn Pass.residual(self, link: Size) -> F64 {
+  proved require link < @network.links.size
 
-pub fn Pass.flag(edit self, link: Size) { @flags.flag(@piece.links[link]) }
+  @network.links[link].residual(@orientations)
+}
 
-pub fn Pass.clear(edit self, link: Size) { @flags.clear(@piece.links[link]) }
+pub fn Pass.vote(self, hop: Hop) -> Vote {
+  proved require hop.follows(@network.links)
 
-pub fn Pass.report(edit self, walk: Walk) { @flags.report(@piece, walk) }
+  Vote(@network, hop, @orientations)
+}
+
+pub fn Pass.flag(edit self, link: Size) {
+  proved require link < @network.links.size
+
+  @flags.flag(@piece.links[link])
+}
+
+pub fn Pass.clear(edit self, link: Size) {
+  proved require link < @network.links.size
+
+  @flags.clear(@piece.links[link])
+}
+
+pub fn Pass.report(edit self, walk: Walk) {
+  proved require walk.is_measured(@network.links, @flags.threshold, @flags.drift), walk.is_failing()
+
+  @flags.report(@piece, walk)
+}
 
 // Returns false if one of these links couldn't be flagged again, should it be outvoted.
 pub fn Pass.can_join_by(self, hops: [Hop]) -> Bool {

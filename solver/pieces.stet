@@ -1,5 +1,7 @@
 // Splits a network into its connected parts, so that the work on one takes no time for the others.
 
+part proofs/pieces
+
 import ./basis { Walk }
 import ./forest { Forest }
 import ./network { Hop, Link, Network }
@@ -81,6 +83,8 @@ fn Piece.new(whole: Network, cameras: [Size], links: [Size], positions: [Size]) 
 }
 
 pub fn Piece.all_of(whole: Network) -> Piece {
+  claim result.is_from(whole)
+
   Piece {
     network: whole,
     cameras: List<Size>.filled_by(whole.camera_count(), camera => camera),
@@ -90,8 +94,20 @@ pub fn Piece.all_of(whole: Network) -> Piece {
 
 // Returns a piece with the same cameras, and the links whose numbers in the whole pass a test.
 pub fn Piece.with_only(self, keeps: fn(Size) -> Bool) -> Piece {
+  proved require @cameras.size == @network.camera_count(), @links.size == @network.links.size
+  claim result.links == @links.filter(keeps) and result.cameras == @cameras
+  claim every whole: Network {
+    if @is_from(whole) { result.is_from(whole) }
+  }
+
   var links = List<Size>(), kept = List<Link>()
   for position, number in @links {
+    invariant links == @links[..position].filter(keeps)
+    invariant kept.size == links.size
+    invariant every i, link in kept {
+      any j in 0..position { links[i] == @links[j] and identical(link, @network.links[j]) }
+    }
+
     if keeps(number) {
       links.push(number)
       kept.push(@network.links[position])
@@ -103,6 +119,12 @@ pub fn Piece.with_only(self, keeps: fn(Size) -> Bool) -> Piece {
 
 // Returns one of the piece's walks, with the numbers that its cameras and links have in the whole.
 pub fn Piece.in_whole(self, walk: Walk) -> Walk {
+  proved require @cameras.size == @network.camera_count(), @links.size == @network.links.size
+  proved require @network.has_hops(walk.hops)
+  claim never panics
+  claim @renumbers(walk.hops, result.hops)
+  claim identical(result.error, walk.error) and identical(result.limit, walk.limit)
+
   hops = walk.hops.map(hop => Hop {
     link: @links[hop.link],
     from: @cameras[hop.from],
@@ -125,6 +147,15 @@ pub spec fn Piece.is_from(self, whole: Network) -> Bool {
         and identical(link.rotation, original.rotation)
         and identical(link.weight, original.weight)
     }
+}
+
+// The second list has the same hops as the first, by their numbers in the whole.
+pub spec fn Piece.renumbers(self, own: [Hop], in_whole: [Hop]) -> Bool {
+  own.size == in_whole.size and every i, hop in own {
+    @links.get(hop.link) == in_whole[i].link
+      and @cameras.get(hop.from) == in_whole[i].from
+      and @cameras.get(hop.to) == in_whole[i].to
+  }
 }
 
 spec fn are_rising(numbers: [Size], limit: Int) -> Bool {

@@ -3,7 +3,7 @@
 
 pub module
 
-part solution, sifting, rules, proofs/solution
+part solution, sifting, rules, proofs/solution, proofs/sifting
 
 import idmap { Groups, Id, IdMap }
 import extra/space { Quat }

@@ -142,6 +142,26 @@ spec fn Graph.has_residuals(
   }
 }
 
+// Just the links whose cameras have one root have residuals, each under its edge's id.
+spec fn measures_links(
+  residuals: Map<EdgeId, F64>,
+  network: Network,
+  edges: [EdgeId],
+  roots: [Size],
+  orientations: [Rotation],
+) -> Bool {
+  edges.size == network.links.size
+    and roots.size == network.camera_count()
+    and orientations.size == roots.size
+    and (every id, _ in residuals { edges.has(id) })
+    and every number, link in network.links {
+      identical(
+        residuals.get(edges[number]),
+        if roots[link.from] == roots[link.to] { some(link.residual(orientations)) } else { none },
+      )
+    }
+}
+
 // Each cycle starts with an edge that it doesn't cross again, and that no earlier cycle crosses. So
 // no sum of cycles cancels out, since nothing could cancel that edge of the last of them.
 spec fn are_independent(cycles: [Cycle]) -> Bool {
@@ -164,4 +184,38 @@ spec fn Graph.has_share_of(
     == edges.count(id => @edge(id) is some(edge) and @connects(edges, camera, edge.from))
       - cameras.count(other => @connects(edges, camera, other))
       + 1
+}
+
+// The scope has each edge of the graph once, and its network numbers them.
+spec fn Graph.has_scope(self, scope: Scope) -> Bool {
+  are_distinct(scope.cameras)
+    and are_distinct(scope.edges)
+    and (every id: EdgeId { scope.edges.has(id) == (@edge(id) is not none) })
+    and scope.network.camera_count() == scope.cameras.size
+    and @is_numbered(scope.network.links, scope.cameras, scope.edges)
+}
+
+// Each later cycle fails and has an untrusted edge. Just the edges that a reported cycle implicates
+// are flagged or cleared, and the cleared ones are in order.
+spec fn Graph.backs(
+  self,
+  outcome: Outcome,
+  whole: Scope,
+  cycles: [Cycle],
+  options: Options,
+) -> Bool {
+  (every cycle in outcome.later_cycles { @is_measured(cycle, options) and @flags_an_edge(cycle) })
+    and @reports_failing_cycles(outcome.outliers, cycles + outcome.later_cycles, outcome.cleared)
+    and outcome.cleared == whole.edges.filter(id => outcome.cleared.has(id))
+    and every id: EdgeId {
+      (outcome.outliers.has(id) or outcome.cleared.has(id))
+        == @is_implicated(id, cycles + outcome.later_cycles)
+    }
+}
+
+// The averaging was given every camera, and just the edges that aren't flagged.
+spec fn Graph.averages_unflagged(self, outcome: Outcome, whole: Scope) -> Bool {
+  unflagged = whole.edges.filter(id => not outcome.outliers.has(id))
+  outcome.average.kept.camera_count() == whole.cameras.size
+    and @is_numbered(outcome.average.kept.links, whole.cameras, unflagged)
 }

@@ -87,7 +87,7 @@ pub fn Solution.isolated_cameras(self) -> List<CameraId> {
   @parts.filter(part => part.cameras.size == 1).map(part => part.fixed)
 }
 
-// Some cameras and all their edges, which `network` numbers in this order.
+// A graph's cameras and edges, which `network` numbers in this order.
 type Scope { cameras: List<CameraId>, edges: List<EdgeId>, network: Network }
 
 // What a plain solve or sifting makes of the basis. `average` is that of the unflagged edges.
@@ -193,10 +193,11 @@ pub fn Graph.solve(self, options: Options = Options {}) -> Solution fails SolveE
 
   // The averaging is given every edge that isn't flagged and no other, and its answer is returned.
   claim if succeeds {
-    unflagged = @numbered(@cameras(), @unflagged_edges(result.outliers))
-    averaging.average(unflagged, forest.heaviest(unflagged), options.tolerance, options.max_rounds)
-        is some(found)
-      and has_by_id(result.orientations, @cameras(), found)
+    if @numbered(@cameras(), @unflagged_edges(result.outliers)) returns kept {
+      averaging.average(kept, forest.heaviest(kept), options.tolerance, options.max_rounds)
+          is some(found)
+        and has_by_id(result.orientations, @cameras(), found)
+    }
   }
 
   if not (options.threshold >= 0.0) { fail :invalid_threshold }
@@ -213,28 +214,55 @@ pub fn Graph.solve(self, options: Options = Options {}) -> Solution fails SolveE
     @solve_plainly(whole, cycles, options)
   }
 
-  proof trees_are_parts(
-    self,
-    average.kept,
-    whole.cameras,
-    @unflagged_edges(outliers),
-    average.trees,
-  )
-  Solution {
-    orientations: by_id(whole.cameras, average.orientations),
-    residuals: residuals_of(whole.network, whole.edges, average.trees, average.orientations),
-    cycles,
-    later_cycles,
-    outliers,
-    cleared,
-    parts: @parts_of(average.trees, whole.cameras),
+  spec kept_edges = @unflagged_edges(outliers)
+  prove @is_numbered(average.kept.links, whole.cameras, kept_edges)
+  prove if @numbered(whole.cameras, kept_edges) returns kept { identical(kept, average.kept) } by {
+    numbered_alike(
+      self,
+      average.kept,
+      @numbered(whole.cameras, kept_edges),
+      whole.cameras,
+      kept_edges,
+    )
   }
+
+  proof trees_are_parts(self, average.kept, whole.cameras, kept_edges, average.trees)
+  orientations = by_id(whole.cameras, average.orientations)
+  residuals = residuals_of(whole.network, whole.edges, average.trees, average.orientations)
+  proof residuals_by_id(self, whole, kept_edges, average, residuals, orientations)
+  parts = @parts_of(average.trees, whole.cameras)
+  Solution { orientations, residuals, cycles, later_cycles, outliers, cleared, parts }
 }
 
 // Flags every untrusted edge of the basis's failing cycles, and averages the rest.
 fn Graph.solve_plainly(self, whole: Scope, cycles: [Cycle], options: Options) -> Outcome
     fails SolveError {
+  proved require @has_scope(whole)
+  claim never panics except [counts.plus, rotations.renormalized]
+  claim terminates
+  claim if fails {
+    (fails :not_converged)
+      and last averaging.average(_, _, tolerance, max_rounds) returned none
+      and identical(tolerance, options.tolerance)
+      and max_rounds == options.max_rounds
+  }
+
+  claim if whole.edges.is_empty() and options.tolerance > 0.0 and options.max_rounds > 0 {
+    succeeds
+  }
+
+  claim if succeeds {
+    @backs(result, whole, cycles, options) and @averages_unflagged(result, whole)
+  }
+
+  claim if succeeds {
+    result.average.is_settled(options.tolerance, options.max_rounds)
+  }
+
+  claim if succeeds { result.later_cycles.is_empty() and result.cleared.is_empty() }
+
   outliers = @find_outliers(cycles, later_cycles: [])
+  proof flags_the_implicated(self, outliers, cycles)
   kept = @numbered(whole.cameras, whole.edges.filter(id => not outliers.has(id)))
   average = Average.of(kept, options.tolerance, options.max_rounds) else fail :not_converged
   Outcome { outliers, average }
@@ -329,6 +357,7 @@ fn Graph.numbered(self, cameras: [CameraId], edges: [EdgeId]) -> Network {
   }
 
   claim never panics
+  claim terminates
   claim result.camera_count() == cameras.size
   claim @is_numbered(result.links, cameras, edges)
 
@@ -379,17 +408,7 @@ fn residuals_of(
 ) -> Map<EdgeId, F64> {
   proved require are_distinct(edges), edges.size == network.links.size
   proved require trees.roots.size == network.camera_count(), orientations.size == trees.roots.size
-  claim every id, _ in result { edges.has(id) }
-  claim every number, link in network.links {
-    identical(
-      result.get(edges[number]),
-      if trees.roots[link.from] == trees.roots[link.to] {
-        some(link.residual(orientations))
-      } else {
-        none
-      },
-    )
-  }
+  claim measures_links(result, network, edges, trees.roots, orientations)
 
   var residuals = Map<EdgeId, F64>()
   for number, link in network.links {

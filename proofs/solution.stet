@@ -28,6 +28,45 @@ proof fn compose_alike(
   }
 }
 
+// Cameras and edges in a given order have just one network.
+proof fn numbered_alike(
+  graph: Graph,
+  a: Network,
+  b: Network,
+  cameras: [CameraId],
+  edges: [EdgeId],
+) {
+  require are_distinct(cameras), a.camera_count() == b.camera_count()
+  require graph.is_numbered(a.links, cameras, edges), graph.is_numbered(b.links, cameras, edges)
+  claim identical(a, b)
+
+  prove every number, link in a.links { identical(link, b.links[number]) }
+  prove identical(a.links, b.links)
+  prove every camera, hops in a.exits { hops == b.exits[camera] }
+}
+
+// The residuals of the links within each tree are those of the edges whose cameras are connected.
+proof fn residuals_by_id(
+  graph: Graph,
+  whole: Scope,
+  kept: [EdgeId],
+  average: Average,
+  residuals: Map<EdgeId, F64>,
+  orientations: Map<CameraId, Rotation>,
+) {
+  spec roots = average.trees.roots
+
+  require graph.has_scope(whole), has_by_id(orientations, whole.cameras, average.orientations)
+  require roots.size == whole.cameras.size, average.orientations.size == roots.size
+  require every i, a in whole.cameras {
+    every j, b in whole.cameras { graph.connects(kept, a, b) == (roots[i] == roots[j]) }
+  }
+
+  require measures_links(residuals, whole.network, whole.edges, roots, average.orientations)
+
+  claim graph.has_residuals(residuals, kept, orientations)
+}
+
 proof fn flags_the_implicated(graph: Graph, outliers: Map<EdgeId, List<Size>>, cycles: [Cycle]) {
   require cycles.size <= 1 << 56, graph.reports_failing_cycles(outliers, cycles, [])
   claim every id: EdgeId { outliers.has(id) == graph.is_implicated(id, cycles) }

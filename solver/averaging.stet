@@ -5,7 +5,7 @@ import extra/space { Quat }
 import ./counts
 import ./forest { Forest }
 import ./joint
-import ./network { Network }
+import ./network { Link, Network }
 import ./pieces
 import ./rotations { corrected, correction, renormalized }
 import ./start
@@ -41,10 +41,17 @@ pub spec fn Average.is_settled(self, tolerance: F64, max_rounds: Size) -> Bool {
   @trees.spans(@kept)
     and @orientations.size == @kept.camera_count()
     and @trees.fixes_roots(@orientations)
-    and identical(
-      average(@kept, forest.heaviest(@kept), tolerance, max_rounds),
-      some(@orientations),
-    )
+    and forest.heaviest(@kept) returns _
+    and identical(forest.heaviest(@kept), @trees)
+    and average(@kept, @trees, tolerance, max_rounds) returns _
+    and identical(average(@kept, @trees, tolerance, max_rounds), some(@orientations))
+}
+
+// The link is within one part, and its residual is at most the threshold.
+pub spec fn Average.agrees_with(self, link: Link, threshold: F64) -> Bool {
+  max(link.from, link.to) < @orientations.size
+    and @trees.roots.get(link.from) == @trees.roots.get(link.to)
+    and link.residual(@orientations) <= threshold
 }
 
 // Returns orientations in which each root has the identity, and each other camera is at the

@@ -100,6 +100,8 @@ fn of_group(take unflagged: List<Hop>, tally: Tally, network: Network) -> Contes
 
 // Returns true if a link within a part is flagged, and asks for another place.
 fn objects(pass: Pass, hop: Hop) -> Bool {
+  proved require hop.follows(pass.network.links)
+
   pass.standing(hop.link).is_flagged and pass.residual(hop.link) > pass.threshold()
 }
 
@@ -170,5 +172,7 @@ fn unflagged_between(pass: Pass, from: Size, to: Size) -> List<Hop> {
 }
 
 fn has_trusted(pass: Pass, hops: [Hop]) -> Bool {
+  proved require pass.network.has_hops(hops)
+
   hops.any(hop => pass.standing(hop.link).is_trusted)
 }

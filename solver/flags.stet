@@ -114,6 +114,8 @@ pub fn Flags.clear(edit self, link: Size) {
 
 pub fn Flags.mark_contradicted(edit self, link: Size) {
   proved require link < @standings.size
+  claim never panics
+  claim @follows(old self)
 
   @standings[link].is_contradicted = true
 }

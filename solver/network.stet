@@ -14,7 +14,7 @@ pub data Hop { link: Size, from: Size, to: Size }
 pub type Network { pub readonly links: List<Link>, pub readonly exits: List<List<Hop>> }
   claim every link in @links { link.from < @exits.size and link.to < @exits.size }
   claim every link in @links { link.from != link.to and link.weight > 0.0 }
-  claim lists_each_link(@exits, @links)
+  claim lists_each_link(@exits, @links) and are_exits_of(@exits, @links)
   claim every camera, hops in @exits {
     every hop in hops { hop.from == camera and hop.follows(@links) }
   }
@@ -26,6 +26,8 @@ pub fn Network.new(camera_count: Size, take links: List<Link>) -> Network {
 
   var exits = List.filled(camera_count, List<Hop>())
   for number, link in links {
+    invariant every camera, hops in exits { hops == exits_of(links[..number], camera) }
+
     hop = Hop { link: number, from: link.from, to: link.to }
     exits[link.from].push(hop)
     exits[link.to].push(hop.reversed())
@@ -76,6 +78,21 @@ spec fn lists_each_link(exits: [List<Hop>], links: [Link]) -> Bool {
   every link in links {
     leads_to(exits, link.from, link.to) and leads_to(exits, link.to, link.from)
   }
+}
+
+// The links decide the exits, so two networks with the same links and cameras are the same.
+spec fn are_exits_of(exits: [List<Hop>], links: [Link]) -> Bool {
+  opaque
+  every camera, hops in exits { hops == exits_of(links, camera) }
+}
+
+spec fn exits_of(links: [Link], camera: Int) -> [Hop] {
+  link = links.last() else return []
+  number = Size.of(links.size - 1) else return []
+  hop = Hop { link: number, from: link.from, to: link.to }
+  earlier = exits_of(links[..number], camera)
+  if camera == link.from { return earlier + [hop] }
+  if camera == link.to { earlier + [hop.reversed()] } else { earlier }
 }
 
 pub spec fn leads_to(exits: [List<Hop>], from: Size, to: Size) -> Bool {

@@ -112,6 +112,8 @@ pub fn Pass.report(edit self, walk: Walk) {
 
 // Returns false if one of these links couldn't be flagged again, should it be outvoted.
 pub fn Pass.can_join_by(self, hops: [Hop]) -> Bool {
+  proved require @network.has_hops(hops)
+
   not hops.any(hop => @standing(hop.link).is_worn_out())
 }
 

@@ -83,7 +83,7 @@ fn Piece.new(whole: Network, cameras: [Size], links: [Size], positions: [Size]) 
 }
 
 pub fn Piece.all_of(whole: Network) -> Piece {
-  claim result.is_from(whole)
+  claim result.is_from(whole) and result.is_all_of(whole)
 
   Piece {
     network: whole,
@@ -147,6 +147,15 @@ pub spec fn Piece.is_from(self, whole: Network) -> Bool {
         and identical(link.rotation, original.rotation)
         and identical(link.weight, original.weight)
     }
+}
+
+// The piece is the whole network, and keeps its numbers.
+pub spec fn Piece.is_all_of(self, whole: Network) -> Bool {
+  identical(@network, whole)
+    and @cameras.size == whole.camera_count()
+    and @links.size == whole.links.size
+    and (every position, camera in @cameras { camera == position })
+    and every position, link in @links { link == position }
 }
 
 // The second list has the same hops as the first, by their numbers in the whole.

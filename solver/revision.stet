@@ -35,9 +35,8 @@ pub fn run_passes(take flags: Flags, piece: Piece, tolerance: F64, max_rounds: S
 
   claim if result is some(revised) {
     every number, link in piece.network.links {
-      if revised.flags.is_flagged(piece.links[number])
-          and revised.average.trees.roots[link.from] == revised.average.trees.roots[link.to] {
-        not (link.residual(revised.average.orientations) <= revised.flags.threshold)
+      if revised.flags.is_flagged(piece.links[number]) {
+        not revised.average.agrees_with(link, revised.flags.threshold)
       }
     }
   }

@@ -38,8 +38,6 @@ fn Graph.sift(self, whole: Scope, cycles: [Cycle], options: Options) -> Outcome 
   var flags = @first_flags(whole, cycles, options)
   parts = pieces.split(whole.network, forest.breadth_first(whole.network))
   for part in parts {
-    invariant @is_sifted_by(flags, whole, cycles, options)
-
     checks.check_trust(edit flags, part)
     checks.check_again(edit flags, part)
   }

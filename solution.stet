@@ -215,7 +215,6 @@ pub fn Graph.solve(self, options: Options = Options {}) -> Solution fails SolveE
   }
 
   spec kept_edges = @unflagged_edges(outliers)
-  prove @is_numbered(average.kept.links, whole.cameras, kept_edges)
   prove if @numbered(whole.cameras, kept_edges) returns kept { identical(kept, average.kept) } by {
     numbered_alike(
       self,

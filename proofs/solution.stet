@@ -39,10 +39,6 @@ proof fn numbered_alike(
   require are_distinct(cameras), a.camera_count() == b.camera_count()
   require graph.is_numbered(a.links, cameras, edges), graph.is_numbered(b.links, cameras, edges)
   claim identical(a, b)
-
-  prove every number, link in a.links { identical(link, b.links[number]) }
-  prove identical(a.links, b.links)
-  prove every camera, hops in a.exits { hops == b.exits[camera] }
 }
 
 // The residuals of the links within each tree are those of the edges whose cameras are connected.

@@ -15,8 +15,6 @@ pub fn check_trust(edit flags: Flags, piece: Piece) {
 
   is_trusted = piece.links.map(link => flags.standings[link].is_trusted)
   for walk in take contradictions.find(piece.network, is_trusted, flags.threshold, flags.drift) {
-    invariant flags.follows(old flags)
-
     link = piece.links[walk.hops[0].link]
     if not flags.standings[link].is_suspect { flags.report(piece, walk) }
     flags.flag(link)

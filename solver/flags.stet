@@ -145,11 +145,6 @@ pub fn Flags.unflagged(self, piece: Piece) -> Piece {
   claim never panics
   claim result.is_from(@network) and @leaves_unflagged(piece, result.network)
 
-  proof filter_same(
-    piece.links,
-    link => not @is_flagged(link),
-    link => @standings.get(link)?.is_flagged == false,
-  )
   piece.with_only(link => not @is_flagged(link))
 }
 

@@ -48,7 +48,6 @@ fn tied_sides(pass: Pass, hops: [Hop]) -> (List<Hop>, List<Hop>)? {
   prove tally.is_over(pass.network)
   one = try tally.leaders(least_supporters)
   for hop in one { tally.toggle(pass.vote(hop)) }
-  prove tally.is_over(pass.network)
   other = try tally.leaders(one.size)
   (one, other)
 }

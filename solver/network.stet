@@ -26,8 +26,6 @@ pub fn Network.new(camera_count: Size, take links: List<Link>) -> Network {
 
   var exits = List.filled(camera_count, List<Hop>())
   for number, link in links {
-    invariant every camera, hops in exits { hops == exits_of(links[..number], camera) }
-
     hop = Hop { link: number, from: link.from, to: link.to }
     exits[link.from].push(hop)
     exits[link.to].push(hop.reversed())

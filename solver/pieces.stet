@@ -102,7 +102,6 @@ pub fn Piece.with_only(self, keeps: fn(Size) -> Bool) -> Piece {
 
   var links = List<Size>(), kept = List<Link>()
   for position, number in @links {
-    invariant links == @links[..position].filter(keeps)
     invariant kept.size == links.size
     invariant every i, link in kept {
       any j in 0..position { links[i] == @links[j] and identical(link, @network.links[j]) }

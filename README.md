@@ -64,7 +64,7 @@ Set `drift` if your graph has long loops, as a video or a robot's route does, or
 
 Honest noise adds up around a cycle, to about one edge's noise times the square root of the number of edges. So set `drift` to two or three times the root mean square error of a good edge. With 0.3° of noise, a loop of 500 is out by about 7°, and a drift of 0.6° gives it a limit of 13°. A higher drift lets larger mistakes through on long loops. A steady bias grows faster than noise does, so allow for what it gathers on your longest loop.
 
-Long loops need a drift even when sifting, and more so. Each later check has fewer edges to close its cycles by, so they get longer, and without a drift they fail from noise alone. Clearing may not undo that: a loop that's flagged whole falls into pieces with just one edge between each two, which can't join them, and a closure across a long trusted stretch can have a residual over the threshold.
+Long loops need a drift even when sifting, and more so. Each later check has fewer edges to close its cycles by, so they get longer, and without a drift they fail from noise alone. Clearing may not undo that: a loop that's flagged whole falls into pieces with just one edge between each two, which can't join them, and a closure across a long trusted stretch can have a residual over the threshold. Sifting can even lose a video that a plain solve keeps whole. On a loop of 2,000 frames, each joined to the next five with 1° of noise, it flagged every edge in three of four trials. With a drift of 3°, it flagged none.
 
 ## Options and results
 
@@ -72,7 +72,7 @@ Long loops need a drift even when sifting, and more so. Each later check has few
 |-|-|-|
 | `threshold` | 5° | A cycle fails if its error is more than this, unless `drift` allows it. Set it above the noise that a short cycle gathers, or to infinity to flag nothing. |
 | `tolerance` | 1e-9 | Averaging ends once a round moves every camera by less than this. |
-| `max_rounds` | 1000 | `solve` fails with `:not_converged` if any one averaging of any part takes more than this many. Ordinary graphs take fewer than 30. One whose errors add up to whole turns can take thousands, or need a looser `tolerance`. |
+| `max_rounds` | 1000 | `solve` fails with `:not_converged` if any one averaging of any part takes more than this many. Ordinary graphs take fewer than 30. One whose errors add up to whole turns can take thousands, or need a looser `tolerance`. One whose weights are 10^24 apart may not settle to a tolerance of 1e-12. |
 | `drift` | 0 | A cycle of n edges has a limit, which is the larger of `threshold` and `drift` × √n. It fails if its error is more than that. |
 | `sift` | false | If this is true, `solve` checks the unflagged edges again, clears the flagged ones that agree with the rest, and moves cameras that are outvoted. |
 
@@ -92,7 +92,7 @@ Orientations, residuals and parts are listed in the order that their cameras or 
 
 ## Changing a graph
 
-A `Graph` also has `remove_camera`, `remove_edge` and `merge_camera`. You can read it with `has_camera` and `edge`, and `cameras` and `edges` list its ids in the order that they were added. An id only has a meaning in the graph that made it, and in its copies.
+A `Graph` also has `remove_camera`, `remove_edge` and `merge_camera`. You can read it with `has_camera` and `edge`, and `cameras` and `edges` list its ids in the order that they were added. An id only has a meaning in the graph that made it, and in its copies. One from another graph may be taken for one of this graph's with no error, so load all your surveys into one graph.
 
 If the same photo got in twice, as when two surveys share some shots, merge one copy into the other:
 
@@ -102,8 +102,8 @@ graph.merge_camera(duplicate, into: kept)
 
 The graph then solves as if `kept` had been named in the duplicate's place from the start.
 
-- The duplicate's edges move to `kept`. Each keeps its id, direction, rotation, weight, trust and place in the order. If both cameras had edges to a third, those stay separate.
-- Any edge between the two cameras is removed, even a trusted one, since an edge can't join a camera to itself. Its id then finds nothing, and its rotation isn't checked.
+- The duplicate's edges move to `kept`. Each keeps its id, direction, rotation, weight, trust and place in the order. If both cameras had edges to a third, those stay separate. That repeats matches, so sift after merging.
+- Any edge between the two cameras is removed, even a trusted one, since an edge can't join a camera to itself. Its id then finds nothing, and its rotation isn't checked. So if one copy was turned on its side, the cameras beyond it can end up a quarter turn out, with nothing flagged.
 - The duplicate is gone, as if it had been removed. `kept` keeps its id and its own place in the order, so merging away a part's first camera can change which one is fixed.
 - It fails with `:unknown_kept(kept)`, `:unknown_duplicate(duplicate)` or `:same_camera`, checked in that order, and then changes nothing.
 
@@ -122,7 +122,8 @@ Some input can't settle who is wrong, and then the rules above decide:
 
 - In a tie, or on a lone loop that fails, the untrusted edges all stay flagged, and the graph may stay in pieces. The exception is a camera whose two places differ by no more than the noise around a long loop, which is joined to both.
 - If more wrong edges agree than there are good ones against them, the wrong ones win. A repeated match counts each time that it's added. A false closure of 20 matches beats a video that has 15 edges across any point, and the frame at the break is then isolated.
-- A group that's tied on through several pairs of cameras isn't counted as a whole, so it may stay where a few wrong edges put it. Distrust a stretch that has many more flagged edges than the rest.
+- One wrong trusted edge beats any number of good ones. As with a wrong majority, every unflagged edge can then have a residual of zero.
+- A group that's tied on through several pairs of cameras isn't counted as a whole, so it may stay where a few wrong edges put it. Among ten frames that are each joined to the next two, two wrong edges that agree can turn the last four frames, and get five good edges flagged. Distrust a stretch that has many more flagged edges than the rest.
 - Errors that creep from edge to edge, as from a slipping mount, are only sure to be caught where a trusted edge joins the same two cameras.
 - An edge is only flagged if a cycle through it fails. If an outvoted edge has no such cycle, as when a drift allows the difference, it's averaged with the edges against it.
 - No edge is flagged more than 8 times. So cameras that keep outvoting each other end up apart, and a contradicted edge that only fits the answer while it's flagged ends up cleared.
@@ -139,11 +140,11 @@ Where errors add up to half a turn or more, several answers can have each camera
 
 Each part is averaged by itself. So a graph of separate parts takes about as long as they do apart, though sifting averages each of them once more.
 
-Sifting walks a basis for each check, and averages once for each pass. The 10,000 cameras with 100,000 random edges take about 2 seconds if 30% of the edges are wrong, and about seven times as long if every match comes twice. A video's time grows with the square of its length here too, and 5,000 frames with a false closure take a second or two. A vote takes time with the square of the number of edges between its two parts, and one among 50,000 takes about 3 seconds.
+Sifting walks a basis for each check, and averages once for each pass. The 10,000 cameras with 100,000 random edges take about 2 seconds if 30% of the edges are wrong, and about seven times as long if every match comes twice. A video's time grows with the square of its length here too, and 5,000 frames with a false closure take a second or two, while 10,000 can take over half a minute. A vote takes time with the square of the number of edges between its two parts, and one among 50,000 takes about 3 seconds.
 
-Long failing cycles take memory, since each is reported with all its steps. Sifting 20,000 poses on trusted odometry with 1,000 false closures peaks at 0.9 GB.
+Long failing cycles take memory, since each is reported with all its steps. Sifting 20,000 poses on trusted odometry with 1,000 false closures peaks at 0.9 GB, and 50,000 with 2,000 at 4.4 GB.
 
-A merge takes time in proportion to the duplicate's edges, apart from now and then making room in the graph's tables, as `add_edge` does. 50,000 merges between two chains take about 10 ms. A development build is far slower at adding, removing and merging in a large graph, so time them with `stet build`.
+A merge takes time in proportion to the duplicate's edges, apart from now and then making room in the graph's tables, as `add_edge` does. 50,000 merges between two chains take about 10 ms. But merging 20,000 cameras each into the next, so that their edges pile up, takes 6 to 8 seconds. A development build is far slower at adding, removing and merging in a large graph, so time them with `stet build`.
 
 ## What's proved
 
